@@ -1,0 +1,56 @@
+// What hangs from the bird's two talons.
+import ./herd { Elephant, Island }
+
+pub type Side = left | right
+
+// No total is stored, so a talon's weight can't drift from the elephants that hang there.
+pub data Load { left: List<Elephant> = [], right: List<Elephant> = [] }
+
+pub fn total_weight(elephants: [Elephant]) -> Int { elephants.sum(elephant => elephant.weight) }
+
+pub fn Load.talon(self, side: Side) -> [Elephant] {
+  if side == :left { @left } else { @right }
+}
+
+pub fn Load.weight(self, side: Side) -> Int {
+  claim if side == :left { result == @left.sum(elephant => elephant.weight) }
+  claim if side == :right { result == @right.sum(elephant => elephant.weight) }
+
+  total_weight(@talon(side))
+}
+
+// How much heavier the right talon is. It's negative when the bird leans left.
+pub fn Load.lean(self) -> Int { @weight(:right) - @weight(:left) }
+
+pub fn Load.is_balanced(self, limit: Int) -> Bool {
+  claim result
+    == (@weight(:left) <= @weight(:right) + limit and @weight(:right) <= @weight(:left) + limit)
+
+  @lean().abs() <= limit
+}
+
+pub fn Load.passengers(self) -> List<Elephant> { @left + @right }
+
+pub fn Load.count(self) -> Int { @left.size + @right.size }
+
+pub fn Load.is_empty(self) -> Bool { @left.is_empty() and @right.is_empty() }
+
+pub fn Load.bound_for(self, island: Island) -> List<Elephant> {
+  @passengers().filter(elephant => elephant.destination == island)
+}
+
+pub fn Load.has_stop(self, island: Island) -> Bool {
+  @passengers().any(elephant => elephant.destination == island)
+}
+
+pub fn Load.hang(edit self, elephant: Elephant, side: Side) {
+  if side == :left { @left.push(elephant) } else { @right.push(elephant) }
+}
+
+// What's left once everyone for this island has got off.
+pub fn Load.after_stop(self, island: Island) -> Load {
+  Load {
+    left: @left.filter(elephant => elephant.destination != island),
+    right: @right.filter(elephant => elephant.destination != island),
+  }
+}
