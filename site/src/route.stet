@@ -1,0 +1,39 @@
+// A route is an order of stops. This file finds out which routes stay balanced.
+import ./herd { Island }
+import ./load { Load }
+
+// This says what a safe route is. The load is balanced at takeoff and after every stop, somebody
+// gets off at each stop, and nobody is left at the end.
+pub spec fn is_safe_route(load: Load, route: [Island], limit: Int) -> Bool {
+  if not load.is_balanced(limit) { return false }
+  first = route.first() else return load.is_empty()
+  load.has_stop(first) and is_safe_route(load.after_stop(first), route[1..], limit)
+}
+
+// Tries every order of the stops, of which there are 24 at most.
+pub fn find_safe_route(load: Load, limit: Int) -> List<Island>? {
+  claim if result is some(route) { is_safe_route(load, route, limit) }
+  claim if result is none {
+    every route: List<Island> { not is_safe_route(load, route, limit) }
+  }
+
+  if not load.is_balanced(limit) { return none }
+  if load.is_empty() { return [] }
+  for island in Island.all {
+    if load.has_stop(island) and find_safe_route(load.after_stop(island), limit) is some(rest) {
+      return [island] + rest
+    }
+  }
+
+  none
+}
+
+// How many of a route's stops the bird gets to before she tips.
+pub fn stops_reached(load: Load, route: [Island], limit: Int) -> Int {
+  claim 0 <= result <= route.size
+  claim if is_safe_route(load, route, limit) { result == route.size }
+
+  first = route.first() else return 0
+  if not load.is_balanced(limit) { return 0 }
+  1 + stops_reached(load.after_stop(first), route[1..], limit)
+}
