@@ -40,7 +40,12 @@ pub fn Load.bound_for(self, island: Island) -> List<Elephant> {
 }
 
 pub fn Load.has_stop(self, island: Island) -> Bool {
-  @passengers().any(elephant => elephant.destination == island)
+  @left.any(elephant => elephant.destination == island)
+    or @right.any(elephant => elephant.destination == island)
+}
+
+pub spec fn Load.count_of(self, elephant: Elephant) -> Int {
+  @left.count_of(elephant) + @right.count_of(elephant)
 }
 
 pub fn Load.hang(edit self, elephant: Elephant, side: Side) {

@@ -1,0 +1,25 @@
+// The four flights of a game, and what each one earns.
+import ./herd { Elephant }
+import ./load { Load, total_weight }
+
+pub const flights_in_game = 4
+
+// There's only time to draw this many elephants before the next wave reaches the bag.
+pub const draws_before_wave = 10
+
+// The weather of each flight in turn. The limit is the most by which the talons may differ.
+pub table Weather | title: Str | limit: Int {
+  breeze          | "Breeze"   | 4
+  gusts           | "Gusts"    | 3
+  rain            | "Rain"     | 3
+  storm           | "Storm"    | 2
+}
+
+// `load` is what took off, and `delivered` is the part of it that has been put ashore.
+pub data Flight { load: Load = Load {}, delivered: List<Elephant> = [] }
+
+// Each tonne pays a coin for every elephant that took off, so a bigger load raises every fare.
+pub fn Flight.fares(self) -> Int { total_weight(@delivered) * @load.count() }
+
+// What a load pays if all of it arrives.
+pub fn full_fares(load: Load) -> Int { Flight { load, delivered: load.passengers() }.fares() }

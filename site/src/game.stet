@@ -1,0 +1,169 @@
+// A whole game, and its moves. A move that isn't allowed just now changes nothing.
+import ./flight { Flight, Weather, draws_before_wave, flights_in_game }
+import ./herd { Elephant, Island }
+import ./load { Load, Side, total_weight }
+import ./route { find_safe_route, is_safe_route }
+
+pub type Phase =
+  | loading
+  | choosing(Elephant)  // This one has been drawn, and sits in the bag's mouth until it's hung.
+  | flying
+  | landed(Island)
+  | tipped
+  | over
+
+pub type Game {
+  pub readonly phase: Phase = :loading,
+  pub readonly bag: List<Elephant>,
+  pub readonly load: Load = Load {},
+  pub readonly ashore: List<Elephant> = [],
+  pub readonly route: List<Island> = [],
+  pub readonly flight: Flight = Flight {},  // It's empty until takeoff.
+  pub readonly past_flights: List<Flight> = [],
+}
+  // Every elephant is in the bag, aboard or ashore, and in only one of them.
+  claim every one: Elephant {
+    @bag.count_of(one) + @load.count_of(one) + @ashore.count_of(one) == 1
+  }
+  claim if @phase is :choosing(drawn) { @bag.has(drawn) }
+  // The route has each passenger's island once, and no other stop.
+  claim every island: Island {
+    @route.count_of(island) == if @load.has_stop(island) { 1 } else { 0 }
+  }
+
+pub proof fn has_four_stops_at_most(game: Game) {
+  claim game.route.size <= 4
+
+  size_by_island(game.route)
+}
+
+proof fn size_by_island(route: [Island]) {
+  claim route.size
+    == route.count_of(:mango)
+      + route.count_of(:coral)
+      + route.count_of(:fern)
+      + route.count_of(:luna)
+
+  if route.size > 0 { size_by_island(route[..route.size - 1]) }
+}
+
+pub fn Game.new() -> Game { Game { bag: Elephant.all } }
+
+pub fn Game.coins(self) -> Int { @past_flights.sum(past => past.fares()) + @flight.fares() }
+
+pub fn Game.weather(self) -> Weather { Weather.all[min(@past_flights.size, flights_in_game - 1)] }
+
+pub fn Game.limit(self) -> Int { @weather().limit }
+
+pub fn Game.is_boarding(self) -> Bool { @phase is :loading | :choosing(_) }
+
+pub fn Game.is_away(self) -> Bool { @phase is :flying | :landed(_) | :tipped }
+
+pub fn Game.can_draw(self) -> Bool {
+  @phase == :loading and not @bag.is_empty() and @load.count() < draws_before_wave
+}
+
+pub fn Game.can_take_off(self) -> Bool { @phase == :loading and not @load.is_empty() }
+
+pub fn Game.needs_warning(self) -> Bool {
+  claim result
+    == (@is_boarding() and every route: List<Island> { not is_safe_route(@load, route, @limit()) })
+
+  @is_boarding() and find_safe_route(@load, @limit()) is none
+}
+
+// `roll` is a random number, which picks the elephant.
+pub fn Game.draw(edit self, roll: u32) {
+  if @can_draw() { @phase = :choosing(@bag[roll % @bag.size]) }
+}
+
+pub fn Game.hang(edit self, side: Side) {
+  claim if old @phase is :choosing(drawn) {
+    @load.talon(side) == old @load.talon(side) + [drawn]
+  } else {
+    identical(self, old self)
+  }
+
+  :choosing(elephant) = @phase else return
+  at = @bag.find(elephant) else panic("a drawn elephant is still in the bag")
+  if not @load.has_stop(elephant.destination) { @route.push(elephant.destination) }
+  _ = @bag.remove(at)
+  prove every one: Elephant {
+    @bag.count_of(one) + [elephant].count_of(one) == old @bag.count_of(one)
+  }
+
+  @load.hang(elephant, side)
+  prove every one: Elephant {
+    @load.count_of(one) == old @load.count_of(one) + [elephant].count_of(one)
+  }
+
+  @phase = :loading
+}
+
+pub fn Game.move_stop(edit self, island: Island, to: Int) {
+  from = @route.find(island) else return
+  if @is_boarding() and 0 <= to < @route.size { @route.insert(to, @route.remove(from)) }
+}
+
+pub fn Game.take_off(edit self) {
+  claim if old @can_take_off() {
+    @phase == :flying and @flight.load == @load
+  } else {
+    identical(self, old self)
+  }
+
+  if not @can_take_off() { return }
+  @flight.load = @load
+  @phase = :flying
+}
+
+// Plays the next moment of a flight.
+pub fn Game.fly_on(edit self) {
+  // A safe route stays safe, and sends nobody back to the bag.
+  claim if old is_safe_route(@load, @route, @limit()) {
+    @phase != :tipped and @bag == old @bag and is_safe_route(@load, @route, @limit())
+  }
+
+  // An unsafe one stays unsafe until the bird tips, so a warning is never a false alarm.
+  claim if not old is_safe_route(@load, @route, @limit()) {
+    @phase == :tipped or not is_safe_route(@load, @route, @limit())
+  }
+
+  claim (@phase == :tipped) == (old @phase == :flying and not old @load.is_balanced(@limit()))
+
+  // Everyone who gets off pays, and no coin comes or goes in any other way.
+  claim if @phase is :landed(island) {
+    @coins() == old @coins() + old total_weight(@load.bound_for(island)) * @flight.load.count()
+  } else {
+    @coins() == old @coins()
+  }
+
+  match @phase {
+    :flying => if @load.is_balanced(@limit()) { @land() } else { @tip() }
+    :landed(_) | :tipped => if @load.is_empty() { @go_home() } else { @phase = :flying }
+    else => return
+  }
+}
+
+fn Game.land(edit self) {
+  island = @route.remove(0)
+  arrivals = @load.bound_for(island)
+  @ashore += arrivals
+  @flight.delivered += arrivals
+  @load = @load.after_stop(island)
+  @phase = :landed(island)
+}
+
+// Whoever is still aboard falls in the sea, swims home and climbs back into the bag.
+fn Game.tip(edit self) {
+  @bag += @load.passengers()
+  @load = Load {}
+  @route = []
+  @phase = :tipped
+}
+
+fn Game.go_home(edit self) {
+  @past_flights.push(replace(edit @flight, Flight {}))
+  is_over = @past_flights.size == flights_in_game or @bag.is_empty()
+  @phase = if is_over { :over } else { :loading }
+}

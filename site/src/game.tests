@@ -1,0 +1,110 @@
+import ./route { stops_reached }
+
+fn board(edit game: Game, elephants: [Elephant], side: Side) {
+  for elephant in elephants {
+    game.draw(u32(game.bag.find(elephant) else panic("{elephant.title} isn't in the bag")))
+    game.hang(side)
+  }
+}
+
+fn loaded(left: [Elephant], right: [Elephant]) -> Game {
+  var game = Game()
+  board(edit game, left, :left)
+  board(edit game, right, :right)
+  game
+}
+
+// Flies a whole flight, and returns the phases that it went through.
+fn fly(edit game: Game) -> ignorable List<Phase> {
+  var phases = List<Phase>()
+  game.take_off()
+  while game.is_away() {
+    phases.push(game.phase)
+    game.fly_on()
+  }
+
+  phases
+}
+
+test "a drawn elephant has to be hung before another draw or a takeoff" {
+  var game = loaded([:mo], [])
+  game.draw(0)
+  game.draw(5)
+  game.take_off()
+  expect game.phase == :choosing(:mimi) and game.bag.size == 31
+  game.hang(:right)
+  game.hang(:left)
+  expect game.load == Load { left: [:mo], right: [:mimi] } and game.bag.size == 30
+}
+
+test "an empty bird doesn't take off" {
+  var game = Game()
+  expect fly(edit game) == []
+}
+
+test "the wave stops an eleventh draw" {
+  var game = loaded(Elephant.all[..9], [])
+  expect game.can_draw()
+  board(edit game, [:lu], :left)
+  expect not game.can_draw() and game.can_take_off()
+}
+
+test "stops are listed as they're needed, and can be moved within the route" {
+  var game = loaded([:lu, :mo], [:leo, :fig])
+  expect game.route == [:luna, :mango, :fern]
+  game.move_stop(:luna, 2)
+  game.move_stop(:coral, 0)
+  game.move_stop(:mango, 3)
+  game.move_stop(:fern, -1)
+  expect game.route == [:mango, :fern, :luna]
+}
+
+test "a balanced route delivers everyone" {
+  var game = loaded([:magnus], [:cleo])
+  expect fly(edit game) == [:flying, :landed(:mango), :flying, :landed(:coral)]
+  expect game.ashore == [:magnus, :cleo] and game.coins() == 16 and game.limit() == 3
+}
+
+test "the same load tips in the other order, and only the first stop pays" {
+  var game = loaded([:magnus], [:cleo])
+  game.move_stop(:coral, 0)
+  expect not game.needs_warning()
+  expect fly(edit game) == [:flying, :landed(:coral), :flying, :tipped]
+  expect game.ashore == [:cleo] and game.bag.has(:magnus) and game.coins() == 6
+}
+
+test "another elephant can lift the warning" {
+  var game = loaded([:maximus], [:colossa])
+  expect game.needs_warning()
+  board(edit game, [:mabel], :right)
+  expect not game.needs_warning()
+}
+
+test "the game is over after four flights, even if they all tip" {
+  var game = Game()
+  for _ in 0..4 {
+    expect game.phase == :loading
+    board(edit game, [:maximus], :left)
+    expect fly(edit game) == [:flying, :tipped]
+  }
+
+  expect game.phase == :over and game.coins() == 0 and not game.can_draw()
+}
+
+test "every flight goes as its forecast said" (flights: List<List<(u32, Side)>>) {
+  var game = Game()
+  for draws in flights {
+    for (roll, side) in draws {
+      game.draw(roll)
+      game.hang(side)
+    }
+
+    reached = game.route[..stops_reached(game.load, game.route, game.limit())]
+    arriving = reached.flat_map(island => game.load.bound_for(island))
+    ashore = game.ashore + arriving
+    coins = game.coins() + arriving.sum(elephant => elephant.weight * game.load.count())
+    fly(edit game)
+    expect game.ashore == ashore and game.coins() == coins
+    expect game.phase == :over or game.can_draw()
+  }
+}
