@@ -1,0 +1,77 @@
+.page {
+  display: grid;
+  grid-template: auto 1fr / minmax(0, 1fr);
+  gap: 0.7rem;
+  max-width: 96rem;
+  min-height: 100dvh;
+  margin: auto;
+  padding: 0.7rem 1rem 1rem;
+}
+
+header {
+  display: flex;
+  align-items: center;
+  gap: 0.3rem;
+}
+
+h1 {
+  margin: 0 auto 0 0;
+  font-size: 1.8rem;
+  line-height: 1;
+}
+
+h1 span {
+  color: var(--primary-text);
+  font-style: italic;
+  font-weight: 400;
+}
+
+.purse {
+  margin: 0 0.3rem 0 0;
+  padding: 0.3rem 0.9rem;
+  border-radius: 2rem;
+  background: var(--gold);
+  color: var(--ink);
+  font-size: 1.1rem;
+  font-weight: 700;
+  white-space: nowrap;
+}
+
+main {
+  display: grid;
+  grid-template-columns: minmax(0, 1fr) 25rem;
+  gap: 0.8rem;
+}
+
+.stage {
+  display: flex;
+  flex-direction: column;
+  overflow: hidden;
+  border: 1px solid var(--border);
+  border-radius: 1rem;
+  background: var(--card);
+}
+
+.panels {
+  display: grid;
+  grid-template: 1fr auto / minmax(0, 1fr);
+  gap: 0.8rem;
+}
+
+/* The bird and her buttons stay in sight, even if the panels beside them have to scroll. */
+@media (width >= 56rem) {
+  .stage { position: sticky; top: 0.7rem; height: calc(100dvh - 4.8rem); min-height: 22rem; }
+}
+
+@media (width < 56rem) {
+  main { grid-template-columns: minmax(0, 1fr); align-content: start; }
+}
+
+@media (width < 34rem) {
+  .page { gap: 0.4rem; padding: 0.4rem; }
+  header { gap: 0; }
+  main { gap: 0.4rem; }
+  h1 { font-size: 1.1rem; }
+  h1 span { display: block; }
+  .purse { padding: 0.2rem 0.6rem; font-size: 0.9rem; }
+}

@@ -1,0 +1,48 @@
+.controls {
+  display: grid;
+  grid-template-columns: 1fr 0.8fr 1fr;
+  gap: 0.6rem;
+  padding: 0.7rem 0.8rem 0.9rem;
+}
+
+.narration {
+  grid-column: 1 / -1;
+  align-content: center;
+  margin: 0;
+  font: 1.15rem / 1.3 var(--font-heading);
+  text-align: center;
+}
+
+button {
+  flex-direction: column;
+  gap: 0;
+  height: 3.7rem;
+  padding: 0 0.3rem;
+  white-space: nowrap;
+  touch-action: manipulation;
+}
+
+strong {
+  display: flex;
+  align-items: center;
+  gap: 0.3rem;
+  font-size: 1.1rem;
+}
+
+small {
+  color: inherit;
+  font-size: 0.9rem;
+}
+
+.talon-button[aria-disabled="false"] {
+  border-color: #c98d12;
+  background: var(--gold);
+  color: var(--ink);
+}
+
+@media (width < 34rem) {
+  .controls { gap: 0.4rem; padding: 0.4rem 0.5rem 0.6rem; }
+  .narration { min-height: 2.6em; font-size: 1rem; }
+  button { height: 3.2rem; }
+  strong { font-size: 0.9rem; }
+}
