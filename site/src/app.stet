@@ -12,7 +12,7 @@ view Page() {
     <main>
       <div class="stage"><Controls/></div>
       <div class="panels">
-        <button aria-disabled={not session.game.can_take_off()} on.click={session.take_off()}>
+        <button aria-disabled={not session.game.can_take_off()} on.click={session.play(:take_off)}>
           "Take off"
         </button>
       </div>

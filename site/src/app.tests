@@ -1,5 +1,5 @@
-import test_tabs { open_tab, wait }
-import ./playing { text_of }
+import test_tabs { css, open_blank_tab, open_tab, wait }
+import ./playing { draw, loaded, open_story, text_of }
 
 with test_tabs
 
@@ -16,4 +16,67 @@ test "the buttons only offer the moves that are allowed" {
   expect tab.is_disabled("Draw") and tab.is_disabled("Take off")
   wait(5s)
   expect not tab.is_disabled("Draw") and text_of(tab, ".draws-left") == "10 left"
+}
+
+test "each talon shows its weight, and what the drawn elephant would make it" {
+  var story = loaded([:maximus, :cub], [:freda])
+  draw(edit story, :ludwig)
+  tab = open_story(story)
+  expect text_of(tab, ".narration") == "Ludwig, 5 t, for Luna. Which talon?"
+  expect tab.texts(css(".talon-button small")) == ["7 t + 5 = 12 t", "4 t + 5 = 9 t"]
+  tab.double_click("Right talon")
+  expect tab.texts(css(".talon-button small")) == ["7 t", "9 t"]
+}
+
+test "a flight collects fares at each stop, until the bird tips" {
+  tab = open_story(loaded([:mo, :marge, :cecil], [:fortuna]))
+  tab.click("Take off")
+  wait(100ms)
+  for (narration, purse) in [
+    ("Flying to Mango…", "0 coins"),
+    ("2 elephants ashore at Mango, for 20 coins.", "20 coins"),
+    ("Flying to Coral…", "20 coins"),
+    ("1 elephant ashore at Coral, for 12 coins.", "32 coins"),
+    ("Flying to Fern…", "32 coins"),
+    ("Splash! 1 elephant swims back to the bag.", "32 coins"),
+  ] {
+    expect text_of(tab, ".narration") == narration and text_of(tab, ".purse") == purse
+    wait(1.5s)
+  }
+}
+
+test "a reload doesn't put a drawn elephant back" {
+  tab = open_tab("/")
+  tab.click("Draw")
+  question = text_of(tab, ".narration")
+  tab.reload()
+  expect text_of(tab, ".narration") == question and tab.is_disabled("Draw")
+}
+
+test "a flight pays once, though it's reloaded and a second tab flies it too" {
+  first = open_story(loaded([:magnus], [:cleo]))
+  second = open_tab("/")
+  first.click("Take off")
+  wait(2s)
+  first.reload()
+  wait(10s)
+  for tab in [first, second] {
+    expect text_of(tab, ".purse") == "16 coins" and not tab.is_disabled("Draw")
+  }
+}
+
+test "a damaged save gives a new game" {
+  tab = open_blank_tab()
+  tab.store(:local, "two-talons", "[oops")
+  tab.visit("/")
+  tab.click("Draw")
+  expect not tab.is_disabled("Left talon")
+}
+
+test "the game can be played when nothing can be saved" {
+  tab = open_tab("/")
+  tab.set_storage_full(true)
+  tab.click("Draw")
+  tab.click("Left talon")
+  expect text_of(tab, ".draws-left") == "9 left"
 }

@@ -1,8 +1,40 @@
 // Steps and questions that the page tests share.
-import test_tabs { BrowserTab, css }
+import json
+import test_tabs { BrowserTab, css, open_blank_tab }
+import ./herd { Elephant }
+import ./load { Side }
+import ./story { Story }
 
 // The text of the one element that matches.
 pub fn text_of(tab: BrowserTab, selector: Str) -> Text {
   [text] = tab.texts(css(selector)) else panic("{selector} doesn't match exactly one element")
   text
+}
+
+pub fn draw(edit story: Story, elephant: Elephant) {
+  at = story.replay().bag.find(elephant) else panic("{elephant.title} isn't in the bag")
+  story.play(:draw(u32(at)))
+}
+
+pub fn board(edit story: Story, left: [Elephant], right: [Elephant]) {
+  for (side, elephants) in [(Side.left, left), (Side.right, right)] {
+    for elephant in elephants {
+      draw(edit story, elephant)
+      story.play(:hang(side))
+    }
+  }
+}
+
+// A first flight that's ready to take off.
+pub fn loaded(left: [Elephant], right: [Elephant]) -> Story {
+  var story = Story { shuffle: :fresh(1) }
+  board(edit story, left, right)
+  story
+}
+
+pub fn open_story(story: Story) -> BrowserTab {
+  tab = open_blank_tab()
+  tab.store(:local, "two-talons", json.encode(story))
+  tab.visit("/")
+  tab
 }

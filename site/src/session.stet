@@ -1,14 +1,22 @@
-// The game that's being played on this page.
-import ./game { Game, Phase }
-import ./load { Side }
+// The game that's being played, which the browser keeps between visits.
+import locale
+import storage
+import ./game { Phase }
+import ./story { Move, Shuffle, Story }
 
-pub var game = Game()
+var first_story = Story { shuffle: todays_shuffle() }
+live saved = storage.slot("two-talons", @first_story)
 
-pub fn draw() { @game.draw(u32(Random.below(1 << 32))) }
+pub live story = @saved.value
+pub live game = @story.replay()
 
-pub fn hang(side: Side) { @game.hang(side) }
+pub fn todays_shuffle() -> Shuffle {
+  :daily(locale.local_date(Clock.now()) else panic("the clock is out of range"))
+}
 
-pub fn take_off() { @game.take_off() }
+pub fn play(move: Move) { @saved.change(it => it.play(move)) }
+
+pub fn draw() { play(@story.next_draw()) }
 
 // How long each moment of a flight stays on the screen.
 table duration(phase: Phase) -> Duration {
@@ -21,5 +29,5 @@ task fly {
   restart on @game.phase
 
   await sleep(duration(@game.phase))
-  @game.fly_on()
+  play(:fly_on)
 }

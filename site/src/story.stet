@@ -1,0 +1,67 @@
+// A game is saved as its moves. Replaying them goes through the rules, so even a save that was
+// edited by hand gives a game that keeps them.
+import json { Json }
+import random
+import time { Date }
+import ./game { Game }
+import ./herd { Island }
+import ./load { Side }
+
+// Everyone who plays a day's bag gets the same shuffle.
+pub type Shuffle = daily(Date) | fresh(seed: Int)
+pub Shuffle is Json
+
+pub type Move =
+  | draw(roll: u32)
+  | hang(Side)
+  | move_stop(island: Island, to: Int)
+  | take_off
+  | fly_on
+
+pub Move is Json
+
+pub data Story { shuffle: Shuffle, moves: List<Move> = [], earlier_best: Int = 0 }
+pub Story is Json
+
+fn Shuffle.seed(self) -> Int {
+  match self {
+    :daily(date) => Int(date.year) * 10_000 + Int(date.month) * 100 + Int(date.day)
+    :fresh(seed) => seed
+  }
+}
+
+fn apply(edit game: Game, move: Move) {
+  match move {
+    :draw(roll) => game.draw(roll)
+    :hang(side) => game.hang(side)
+    :move_stop(island, to) => game.move_stop(island, to)
+    :take_off => game.take_off()
+    :fly_on => game.fly_on()
+  }
+}
+
+pub fn Story.replay(self) -> Game {
+  var game = Game()
+  for move in @moves { apply(edit game, move) }
+  game
+}
+
+// A move that the rules refuse isn't recorded, so it can't use up a roll.
+pub fn Story.play(edit self, move: Move) {
+  var game = @replay()
+  apply(edit game, move)
+  if game != @replay() { @moves.push(move) }
+}
+
+pub fn Story.next_draw(self) -> Move {
+  var rolls = random.stream(@shuffle.seed(), @moves.count(move => move is :draw(_)))
+  :draw(u32.wrap(rolls.next()))
+}
+
+// Only a game that was played to its end can set a record.
+pub fn Story.start_over(edit self, shuffle: Shuffle) {
+  game = @replay()
+  if game.phase == :over { @earlier_best = max(@earlier_best, game.coins()) }
+  @shuffle = shuffle
+  @moves = []
+}
