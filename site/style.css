@@ -11,3 +11,31 @@
 }
 
 body { background: light-dark(#f8f0df, #14181d); }
+
+.mango { --island: #ffb43c; }
+.coral { --island: #ff8b94; }
+.fern { --island: #74d68c; }
+.luna { --island: #b5a4ff; }
+
+.panel {
+  display: flex;
+  flex-direction: column;
+  gap: 0.5rem;
+  padding: 0.8rem;
+  border: 1px solid var(--border);
+  border-radius: 1rem;
+  background: var(--card);
+}
+
+.panel > header {
+  display: flex;
+  align-items: baseline;
+  justify-content: space-between;
+  gap: 0.6rem;
+}
+
+.panel h2 {
+  margin: 0;
+  font-size: 1.15rem;
+  white-space: nowrap;
+}

@@ -1,5 +1,6 @@
 // Two Talons of Elephants: load a giant bird, and keep her balanced through every delivery.
 import ./controls { Controls }
+import ./planner { Planner }
 import ./session
 import ./words
 
@@ -12,9 +13,7 @@ view Page() {
     <main>
       <div class="stage"><Controls/></div>
       <div class="panels">
-        <button aria-disabled={not session.game.can_take_off()} on.click={session.play(:take_off)}>
-          "Take off"
-        </button>
+        <Planner game={session.game}/>
       </div>
     </main>
   </div>

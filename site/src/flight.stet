@@ -1,6 +1,7 @@
 // The four flights of a game, and what each one earns.
-import ./herd { Elephant }
+import ./herd { Elephant, Island }
 import ./load { Load, total_weight }
+import ./route { stops_reached }
 
 pub const flights_in_game = 4
 
@@ -23,3 +24,9 @@ pub fn Flight.fares(self) -> Int { total_weight(@delivered) * @load.count() }
 
 // What a load pays if all of it arrives.
 pub fn full_fares(load: Load) -> Int { Flight { load, delivered: load.passengers() }.fares() }
+
+// What a load pays on this route, where the bird may tip before the end.
+pub fn fares_on_route(load: Load, route: [Island], limit: Int) -> Int {
+  reached = route[..stops_reached(load, route, limit)]
+  Flight { load, delivered: reached.flat_map(island => load.bound_for(island)) }.fares()
+}

@@ -1,3 +1,4 @@
+import ./flight { fares_on_route }
 import ./route { stops_reached }
 
 fn board(edit game: Game, elephants: [Elephant], side: Side) {
@@ -103,6 +104,7 @@ test "every flight goes as its forecast said" (flights: List<List<(u32, Side)>>)
     arriving = reached.flat_map(island => game.load.bound_for(island))
     ashore = game.ashore + arriving
     coins = game.coins() + arriving.sum(elephant => elephant.weight * game.load.count())
+    expect game.coins() + fares_on_route(game.load, game.route, game.limit()) == coins
     fly(edit game)
     expect game.ashore == ashore and game.coins() == coins
     expect game.phase == :over or game.can_draw()

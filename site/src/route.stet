@@ -37,3 +37,22 @@ pub fn stops_reached(load: Load, route: [Island], limit: Int) -> Int {
   if not load.is_balanced(limit) { return 0 }
   1 + stops_reached(load.after_stop(first), route[1..], limit)
 }
+
+pub data Stop { key island: Island, arriving: Load, leaving: Load, is_reached: Bool }
+
+// What each stop of a route would do to the load, including those that come after she has tipped.
+pub fn forecast(load: Load, route: [Island], limit: Int) -> List<Stop> {
+  reached = stops_reached(load, route, limit)
+  var stops = List<Stop>()
+  for at, island in route {
+    arriving = stops.last()?.leaving else load
+    stops.push(Stop {
+      island,
+      arriving,
+      leaving: arriving.after_stop(island),
+      is_reached: at < reached,
+    })
+  }
+
+  stops
+}

@@ -2,7 +2,7 @@
 import ./flight { draws_before_wave }
 import ./game { Game }
 import ./herd { Elephant, Island }
-import ./load { total_weight }
+import ./load { Load, total_weight }
 
 pub fn describe(elephant: Elephant) -> Text {
   "{elephant.title}, {elephant.weight} t, for {elephant.destination.title}"
@@ -41,3 +41,20 @@ fn splash(swimmers: Int) -> Text {
 }
 
 pub fn coins(amount: Int) -> Text { amount.with_noun("coin", "coins") }
+
+pub fn balance(load: Load, limit: Int) -> Text {
+  if load.lean() == 0 { return "Level" }
+  side = if load.lean() < 0 { "left" } else { "right" }
+  excess = if load.is_balanced(limit) { "" } else { ", which is too much" }
+  "{load.lean().abs()} t heavier on the {side}{excess}"
+}
+
+// What can still be done about the takeoff warning.
+pub fn remedy(game: Game) -> Str {
+  if game.can_draw() or game.phase is :choosing(_) { return "Another elephant might fix it." }
+  if game.load.is_balanced(game.limit()) {
+    "Deliver as many as you can."
+  } else {
+    "Luckily, elephants can swim."
+  }
+}

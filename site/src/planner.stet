@@ -1,0 +1,119 @@
+// The flight plan: the stops to put in order, what each would do to the balance, and takeoff.
+import icons { Icon }
+import extra/sortable { Sortable }
+import ./art/emblem { Badge }
+import ./flight { fares_on_route, full_fares }
+import ./game { Game }
+import ./gauge { Gauge }
+import ./route { Stop, forecast }
+import ./session
+import ./words
+
+pub view Planner(game: Game) {
+  live stops = forecast(game.load, game.route, game.limit())
+
+  <section class="panel planner" aria-label="Flight plan">
+    <header>
+      <h2>"Flight plan"</h2>
+      <small class="limit">"Keep the talons within " <b>"{game.limit()} t"</b></small>
+    </header>
+    <div>
+      <div class="leg start">
+        <b>
+          if game.is_away() { "Aboard now" } else { "At takeoff" }
+        </b>
+        <Gauge load={game.load} earlier_lean={game.load.lean()} limit={game.limit()}/>
+      </div>
+      if @stops.is_empty() {
+        <p class="no-stops">
+          if game.is_away() {
+            "Heading home."
+          } else {
+            "Each passenger's island becomes a stop here, with the balance that's left once they get off."
+          }
+        </p>
+      } else {
+        <Sortable
+          items={@stops}
+          id={stop => stop.island}
+          name={stop => stop.island.title}
+          label="Stops"
+          inert={game.is_away()}
+          on.move={session.play(:move_stop(value.id, value.to.index))}
+        >
+          view row(stop) { <StopRow stop={stop} limit={game.limit()}/> }
+        </Sortable>
+      }
+    </div>
+    <footer>
+      if game.is_boarding() and not @stops.is_empty() {
+        <Verdict game={game} is_safe={@stops.all(stop => stop.is_reached)}/>
+      }
+      <TakeOff game={game}/>
+    </footer>
+  </section>
+}
+
+view StopRow(stop: Stop, limit: Int) {
+  <div class="leg" class.unreached={not stop.is_reached}>
+    <Badge island={stop.island}/>
+    <div class="place">
+      <b>{stop.island.title}</b>
+      <small>
+        if stop.is_reached {
+          {stop.arriving.bound_for(stop.island).size.with_noun("gets off", "get off")}
+        } else {
+          "missed"
+        }
+      </small>
+    </div>
+    <Gauge load={stop.leaving} earlier_lean={stop.arriving.lean()} limit={limit}/>
+  </div>
+}
+
+// A poor order isn't a reason for the warning, as long as there's a better one.
+view Verdict(game: Game, is_safe: Bool) {
+  if game.needs_warning() {
+    <p class="verdict alert danger" role="alert">
+      <Icon name={icons.triangle_alert}/>
+      <span>
+        <b>"Takeoff warning: "</b> "no order of stops stays balanced. {words.remedy(game)}"
+      </span>
+    </p>
+  } else {
+    <p class="verdict alert" class.success={is_safe} class.primary={not is_safe} role="status">
+      <Icon name={if is_safe { icons.check } else { icons.arrow_up_down }}/>
+      if is_safe {
+        "Balanced all the way."
+      } else {
+        "A different order stays balanced. Drag the stops to find it."
+      }
+    </p>
+  }
+}
+
+view TakeOff(game: Game) {
+  live fares = fares_on_route(game.load, game.route, game.limit())
+  live most = full_fares(game.load)
+
+  <button
+    class="take-off"
+    class.ready={game.can_take_off() and @fares == @most}
+    aria-label="Take off"
+    aria-describedby="quote"
+    aria-disabled={not game.can_take_off()}
+    on.click={session.play(:take_off)}
+  >
+    <Icon name={icons.feather}/>
+    <strong>"Take off"</strong>
+    <span id="quote">
+      if game.is_boarding() and @most > 0 {
+        if @fares == @most {
+          "for {words.coins(@most)}"
+        } else {
+          "for {@fares} of {words.coins(@most)}"
+        }
+      }
+    </span>
+  </button>
+}

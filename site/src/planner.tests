@@ -1,0 +1,52 @@
+import test_tabs { BrowserTab, css, wait }
+import ./playing { draw, loaded, open_story, text_of }
+
+with test_tabs
+
+const warning = "Takeoff warning: no order of stops stays balanced."
+
+// The talons hold 8 and 6. Mango takes 5 off the left, Coral 3 off the left, and Fern 6 off the
+// right.
+fn open_three_stops() -> BrowserTab { open_story(loaded([:mo, :marge, :cecil], [:fortuna])) }
+
+test "the plan shows what each stop leaves on each talon" {
+  tab = open_three_stops()
+  expect text_of(tab, ".planner .limit") == "Keep the talons within 4 t"
+  expect tab.texts(css(".place b")) == ["Mango", "Coral", "Fern"]
+  expect tab.texts(css(".place small")) == ["2 get off", "1 gets off", "missed"]
+  expect tab.texts(css(".tonnes")) == ["8", "6", "3", "6", "0", "6", "0", "0"]
+  expect tab.texts(css(".bead")) == ["2", "3", "6", "0"]
+  expect tab.name_of(css(".gauge.over svg")) == "6 t heavier on the right, which is too much"
+  expect tab.attribute(css(".start .bead"), "style") == "translate: -20px;"
+  expect tab.attribute(css(".start .band"), "width") == "90"
+}
+
+test "a poor order gets no warning, and dragging a stop mends it" {
+  tab = open_three_stops()
+  expect text_of(tab, ".verdict") == "A different order stays balanced. Drag the stops to find it."
+  expect text_of(tab, "#quote") == "for 32 of 56 coins"
+  tab.drag(css(".place b", text: "Fern"), css(".place b", text: "Coral"))
+  expect tab.texts(css(".place b")) == ["Mango", "Fern", "Coral"]
+  expect text_of(tab, ".verdict") == "Balanced all the way."
+    and text_of(tab, "#quote") == "for 56 coins"
+  tab.click("Take off")
+  wait(10s)
+  expect text_of(tab, ".purse") == "56 coins"
+}
+
+test "the warning shows when no order works, and goes when another elephant makes one" {
+  var story = loaded([:maximus], [:colossa])
+  draw(edit story, :mabel)
+  tab = open_story(story)
+  expect text_of(tab, ".verdict") == "{warning} Another elephant might fix it."
+  tab.click("Right talon")
+  expect text_of(tab, ".verdict") == "A different order stays balanced. Drag the stops to find it."
+}
+
+test "a hopeless load can still take off, once the wave has stopped the draws" {
+  tab = open_story(loaded([:mo, :mimi, :milo, :cub, :coco, :chip, :fig, :fifi, :finn, :lu], []))
+  expect text_of(tab, ".verdict") == "{warning} Luckily, elephants can swim."
+  expect tab.is_disabled("Draw") and text_of(tab, "#quote") == "for 0 of 160 coins"
+  tab.click("Take off")
+  expect tab.count(css(".verdict")) == 0 and tab.count(css(".planner ul[inert]")) == 1
+}
