@@ -1,6 +1,7 @@
 // Two Talons of Elephants: load a giant bird, and keep her balanced through every delivery.
 import ./controls { Controls }
 import ./planner { Planner }
+import ./scene { Scene }
 import ./session
 import ./words
 
@@ -11,7 +12,10 @@ view Page() {
       <p class="purse">{words.coins(session.game.coins())}</p>
     </header>
     <main>
-      <div class="stage"><Controls/></div>
+      <div class="stage">
+        <Scene game={session.game}/>
+        <Controls/>
+      </div>
       <div class="panels">
         <Planner game={session.game}/>
       </div>

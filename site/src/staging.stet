@@ -12,9 +12,9 @@ pub data Figure { key elephant: Elephant, pose: Pose, at: Point }
 pub const bird_center = Point { x: 0.0, y: 150.0 }
 pub const island_spacing = 2000.0
 const talon_reach = Point { x: 185.0, y: 88.0 }
-const bag_mouth = Point { x: -6.0, y: 412.0 }
-const beach_level = 490.0
-const swimming_level = 560.0
+const bag_mouth = Point { x: -6.0, y: 438.0 }
+const beach_level = 515.0
+const swimming_level = 566.0
 
 // The bird leans 6 degrees at the limit, whatever the weather, and stops at twice that.
 pub fn tilt_degrees(game: Game) -> F64 {
@@ -33,9 +33,10 @@ pub fn talon_point(game: Game, side: Side) -> Point {
 // Elephants hang in a bunch, like grapes. This gives the size of each row, from the top.
 table bunch_rows(count: Int) -> List<Int> {
   0..=2 => [count]
-  3..=5 => [2, count - 2]
-  6..=7 => [2, 3, count - 5]
-  else  => [2, 3, 2, count - 7]
+  3..=4 => [2, count - 2]
+  5..=6 => [2, 2, count - 4]
+  7..=8 => [3, 3, count - 6]
+  else  => [3, 3, 2, count - 8]
 }
 
 fn place_in_bunch(talon: Point, index: Int, count: Int) -> Point {
@@ -43,7 +44,7 @@ fn place_in_bunch(talon: Point, index: Int, count: Int) -> Point {
   for row, size in bunch_rows(count) {
     if column < size {
       return Point {
-        x: talon.x + 96.0 * from_middle(column, size),
+        x: talon.x + 102.0 * from_middle(column, size),
         y: talon.y + 52.0 + 72.0 * F64(row),
       }
     }

@@ -1,0 +1,33 @@
+import test_tabs { css, wait }
+import ./playing { draw, loaded, open_story }
+
+with test_tabs
+
+test "each elephant hangs from its talon, and the bird leans to the heavier one" {
+  tab = open_story(loaded([:marge, :cub], [:lottie]))
+  expect tab.texts(css(".hanging.left text")) == ["4", "1"]
+  expect tab.texts(css(".hanging.right .luna text")) == ["3"]
+  expect tab.texts(css(".tag")) == ["5 t", "3 t"]
+  expect tab.attribute(css(".tilt"), "style") == "rotate: -3deg;"
+  expect tab.count(css(".bird.calm")) == 1
+}
+
+test "clicking a free place hangs the drawn elephant there" {
+  var story = loaded([:maximus], [])
+  draw(edit story, :colossa)
+  tab = open_story(story)
+  expect tab.texts(css(".drawn .coral text")) == ["6"]
+  tab.click(css(".free-place.right"))
+  expect tab.texts(css(".hanging.right .coral text")) == ["6"]
+    and tab.count(css(".free-place")) == 0
+  expect tab.count(css(".bird.worried")) == 1
+}
+
+test "an elephant is shown ashore or swimming once it has left the bird" {
+  tab = open_story(loaded([:maximus], [:cedric]))
+  tab.click("Take off")
+  wait(2s)
+  expect tab.texts(css(".actor.ashore text")) == ["6"] and tab.count(css(".bird.alarmed")) == 1
+  wait(3s)
+  expect tab.texts(css(".swimming text")) == ["5"] and tab.count(css(".hanging")) == 0
+}
