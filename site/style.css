@@ -39,3 +39,7 @@ body { background: light-dark(#f8f0df, #14181d); }
   font-size: 1.15rem;
   white-space: nowrap;
 }
+
+@media (prefers-reduced-motion: reduce) {
+  svg, svg * { animation: none !important; transition: none !important; }
+}

@@ -13,7 +13,8 @@ view Page() {
     </header>
     <main>
       <div class="stage">
-        <Scene game={session.game}/>
+        // Each flight fades in afresh, so the islands don't slide all the way back.
+        <Scene key={session.game.past_flights.size} game={session.game}/>
         <Controls/>
       </div>
       <div class="panels">

@@ -22,6 +22,10 @@ pub data Flight { load: Load = Load {}, delivered: List<Elephant> = [] }
 // Each tonne pays a coin for every elephant that took off, so a bigger load raises every fare.
 pub fn Flight.fares(self) -> Int { total_weight(@delivered) * @load.count() }
 
+pub fn Flight.fares_at(self, island: Island) -> Int {
+  Flight { load: @load, delivered: @load.bound_for(island) }.fares()
+}
+
 // What a load pays if all of it arrives.
 pub fn full_fares(load: Load) -> Int { Flight { load, delivered: load.passengers() }.fares() }
 

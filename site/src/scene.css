@@ -10,16 +10,34 @@
   stroke-linecap: round;
   stroke-linejoin: round;
   user-select: none;
+  animation: appear 0.7s;
 }
+
+.breeze { --zenith: #62bfe8; --horizon: #e6f7ee; --sea: #1aa3b8; --cloud: #ffffffd0; --cloud-time: 120s; }
+.gusts { --zenith: #7d9fe0; --horizon: #ffd6a0; --sea: #2389ad; --cloud: #fff0e0c0; --cloud-time: 30s; }
+.rain { --zenith: #66799c; --horizon: #cdd3d8; --sea: #2d748c; --cloud: #dfe4ee80; --cloud-time: 50s; }
+.storm { --zenith: #39365f; --horizon: #b497b0; --sea: #2a4f78; --cloud: #27244880; --cloud-time: 16s; }
 
 .away { --wingbeat: 0.45s; }
 .tilt, .rope, .actor, .tag { transition: 0.55s ease-in-out; transition-property: translate, rotate, scale; }
 .tumbling { animation: tumble 1.1s ease-out; }
 .rope { stroke: #6b4526; stroke-width: 3; stroke-linecap: butt; animation: appear 0.2s 0.4s backwards; }
 
-.drawn .body { animation: pop-out 0.4s cubic-bezier(0.3, 1.7, 0.6, 1); }
+.drawn .body { scale: 1.25; transform-origin: 0 30px; animation: pop-out 0.4s cubic-bezier(0.3, 1.7, 0.6, 1); }
 .hanging .body, .swimming .body { animation: swing 1.7s var(--offset) ease-in-out infinite alternate; }
 .ashore .body { animation: hop 0.25s var(--offset) ease-out infinite alternate; }
+
+/* Once the bird flies on, those ashore slide away at their island's pace. */
+.gliding .ashore { transition: translate var(--glide); }
+
+.payout {
+  fill: var(--gold);
+  stroke: var(--ink);
+  stroke-width: 8;
+  paint-order: stroke;
+  font-size: 56px;
+  animation: pop-out 0.5s ease-out;
+}
 
 .tag rect { fill: var(--ink); }
 .tag text { fill: var(--cream); font-size: 23px; }

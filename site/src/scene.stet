@@ -1,23 +1,27 @@
 // The picture of the game. Clicking it is a shortcut for the buttons below it.
 import ./art/bird { Bird, Mood }
 import ./art/elephant { Passenger }
+import ./art/seascape { Backdrop, Foreground, Splash }
 import ./game { Game }
 import ./load { Side }
 import ./session
 import ./staging { Figure, Point }
-import ./words
+import ./world { BagOnRock, Islands }
 
 pub view Scene(game: Game) {
   live figures = staging.figures(game)
 
   <svg
-    class="scene"
+    class="scene {game.weather().name}"
     class.away={game.is_away()}
+    class.gliding={game.phase == :flying}
     viewBox="-390 -20 780 660"
     preserveAspectRatio="xMidYMax meet"
     role="img"
     aria-label="The bird carries {game.load.weight(:left)} t on the left and {game.load.weight(:right)} t on the right."
   >
+    <Backdrop weather={game.weather()}/>
+    <Islands game={game}/>
     for figure in @figures {
       if figure.pose is :hanging(side) {
         <Rope from={staging.talon_point(game, side)} to={figure.at}/>
@@ -33,6 +37,11 @@ pub view Scene(game: Game) {
       </g>
     </g>
     for figure in @figures { <Actor figure={figure}/> }
+    <BagOnRock game={game}/>
+    <Foreground weather={game.weather()}/>
+    if game.phase is :landed(island) {
+      <text class="payout" y="420">"+{game.flight.fares_at(island)}"</text>
+    }
     for side in Side.all {
       <TalonTag game={game} side={side}/>
       if game.phase is :choosing(_) {
@@ -71,6 +80,7 @@ view Actor(figure: Figure) {
         is_trumpeting={figure.pose is not :hanging(_)}
       />
     </g>
+    if figure.pose == :swimming { <Splash/> }
   </g>
 }
 

@@ -31,3 +31,21 @@ test "an elephant is shown ashore or swimming once it has left the bird" {
   wait(3s)
   expect tab.texts(css(".swimming text")) == ["5"] and tab.count(css(".hanging")) == 0
 }
+
+test "clicking the bag draws, and its count falls once the elephant has left it" {
+  tab = open_story(loaded([:mo], []))
+  tab.click(css(".bag-count"))
+  expect tab.count(css(".drawn")) == 1 and tab.texts(css(".bag-count")) == ["31"]
+  tab.click("Left talon")
+  expect tab.texts(css(".bag-count")) == ["30"]
+}
+
+test "the island under the bird is the one that she has stopped at" {
+  var story = loaded([:magnus], [:cleo])
+  story.moves += [:move_stop(:coral, 0), :take_off, :fly_on]
+  tab = open_story(story)
+  scene = tab.bounding_box(css(".scene"))
+  sign = tab.bounding_box(css(".sign", text: "Coral"))
+  expect sign.x < scene.x + scene.width / 2.0 < sign.x + sign.width
+  expect tab.texts(css(".payout")) == ["+6"]
+}

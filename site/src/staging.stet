@@ -11,6 +11,7 @@ pub data Figure { key elephant: Elephant, pose: Pose, at: Point }
 
 pub const bird_center = Point { x: 0.0, y: 150.0 }
 pub const island_spacing = 2000.0
+pub const sea_level = 604.0
 const talon_reach = Point { x: 185.0, y: 88.0 }
 const bag_mouth = Point { x: -6.0, y: 438.0 }
 const beach_level = 515.0
@@ -125,7 +126,7 @@ fn swimmers(game: Game) -> List<Figure> {
 }
 
 fn lined_up(elephants: [Elephant], pose: Pose, middle: Point) -> List<Figure> {
-  spacing = if elephants.size > 5 { 70.0 } else { 104.0 }
+  spacing = min(104.0, 700.0 / F64(elephants.size))
   List.filled_by(elephants.size, i => Figure {
     elephant: elephants[i],
     pose,

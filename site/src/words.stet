@@ -2,7 +2,7 @@
 import ./flight { draws_before_wave }
 import ./game { Game }
 import ./herd { Elephant, Island }
-import ./load { Load, total_weight }
+import ./load { Load }
 
 pub fn describe(elephant: Elephant) -> Text {
   "{elephant.title}, {elephant.weight} t, for {elephant.destination.title}"
@@ -32,7 +32,7 @@ fn loading_advice(game: Game) -> Str {
 
 fn arrival(game: Game, island: Island) -> Text {
   arrivals = game.flight.load.bound_for(island)
-  fares = total_weight(arrivals) * game.flight.load.count()
+  fares = game.flight.fares_at(island)
   "{arrivals.size.with_noun("elephant", "elephants")} ashore at {island.title}, for {coins(fares)}."
 }
 

@@ -1,0 +1,3 @@
+.sliding { transition: translate var(--glide); }
+.ready { cursor: pointer; }
+.ready:hover { filter: brightness(1.1); }
