@@ -1,6 +1,9 @@
 // Two Talons of Elephants: load a giant bird, and keep her balanced through every delivery.
+import widgets/tooltips { Tooltips }
 import ./controls { Controls }
+import ./logbook { Logbook }
 import ./planner { Planner }
+import ./roster { Roster }
 import ./scene { Scene }
 import ./session
 import ./words
@@ -19,7 +22,10 @@ view Page() {
       </div>
       <div class="panels">
         <Planner game={session.game}/>
+        <Roster game={session.game}/>
+        <Logbook game={session.game}/>
       </div>
     </main>
+    <Tooltips/>
   </div>
 }

@@ -38,3 +38,8 @@ pub fn open_story(story: Story) -> BrowserTab {
   tab.visit("/")
   tab
 }
+
+pub fn fly(edit story: Story) {
+  story.play(:take_off)
+  while story.replay().is_away() { story.play(:fly_on) }
+}

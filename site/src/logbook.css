@@ -1,0 +1,21 @@
+.flights {
+  display: grid;
+  grid-template-columns: repeat(4, minmax(0, 1fr));
+  gap: 0.25rem;
+  margin: 0;
+  padding: 0;
+}
+
+li {
+  display: grid;
+  place-content: center;
+  min-height: 3.7rem;
+  margin: 0;
+  border-radius: 0.6rem;
+  background: var(--muted);
+  line-height: 1.2;
+  text-align: center;
+}
+
+li[aria-current="true"] { box-shadow: inset 0 0 0 2px var(--primary-text); }
+b { display: flex; align-items: center; justify-content: center; gap: 0.25rem; font-size: 0.9rem; }
