@@ -6,24 +6,29 @@ import ./session
 import ./words
 
 pub view Controls() {
-  live draws_left = min(draws_before_wave - session.game.load.count(), session.game.bag.size)
-
   <section class="controls" aria-label="Loading">
     <p class="narration" role="status">{words.narration(session.game)}</p>
-    <TalonButton side={:left}/>
-    // These use aria-disabled, since a button that's really disabled would lose the focus each
-    // turn.
-    <button
-      class="primary"
-      aria-label="Draw"
-      aria-disabled={not session.game.can_draw()}
-      on.click={session.draw()}
-    >
-      <strong>"Draw"</strong>
-      if session.game.phase == :loading { <small class="draws-left">"{@draws_left} left"</small> }
-    </button>
-    <TalonButton side={:right}/>
+    if session.game.phase != :over {
+      <TalonButton side={:left}/>
+      <DrawButton/>
+      <TalonButton side={:right}/>
+    }
   </section>
+}
+
+// The buttons use aria-disabled, since one that's really disabled would lose the focus each turn.
+view DrawButton() {
+  live draws_left = min(draws_before_wave - session.game.load.count(), session.game.bag.size)
+
+  <button
+    class="primary"
+    aria-label="Draw"
+    aria-disabled={not session.game.can_draw()}
+    on.click={session.draw()}
+  >
+    <strong>"Draw"</strong>
+    if session.game.can_draw() { <small class="draws-left">"{@draws_left} left"</small> }
+  </button>
 }
 
 view TalonButton(side: Side) {

@@ -2,6 +2,8 @@
 import ./art/bird { Bird, Mood }
 import ./art/elephant { Passenger }
 import ./art/seascape { Backdrop, Foreground, Splash }
+import ./finale { Finale }
+import ./flight { Weather }
 import ./game { Game }
 import ./load { Side }
 import ./session
@@ -9,10 +11,11 @@ import ./staging { Figure, Point }
 import ./world { BagOnRock, Islands }
 
 pub view Scene(game: Game) {
-  live figures = staging.figures(game)
+  // The storm clears for the last picture.
+  live weather = if game.phase == :over { Weather.gusts } else { game.weather() }
 
   <svg
-    class="scene {game.weather().name}"
+    class="scene {@weather.name}"
     class.away={game.is_away()}
     class.gliding={game.phase == :flying}
     viewBox="-390 -20 780 660"
@@ -20,35 +23,50 @@ pub view Scene(game: Game) {
     role="img"
     aria-label="The bird carries {game.load.weight(:left)} t on the left and {game.load.weight(:right)} t on the right."
   >
-    <Backdrop weather={game.weather()}/>
-    <Islands game={game}/>
-    for figure in @figures {
-      if figure.pose is :hanging(side) {
-        <Rope from={staging.talon_point(game, side)} to={figure.at}/>
-      }
+    <Backdrop weather={@weather}/>
+    if game.phase == :over {
+      <LoadedBird game={game}/>
+      <Finale game={game}/>
+    } else {
+      <Islands game={game}/>
+      <LoadedBird game={game}/>
+      <BagOnRock game={game}/>
     }
-    <g transform="translate({staging.bird_center.x} {staging.bird_center.y})">
-      <g
-        class="tilt"
-        class.tumbling={game.phase == :tipped}
-        style.rotate="{staging.tilt_degrees(game)}deg"
-      >
-        <Bird mood={mood(game)}/>
-      </g>
-    </g>
-    for figure in @figures { <Actor figure={figure}/> }
-    <BagOnRock game={game}/>
-    <Foreground weather={game.weather()}/>
-    if game.phase is :landed(island) {
-      <text class="payout" y="420">"+{game.flight.fares_at(island)}"</text>
-    }
-    for side in Side.all {
-      <TalonTag game={game} side={side}/>
-      if game.phase is :choosing(_) {
-        <FreePlace at={staging.free_place(game, side)} side={side}/>
-      }
-    }
+    <Foreground weather={@weather}/>
+    <Markers game={game}/>
   </svg>
+}
+
+view LoadedBird(game: Game) {
+  live figures = staging.figures(game)
+
+  for figure in @figures {
+    if figure.pose is :hanging(side) {
+      <Rope from={staging.talon_point(game, side)} to={figure.at}/>
+    }
+  }
+  <g transform="translate({staging.bird_center.x} {staging.bird_center.y})">
+    <g
+      class="tilt"
+      class.tumbling={game.phase == :tipped}
+      style.rotate="{staging.tilt_degrees(game)}deg"
+    >
+      <Bird mood={mood(game)}/>
+    </g>
+  </g>
+  for figure in @figures { <Actor figure={figure}/> }
+}
+
+view Markers(game: Game) {
+  if game.phase is :landed(island) {
+    <text class="payout" y="420">"+{game.flight.fares_at(island)}"</text>
+  }
+  for side in Side.all {
+    <TalonTag game={game} side={side}/>
+    if game.phase is :choosing(_) {
+      <FreePlace at={staging.free_place(game, side)} side={side}/>
+    }
+  }
 }
 
 fn mood(game: Game) -> Mood {

@@ -14,6 +14,10 @@ pub fn todays_shuffle() -> Shuffle {
   :daily(locale.local_date(Clock.now()) else panic("the clock is out of range"))
 }
 
+pub fn fresh_shuffle() -> Shuffle { :fresh(Random.below(1 << 32)) }
+
+pub fn start_over(shuffle: Shuffle) { @saved.change(it => it.start_over(shuffle)) }
+
 pub fn play(move: Move) { @saved.change(it => it.play(move)) }
 
 pub fn draw() { play(@story.next_draw()) }

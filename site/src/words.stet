@@ -3,6 +3,7 @@ import ./flight { draws_before_wave }
 import ./game { Game }
 import ./herd { Elephant, Island }
 import ./load { Load }
+import ./story { Shuffle }
 
 pub fn describe(elephant: Elephant) -> Text {
   "{elephant.title}, {elephant.weight} t, for {elephant.destination.title}"
@@ -16,7 +17,7 @@ pub fn narration(game: Game) -> Text {
     :flying => "Flying to {game.route[0].title}…"
     :landed(island) => arrival(game, island)
     :tipped => splash(game.flight.load.count() - game.flight.delivered.size)
-    :over => "The island is under the sea."
+    :over => ending(game.bag.size)
   }
 }
 
@@ -57,4 +58,35 @@ pub fn remedy(game: Game) -> Str {
   } else {
     "Luckily, elephants can swim."
   }
+}
+
+fn ending(left_behind: Int) -> Text {
+  if left_behind == 0 { return "Every last elephant is ashore!" }
+  "The island is gone. {left_behind.with_noun("elephant sails", "elephants sail")} off in the bag, free of charge."
+}
+
+pub table rank(fares: Int) -> Str {
+  0..=299   => "Fledgling"
+  300..=599 => "Puddle Jumper"
+  600..=799 => "Island Hopper"
+  800..=949 => "Jumbo Jet"
+  else      => "Roc Star"
+}
+
+pub fn shuffle_name(shuffle: Shuffle) -> Text {
+  if shuffle is :daily(date) { "The bag for {date}" } else { "A fresh bag" }
+}
+
+// A result to send to a friend, which gives away none of the draws.
+pub fn summary(game: Game, shuffle: Shuffle) -> Text {
+  flights = game.past_flights.map(flight => {
+    safe = flight.delivered.size
+    "🐘".repeat(safe) + "💦".repeat(flight.load.count() - safe)
+  })
+
+  """
+    Two Talons of Elephants
+    {shuffle_name(shuffle)}: {coins(game.coins())} ({rank(game.coins())})
+    {flights.join("\n")}
+    """
 }

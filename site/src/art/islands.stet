@@ -55,6 +55,13 @@ pub view Destination(island: Island) {
   </g>
 }
 
+pub view Islet(island: Island) {
+  <g class="land {island.name}">
+    <path class="hill" d="M-90 64Q-92 0 -72 0H72Q92 0 90 64Z"/>
+    <text class="sign" y="32">{island.title}</text>
+  </g>
+}
+
 view Landmark(island: Island) {
   match island {
     :mango => {

@@ -1,0 +1,74 @@
+import test_tabs { css, open_tab, wait }
+import ./herd { Elephant }
+import ./playing { board, fly, loaded, open_story, text_of }
+
+with test_tabs
+
+// The flights pay 12, 30, 0 and 2, and deliver five elephants.
+fn modest_game() -> Story {
+  var story = loaded([:maximus], [:colossa])
+  fly(edit story)
+  board(edit story, [:freda], [:fergus, :lu])
+  fly(edit story)
+  board(edit story, [:colossa], [])
+  fly(edit story)
+  board(edit story, [], [:mimi])
+  fly(edit story)
+  story
+}
+
+test "the end shows the fares, who got where, and a result to copy" {
+  tab = open_story(modest_game())
+  expect text_of(tab, ".total") == "44 coins" and text_of(tab, ".results h2") == "Fledgling"
+  expect text_of(tab, ".narration")
+    == "The island is gone. 27 elephants sail off in the bag, free of charge."
+  expect tab.texts(css(".settlement text")).join(" ") == "Mango 6 2 Coral Fern 5 4 Luna 1"
+  tab.click("Copy result")
+  expect tab.copied()
+    == "Two Talons of Elephants\nA fresh bag: 44 coins (Fledgling)\n🐘💦\n🐘🐘🐘\n💦\n🐘"
+}
+
+test "the whole herd can be saved" {
+  var story = loaded([], [])
+  for family in Elephant.all.chunks(8) {
+    board(edit story, family[..2] + [family[5], family[7]], family[2..5] + [family[6]])
+    fly(edit story)
+  }
+
+  tab = open_story(story)
+  expect text_of(tab, ".narration") == "Every last elephant is ashore!"
+  expect text_of(tab, ".total") == "832 coins" and text_of(tab, ".results h2") == "Jumbo Jet"
+  expect tab.count(css(".elephant")) == 32 and tab.count(css(".bag-count")) == 0
+}
+
+test "a tie doesn't beat the record" {
+  (earlier_best, record) = each((43, "That beats your best of 43!"), (44, "Your best is 44."))
+  tab = open_story(Story { ..modest_game(), earlier_best })
+  expect text_of(tab, ".record") == record
+  tab.click("Play again")
+  expect text_of(tab, ".purse") == "0 coins" and text_of(tab, ".bag-count") == "32"
+}
+
+test "a new game can be declined, or begun in the middle of a flight" {
+  tab = open_story(loaded([:magnus], [:cleo]))
+  tab.click("New game")
+  expect tab.is_visible("This gives up the game that you're playing.")
+  tab.click("Cancel")
+  tab.click("Take off")
+  wait(2s)
+  expect text_of(tab, ".purse") == "10 coins"
+  tab.click("New game")
+  tab.click("A fresh bag")
+  wait(5s)
+  expect text_of(tab, ".purse") == "0 coins" and text_of(tab, ".bag-count") == "32"
+}
+
+test "a first visit plays today's bag" {
+  tab = open_tab("/")
+  tab.click("Draw")
+  first = text_of(tab, ".narration")
+  tab.click("New game")
+  tab.click("Today's bag")
+  tab.click("Draw")
+  expect text_of(tab, ".narration") == first
+}
