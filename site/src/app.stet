@@ -1,8 +1,11 @@
 // Two Talons of Elephants: load a giant bird, and keep her balanced through every delivery.
 import icons { Icon }
+import widgets/shortcuts
 import widgets/toasts { ToastList }
 import widgets/tooltips { Tooltips }
 import ./controls { Controls }
+import ./help { Help }
+import ./keys
 import ./logbook { Logbook }
 import ./planner { Planner }
 import ./results { NewGame, Results }
@@ -12,27 +15,15 @@ import ./session
 import ./words
 
 view Page() {
-  var is_starting_over = false
+  var listener = shortcuts.Listener()
 
-  <div class="page">
-    <header>
-      <h1>"Two Talons " <span>"of Elephants"</span></h1>
-      <p class="purse">{words.coins(session.game.coins())}</p>
-      <button
-        class="ghost icon"
-        aria-label="New game"
-        data-tip="New game"
-        on.click={@is_starting_over = true}
-      >
-        <Icon name={icons.rotate_ccw}/>
-      </button>
-    </header>
+  <div
+    class="page"
+    on.keydown={if @listener.press(event, keys.commands) is some(shortcut) { keys.run(shortcut) }}
+  >
+    <TopBar/>
     <main>
-      <div class="stage">
-        // Each flight fades in afresh, so the islands don't slide all the way back.
-        <Scene key={session.game.past_flights.size} game={session.game}/>
-        <Controls/>
-      </div>
+      <Stage/>
       <div class="panels">
         if session.game.phase == :over {
           <Results game={session.game} story={session.story}/>
@@ -43,8 +34,42 @@ view Page() {
         <Logbook game={session.game}/>
       </div>
     </main>
-    if @is_starting_over { <NewGame on.close={@is_starting_over = false}/> }
     <ToastList/>
     <Tooltips/>
   </div>
+}
+
+view Stage() {
+  // On a phone, the takeoff button may be a long way below the bird.
+  task show_flight {
+    run while session.game.is_away()
+
+    Window.scroll_into_view("stage")
+  }
+
+  <div class="stage" id="stage">
+    // Each flight fades in afresh, so the islands don't slide all the way back.
+    <Scene key={session.game.past_flights.size} game={session.game}/>
+    <Controls/>
+  </div>
+}
+
+view TopBar() {
+  var shows_help = false
+  var is_starting_over = false
+
+  <header>
+    <h1>"Two Talons " <span>"of Elephants"</span></h1>
+    <p class="purse">{words.coins(session.game.coins())}</p>
+    <Tool label="How to play" on.click={@shows_help = true}><Icon name={icons.book_open}/></Tool>
+    <Tool label="New game" on.click={@is_starting_over = true}>
+      <Icon name={icons.rotate_ccw}/>
+    </Tool>
+  </header>
+  if @shows_help { <Help on.close={@shows_help = false}/> }
+  if @is_starting_over { <NewGame on.close={@is_starting_over = false}/> }
+}
+
+view Tool(label: Str, children: view(), ...button) {
+  <button class="ghost icon" aria-label={label} data-tip={label} ...>children()</button>
 }

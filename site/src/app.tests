@@ -1,4 +1,4 @@
-import test_tabs { css, open_blank_tab, open_tab, wait }
+import test_tabs { becomes_true, css, open_blank_tab, open_tab, wait }
 import ./playing { draw, loaded, open_story, text_of }
 
 with test_tabs
@@ -79,4 +79,19 @@ test "the game can be played when nothing can be saved" {
   tab.click("Draw")
   tab.click("Left talon")
   expect text_of(tab, ".draws-left") == "9 left"
+}
+
+test "the page fits a small phone, and takeoff brings the bird back into view" {
+  tab = open_story(loaded([:mo, :marge, :cecil, :ludwig], [:fortuna, :lottie, :lola]))
+  tab.resize(340, 600)
+  expect not tab.overflows_horizontally(css("html"))
+  tab.focus("Take off")
+  expect tab.bounding_box(css(".scene")).y < -100.0
+  tab.click("Take off")
+  expect becomes_true(2s, () => tab.bounding_box(css(".scene")).y > -1.0)
+}
+
+test "random clicks never break the page" {
+  set_time_limit(120s)
+  open_tab("/").run_random_steps(80)
 }

@@ -9,19 +9,10 @@
 .leg > :global(svg) { flex: none; }
 .start { padding: 0.2rem calc(0.3rem + 1px) 0.4rem 0; }
 .unreached { opacity: 0.6; }
-.place { display: grid; flex: 1; line-height: 1.15; white-space: nowrap; }
+.place, .cargo { display: grid; flex: 1; line-height: 1.15; white-space: nowrap; }
 
 .planner :global(ul) { gap: 0.25rem; }
 .planner :global(li) { gap: 0; padding: 0.2rem 0.3rem 0.2rem 0; }
-
-.no-stops {
-  margin: 0.4rem 0 0;
-  padding: 1.6rem;
-  border: 2px dashed var(--border);
-  border-radius: var(--radius);
-  color: var(--muted-foreground);
-  text-align: center;
-}
 
 footer { display: grid; gap: 0.5rem; margin-top: auto; }
 .verdict { margin: 0; padding: 0.45rem 0.7rem; line-height: 1.3; }

@@ -5,6 +5,8 @@ import ./art/emblem { Badge }
 import ./flight { fares_on_route, full_fares }
 import ./game { Game }
 import ./gauge { Gauge }
+import ./help { QuickRules }
+import ./load { total_weight }
 import ./route { Stop, forecast }
 import ./session
 import ./words
@@ -18,31 +20,11 @@ pub view Planner(game: Game) {
       <small class="limit">"Keep the talons within " <b>"{game.limit()} t"</b></small>
     </header>
     <div>
-      <div class="leg start">
-        <b>
-          if game.is_away() { "Aboard now" } else { "At takeoff" }
-        </b>
-        <Gauge load={game.load} earlier_lean={game.load.lean()} limit={game.limit()}/>
-      </div>
-      if @stops.is_empty() {
-        <p class="no-stops">
-          if game.is_away() {
-            "Heading home."
-          } else {
-            "Each passenger's island becomes a stop here, with the balance that's left once they get off."
-          }
-        </p>
-      } else {
-        <Sortable
-          items={@stops}
-          id={stop => stop.island}
-          name={stop => stop.island.title}
-          label="Stops"
-          inert={game.is_away()}
-          on.move={session.play(:move_stop(value.id, value.to.index))}
-        >
-          view row(stop) { <StopRow stop={stop} limit={game.limit()}/> }
-        </Sortable>
+      <StartRow game={game}/>
+      if not @stops.is_empty() {
+        <Stops game={game} stops={@stops}/>
+      } else if game.is_boarding() {
+        <QuickRules/>
       }
     </div>
     <footer>
@@ -52,6 +34,33 @@ pub view Planner(game: Game) {
       <TakeOff game={game}/>
     </footer>
   </section>
+}
+
+view StartRow(game: Game) {
+  <div class="leg start">
+    <div class="cargo">
+      if game.is_away() {
+        <b>"Aboard now"</b>
+      } else {
+        <b>"At takeoff"</b>
+        <small>"{total_weight(game.load.passengers())} t × {game.load.count()} aboard"</small>
+      }
+    </div>
+    <Gauge load={game.load} earlier_lean={game.load.lean()} limit={game.limit()}/>
+  </div>
+}
+
+view Stops(game: Game, stops: [Stop]) {
+  <Sortable
+    items={stops}
+    id={stop => stop.island}
+    name={stop => stop.island.title}
+    label="Stops"
+    inert={game.is_away()}
+    on.move={session.play(:move_stop(value.id, value.to.index))}
+  >
+    view row(stop) { <StopRow stop={stop} limit={game.limit()}/> }
+  </Sortable>
 }
 
 view StopRow(stop: Stop, limit: Int) {

@@ -1,0 +1,50 @@
+// The rules, in short and in full.
+import widgets/dialog { Dialog }
+import widgets/shortcuts
+import ./flight { draws_before_wave }
+import ./keys
+
+pub view QuickRules() {
+  <ol class="quick-rules">
+    <li><b>"Draw "</b> "elephants, and hang each from a talon. Bigger loads pay more."</li>
+    <li><b>"Order the stops "</b> "so that the bird stays in the green as passengers get off."</li>
+    <li>
+      <b>"Take off "</b> "when you dare. If she tips, whoever's left swims home without paying."
+    </li>
+  </ol>
+}
+
+pub view Help(on.close) {
+  <Dialog aria-label="The rules" on.close={on.close()}>
+    <h2 tabindex="-1" autofocus>"The rules"</h2>
+    <ul class="rules">
+      <li>
+        <b>"Every elephant that you draw has to board. "</b>
+        "Stop whenever you like. After {draws_before_wave} draws a wave comes, and you must go."
+      </li>
+      <li>
+        <b>"The talons must stay close in weight, "</b>
+        "at takeoff and after every stop. The limit tightens as the weather worsens."
+      </li>
+      <li>
+        <b>"You choose the order of the stops. "</b>
+        "Drag them, or press a stop's handle and use the arrow keys. The takeoff warning means that no order works."
+      </li>
+      <li>
+        <b>"Fares are tonnes delivered × elephants at takeoff. "</b>
+        "A 5 t elephant pays 10 coins in a load of two, and 45 in a load of nine."
+      </li>
+      <li>
+        <b>"If the bird tips, "</b>
+        "everyone still aboard swims back to the bag. You keep what you've earned, but you only get four flights."
+      </li>
+    </ul>
+    <p>
+      "A tip: split each island's passengers between the talons, and that stop will hardly rock her."
+    </p>
+    <shortcuts.Sheet class="wide-only" commands={keys.commands}/>
+    <footer class="row">
+      <button class="primary" on.click={on.close()}>"Back to the bird"</button>
+    </footer>
+  </Dialog>
+}

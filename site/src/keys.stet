@@ -1,0 +1,21 @@
+// The keyboard's shortcuts.
+import widgets/shortcuts { Command }
+import ./load { Side }
+import ./session
+
+pub type Shortcut = draw | hang(Side) | take_off
+
+pub const commands = [
+  Command { id: Shortcut.draw, label: "Draw an elephant", keys: "d" },
+  Command { id: Shortcut.hang(:left), label: "Hang it on the left", keys: "left" },
+  Command { id: Shortcut.hang(:right), label: "Hang it on the right", keys: "right" },
+  Command { id: Shortcut.take_off, label: "Take off", keys: "t" },
+]
+
+pub fn run(shortcut: Shortcut) {
+  match shortcut {
+    :draw => session.draw()
+    :hang(side) => session.play(:hang(side))
+    :take_off => session.play(:take_off)
+  }
+}

@@ -1,0 +1,45 @@
+import test_tabs { css, open_tab }
+import ./playing { draw, loaded, open_story, text_of }
+
+with test_tabs
+
+test "the keys load the bird and take off, and do nothing out of turn" {
+  tab = open_tab("/")
+  for key in ["t", "left", "d", "d", "t", "left", "right", "d", "right", "d", "right"] {
+    tab.press(key)
+  }
+
+  expect tab.count(css(".hanging.left")) == 1 and tab.count(css(".hanging.right")) == 2
+  tab.press("t")
+  expect text_of(tab, ".narration").starts_with("Flying to")
+}
+
+test "the keys are off while the rules are open" {
+  tab = open_tab("/")
+  tab.click("How to play")
+  tab.press("d")
+  tab.press("escape")
+  expect tab.count(css(".drawn")) == 0
+  tab.press("d")
+  expect tab.count(css(".drawn")) == 1
+}
+
+test "a stop can be moved by the keys, without hanging the drawn elephant" {
+  var story = loaded([:magnus], [:cleo])
+  draw(edit story, :lu)
+  tab = open_story(story)
+  tab.focus("Move Mango")
+  for key in ["space", "right", "down", "space"] { tab.press(key) }
+  expect tab.texts(css(".place b")) == ["Coral", "Mango"] and tab.count(css(".drawn")) == 1
+}
+
+test "taking off in the middle of a drag flies the route that the plan shows" {
+  tab = open_story(loaded([:magnus], [:cleo]))
+  tab.point_at(css(".place b", text: "Mango"), 5.0, 5.0)
+  tab.pointer_down()
+  tab.point_at(css(".place b", text: "Coral"), 5.0, 25.0)
+  tab.press("t")
+  tab.pointer_up()
+  expect tab.texts(css(".place b")) == ["Mango", "Coral"]
+  expect text_of(tab, ".narration") == "Flying to Mango…"
+}
