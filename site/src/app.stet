@@ -12,6 +12,7 @@ import ./results { NewGame, Results }
 import ./roster { Roster }
 import ./scene { Scene }
 import ./session
+import ./sound
 import ./words
 
 view Page() {
@@ -62,6 +63,9 @@ view TopBar() {
     <h1>"Two Talons " <span>"of Elephants"</span></h1>
     <p class="purse">{words.coins(session.game.coins())}</p>
     <Tool label="How to play" on.click={@shows_help = true}><Icon name={icons.book_open}/></Tool>
+    <Tool label={if sound.is_muted { "Unmute" } else { "Mute" }} on.click={sound.toggle()}>
+      <Icon name={if sound.is_muted { icons.volume_x } else { icons.volume_2 }}/>
+    </Tool>
     <Tool label="New game" on.click={@is_starting_over = true}>
       <Icon name={icons.rotate_ccw}/>
     </Tool>

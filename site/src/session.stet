@@ -2,6 +2,7 @@
 import locale
 import storage
 import ./game { Phase }
+import ./sound
 import ./story { Move, Shuffle, Story }
 
 var first_story = Story { shuffle: todays_shuffle() }
@@ -18,7 +19,16 @@ pub fn fresh_shuffle() -> Shuffle { :fresh(Random.below(1 << 32)) }
 
 pub fn start_over(shuffle: Shuffle) { @saved.change(it => it.start_over(shuffle)) }
 
-pub fn play(move: Move) { @saved.change(it => it.play(move)) }
+pub fn play(move: Move) {
+  sound.wake()
+  record(move)
+}
+
+fn record(move: Move) {
+  earlier = @game.phase
+  @saved.change(it => it.play(move))
+  if @game.phase != earlier { sound.announce(@game.phase) }
+}
 
 pub fn draw() { play(@story.next_draw()) }
 
@@ -33,5 +43,5 @@ task fly {
   restart on @game.phase
 
   await sleep(duration(@game.phase))
-  play(:fly_on)
+  record(:fly_on)
 }
