@@ -11,11 +11,11 @@ test "the buttons only offer the moves that are allowed" {
   tab.click("Draw")
   expect tab.is_disabled("Draw") and tab.is_disabled("Take off")
   tab.click("Right talon")
-  expect tab.is_disabled("Left talon") and text_of(tab, ".draws-left") == "9 left"
+  expect tab.is_disabled("Left talon") and text_of(tab, ".draws-left") == "up to 9 more"
   tab.click("Take off")
   expect tab.is_disabled("Draw") and tab.is_disabled("Take off")
   wait(5s)
-  expect not tab.is_disabled("Draw") and text_of(tab, ".draws-left") == "10 left"
+  expect not tab.is_disabled("Draw") and text_of(tab, ".draws-left") == "up to 10 more"
 }
 
 test "each talon shows its weight, and what the drawn elephant would make it" {
@@ -78,7 +78,7 @@ test "the game can be played when nothing can be saved" {
   tab.set_storage_full(true)
   tab.click("Draw")
   tab.click("Left talon")
-  expect text_of(tab, ".draws-left") == "9 left"
+  expect text_of(tab, ".draws-left") == "up to 9 more"
 }
 
 test "the page fits a small phone, and takeoff brings the bird back into view" {

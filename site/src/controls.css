@@ -45,4 +45,5 @@ small {
   .narration { min-height: 2.6em; font-size: 1rem; }
   button { height: 3.2rem; }
   strong { font-size: 0.9rem; }
+  small { font-size: 0.8rem; }
 }

@@ -27,7 +27,7 @@ view DrawButton() {
     on.click={session.draw()}
   >
     <strong>"Draw"</strong>
-    if session.game.can_draw() { <small class="draws-left">"{@draws_left} left"</small> }
+    if session.game.can_draw() { <small class="draws-left">"up to {@draws_left} more"</small> }
   </button>
 }
 

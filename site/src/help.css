@@ -1,5 +1,6 @@
 ol, ul { display: grid; gap: 0.6rem; margin: 0; }
 li { margin: 0; }
+.rules { margin-block: 0.8rem; }
 h2 { outline: none; }
 
 .quick-rules {

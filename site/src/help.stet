@@ -9,7 +9,7 @@ pub view QuickRules() {
     <li><b>"Draw "</b> "elephants, and hang each from a talon. Bigger loads pay more."</li>
     <li><b>"Order the stops "</b> "so that the bird stays in the green as passengers get off."</li>
     <li>
-      <b>"Take off "</b> "when you dare. If she tips, whoever's left swims home without paying."
+      <b>"Take off "</b> "when you dare. If she tips, the rest swim home for free."
     </li>
   </ol>
 }
@@ -40,7 +40,7 @@ pub view Help(on.close) {
       </li>
     </ul>
     <p>
-      "A tip: split each island's passengers between the talons, and that stop will hardly rock her."
+      "Try splitting each island's passengers between the talons, so that their stop hardly rocks her."
     </p>
     <shortcuts.Sheet class="wide-only" commands={keys.commands}/>
     <footer class="row">

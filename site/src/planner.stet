@@ -2,7 +2,7 @@
 import icons { Icon }
 import extra/sortable { Sortable }
 import ./art/emblem { Badge }
-import ./flight { fares_on_route, full_fares }
+import ./flight { fares_on_route, flights_in_game, full_fares }
 import ./game { Game }
 import ./gauge { Gauge }
 import ./help { QuickRules }
@@ -16,8 +16,8 @@ pub view Planner(game: Game) {
 
   <section class="panel planner" aria-label="Flight plan">
     <header>
-      <h2>"Flight plan"</h2>
-      <small class="limit">"Keep the talons within " <b>"{game.limit()} t"</b></small>
+      <h2>"Flight {game.past_flights.size + 1} of {flights_in_game}"</h2>
+      <small class="limit">"Talons may differ by up to " <b>"{game.limit()} t"</b></small>
     </header>
     <div>
       <StartRow game={game}/>

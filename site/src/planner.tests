@@ -11,7 +11,7 @@ fn open_three_stops() -> BrowserTab { open_story(loaded([:mo, :marge, :cecil], [
 
 test "the plan shows what each stop leaves on each talon" {
   tab = open_three_stops()
-  expect text_of(tab, ".planner .limit") == "Keep the talons within 4 t"
+  expect text_of(tab, ".planner .limit") == "Talons may differ by up to 4 t"
   expect text_of(tab, ".cargo small") == "14 t × 4 aboard"
   expect tab.texts(css(".place b")) == ["Mango", "Coral", "Fern"]
   expect tab.texts(css(".place small")) == ["2 get off", "1 gets off", "missed"]

@@ -14,7 +14,7 @@ pub const island_spacing = 2000.0
 pub const sea_level = 604.0
 const talon_reach = Point { x: 185.0, y: 88.0 }
 const bag_mouth = Point { x: -6.0, y: 438.0 }
-const beach_level = 515.0
+const beach_level = 520.0
 const swimming_level = 566.0
 
 // The bird leans 6 degrees at the limit, whatever the weather, and stops at twice that.
@@ -126,7 +126,8 @@ fn swimmers(game: Game) -> List<Figure> {
 }
 
 fn lined_up(elephants: [Elephant], pose: Pose, middle: Point) -> List<Figure> {
-  spacing = min(104.0, 700.0 / F64(elephants.size))
+  width = if pose == :ashore { 470.0 } else { 700.0 }
+  spacing = min(104.0, width / F64(elephants.size))
   List.filled_by(elephants.size, i => Figure {
     elephant: elephants[i],
     pose,

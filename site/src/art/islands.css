@@ -10,8 +10,8 @@
 .sack { fill: #d5a468; }
 
 .branch, .branch-edge, .trunk, .trunk-edge { fill: none; }
-.branch { stroke: var(--island); stroke-width: 16; }
-.branch-edge { stroke-width: 21; }
+.branch { stroke: var(--island); stroke-width: 12; }
+.branch-edge { stroke-width: 17; }
 .trunk { stroke: #b9c1d4; stroke-width: 10; }
 .trunk-edge { stroke: var(--ink); stroke-width: 14; }
 .waving { animation: wave 0.9s ease-in-out infinite alternate; }

@@ -72,7 +72,7 @@ view Landmark(island: Island) {
       }
     }
     :coral => {
-      branches = "M0 10V-120M0 -30Q-44 -34 -42 -90M0 -56Q40 -56 38 -104M-38 -60Q-66 -56 -68 -74"
+      branches = "M0 10V-80l-20 -38M0 -80l20 -44M0 -20l-42 -40l-6 -34m6 34l-32 -6M0 -24l40 -36l10 -36m-10 36l30 -2"
       <path class="branch-edge" d={branches}/>
       <path class="branch" d={branches}/>
     }
