@@ -131,7 +131,14 @@ pub fn Game.fly_on(edit self) {
 
   claim (@phase == :tipped) == (old @phase == :flying and not old @load.is_balanced(@limit()))
 
-  // Everyone who gets off pays, and no coin comes or goes in any other way.
+  // She lands where the player chose, and that island's passengers go ashore.
+  claim if @phase is :landed(island) {
+    old @route == [island] + @route and @ashore == old @ashore + old @load.bound_for(island)
+  } else {
+    @ashore == old @ashore
+  }
+
+  // Everyone who gets off pays, and nothing else in a flight changes the coins.
   claim if @phase is :landed(island) {
     @coins() == old @coins() + old total_weight(@load.bound_for(island)) * @flight.load.count()
   } else {

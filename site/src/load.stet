@@ -36,10 +36,16 @@ pub fn Load.count(self) -> Int { @left.size + @right.size }
 pub fn Load.is_empty(self) -> Bool { @left.is_empty() and @right.is_empty() }
 
 pub fn Load.bound_for(self, island: Island) -> List<Elephant> {
+  claim every one: Elephant {
+    result.has(one) == ((@left.has(one) or @right.has(one)) and one.destination == island)
+  }
+
   @passengers().filter(elephant => elephant.destination == island)
 }
 
 pub fn Load.has_stop(self, island: Island) -> Bool {
+  claim result == any one in @left + @right { one.destination == island }
+
   @left.any(elephant => elephant.destination == island)
     or @right.any(elephant => elephant.destination == island)
 }
@@ -54,6 +60,11 @@ pub fn Load.hang(edit self, elephant: Elephant, side: Side) {
 
 // What's left once everyone for this island has got off.
 pub fn Load.after_stop(self, island: Island) -> Load {
+  claim every one: Elephant {
+    result.left.has(one) == (@left.has(one) and one.destination != island)
+      and result.right.has(one) == (@right.has(one) and one.destination != island)
+  }
+
   Load {
     left: @left.filter(elephant => elephant.destination != island),
     right: @right.filter(elephant => elephant.destination != island),
