@@ -126,6 +126,7 @@ view FreePlace(at: Point, side: Side) {
   <g
     class="free-place {side.name}"
     transform="translate({at.x} {at.y + 30.0})"
+    role="presentation"
     on.click={session.play(:hang(side))}
   >
     <circle r="34"/>

@@ -27,6 +27,7 @@ pub view BagOnRock(game: Game) {
       class="bag"
       class.ready={game.can_draw()}
       transform="translate(0 {staging.sea_level - 20.0})"
+      role="presentation"
       on.click={session.draw()}
     >
       if game.phase is not :choosing(_) { <Trunks count={game.bag.size}/> }
