@@ -1,4 +1,4 @@
-import test_tabs { becomes_true, css, open_blank_tab, open_tab, wait }
+import test_tabs { BrowserTab, becomes_true, css, open_blank_tab, open_tab, wait }
 import ./playing { draw, loaded, open_story, text_of }
 
 with test_tabs
@@ -94,4 +94,33 @@ test "the page fits a small phone, and takeoff brings the bird back into view" {
 test "random clicks never break the page" {
   set_time_limit(120s)
   open_tab("/").run_random_steps(80)
+}
+
+// Reads the weight from a sentence such as "Mo, 1 t, for Mango. Which talon?"
+fn drawn_weight(tab: BrowserTab) -> Int {
+  text_of(tab, ".narration").split(' ').list()[1].to_int() else panic("nobody has been drawn")
+}
+
+test "a whole game adds up each talon, and pays what the takeoff button promised" {
+  set_time_limit(180s)
+  tab = open_tab("/")
+  tab.set_reduced_motion(true)
+  var coins = 0
+  for _ in 0..4 {
+    var left = 0, right = 0
+    for _ in 0..5 {
+      tab.click("Draw")
+      is_left_lighter = left < right
+      if is_left_lighter { left += drawn_weight(tab) } else { right += drawn_weight(tab) }
+      tab.click(if is_left_lighter { "Left talon" } else { "Right talon" })
+      expect tab.texts(css(".tag")) == ["{left} t", "{right} t"]
+    }
+
+    coins += text_of(tab, "#quote").split(' ').list()[1].to_int() else panic("there's no quote")
+    tab.click("Take off")
+    wait(15s)
+    expect text_of(tab, ".purse") == "{coins} coins"
+  }
+
+  expect coins > 0 and text_of(tab, ".total") == "{coins} coins"
 }
