@@ -1,5 +1,6 @@
 import test_tabs { BrowserTab, becomes_true, css, open_blank_tab, open_tab, wait }
-import ./playing { draw, loaded, open_story, text_of }
+import ./herd { Elephant }
+import ./playing { board, draw, fly, loaded, open_story, text_of, with_islands_served }
 
 with test_tabs
 
@@ -123,4 +124,15 @@ test "a whole game adds up each talon, and pays what the takeoff button promised
   }
 
   expect coins > 0 and text_of(tab, ".total") == "{coins} coins"
+}
+
+test "the last flight can empty the bag" {
+  var story = with_islands_served(3)
+  board(edit story, Elephant.all[24..31], [])
+  tab = open_story(story)
+  expect text_of(tab, ".draws-left") == "up to 1 more"
+  tab.click("Draw")
+  tab.click("Right talon")
+  expect tab.is_disabled("Draw")
+  expect text_of(tab, ".narration") == "The bag is empty. Order your stops and take off."
 }

@@ -19,6 +19,8 @@ test "the plan shows what each stop leaves on each talon" {
   expect tab.texts(css(".bead")) == ["2", "3", "6", "0"]
   expect tab.name_of(css(".gauge.over svg")) == "6 t heavier on the right, which is too much"
   expect tab.attribute(css(".start .bead"), "style") == "translate: -20px;"
+  expect tab.attribute(css(".over .swing"), "x1") == "30"
+  expect tab.attribute(css(".over .swing"), "x2") == "60"
   expect tab.attribute(css(".start .band"), "width") == "90"
 }
 

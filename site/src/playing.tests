@@ -43,3 +43,14 @@ pub fn fly(edit story: Story) {
   story.play(:take_off)
   while story.replay().is_away() { story.play(:fly_on) }
 }
+
+// Flies this many islands' passengers, one island at a time, with 13 t on each talon.
+pub fn with_islands_served(count: Int) -> Story {
+  var story = loaded([], [])
+  for family in Elephant.all[..8 * count].chunks(8) {
+    board(edit story, family[..2] + [family[5], family[7]], family[2..5] + [family[6]])
+    fly(edit story)
+  }
+
+  story
+}

@@ -1,6 +1,5 @@
 import test_tabs { css, open_tab, wait }
-import ./herd { Elephant }
-import ./playing { board, fly, loaded, open_story, text_of }
+import ./playing { board, fly, loaded, open_story, text_of, with_islands_served }
 
 with test_tabs
 
@@ -29,13 +28,7 @@ test "the end shows the fares, who got where, and a result to copy" {
 }
 
 test "the whole herd can be saved" {
-  var story = loaded([], [])
-  for family in Elephant.all.chunks(8) {
-    board(edit story, family[..2] + [family[5], family[7]], family[2..5] + [family[6]])
-    fly(edit story)
-  }
-
-  tab = open_story(story)
+  tab = open_story(with_islands_served(4))
   expect text_of(tab, ".narration") == "Every last elephant is ashore!"
   expect text_of(tab, ".total") == "832 coins" and text_of(tab, ".results h2") == "Jumbo Jet"
   expect tab.count(css(".elephant")) == 32 and tab.count(css(".bag-count")) == 0

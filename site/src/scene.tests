@@ -49,3 +49,8 @@ test "the island under the bird is the one that she has stopped at" {
   expect sign.x < scene.x + scene.width / 2.0 < sign.x + sign.width
   expect tab.texts(css(".payout")) == ["+6"]
 }
+
+test "a lone elephant's rope hangs straight down from its own talon" {
+  tab = open_story(loaded([:mo], []))
+  expect tab.attribute(css(".rope"), "style")?.contains("rotate: 1.57") == true
+}
