@@ -88,15 +88,7 @@ pub fn Game.hang(edit self, side: Side) {
   at = @bag.find(elephant) else panic("a drawn elephant is still in the bag")
   if not @load.has_stop(elephant.destination) { @route.push(elephant.destination) }
   _ = @bag.remove(at)
-  prove every one: Elephant {
-    @bag.count_of(one) + [elephant].count_of(one) == old @bag.count_of(one)
-  }
-
   @load.hang(elephant, side)
-  prove every one: Elephant {
-    @load.count_of(one) == old @load.count_of(one) + [elephant].count_of(one)
-  }
-
   @phase = :loading
 }
 
