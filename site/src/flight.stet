@@ -19,6 +19,16 @@ pub table Weather | title: Str | limit: Int {
 // `load` is what took off, and `delivered` is the part of it that has been put ashore.
 pub data Flight { load: Load = Load {}, delivered: List<Elephant> = [] }
 
+// The islands that this flight has stopped at so far.
+pub fn Flight.visited(self) -> List<Island> {
+  var islands = List<Island>()
+  for elephant in @delivered {
+    if not islands.has(elephant.destination) { islands.push(elephant.destination) }
+  }
+
+  islands
+}
+
 // Each tonne pays a coin for every elephant that took off, so a bigger load raises every fare.
 pub fn Flight.fares(self) -> Int { total_weight(@delivered) * @load.count() }
 

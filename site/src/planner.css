@@ -8,6 +8,7 @@
 
 .leg > :global(svg) { flex: none; }
 .start { padding: 0.2rem calc(0.3rem + 1px) 0.4rem 0; }
+.receipt { justify-content: start; padding-bottom: 0.6rem; }
 .unreached { opacity: 0.6; }
 .place, .cargo { display: grid; flex: 1; line-height: 1.15; white-space: nowrap; }
 

@@ -6,6 +6,7 @@ import ./flight { fares_on_route, flights_in_game, full_fares }
 import ./game { Game }
 import ./gauge { Gauge }
 import ./help { QuickRules }
+import ./herd { Island }
 import ./load { total_weight }
 import ./route { Stop, forecast }
 import ./session
@@ -20,6 +21,9 @@ pub view Planner(game: Game) {
       <small class="limit">"Talons may differ by up to " <b>"{game.limit()} t"</b></small>
     </header>
     <div>
+      for island in game.flight.visited() {
+        <Receipt island={island} fares={game.flight.fares_at(island)}/>
+      }
       <StartRow game={game}/>
       if not @stops.is_empty() {
         <Stops game={game} stops={@stops}/>
@@ -34,6 +38,13 @@ pub view Planner(game: Game) {
       <TakeOff game={game}/>
     </footer>
   </section>
+}
+
+view Receipt(island: Island, fares: Int) {
+  <div class="leg receipt">
+    <Badge island={island}/>
+    <span>"{island.title} paid " <b>{words.coins(fares)}</b></span>
+  </div>
 }
 
 view StartRow(game: Game) {

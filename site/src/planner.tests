@@ -33,7 +33,10 @@ test "a poor order gets no warning, and dragging a stop mends it" {
   expect text_of(tab, ".verdict") == "Balanced all the way."
     and text_of(tab, "#quote") == "for 56 coins"
   tab.click("Take off")
-  wait(10s)
+  wait(8s)
+  expect tab.texts(css(".receipt"))
+    == ["Mango paid 20 coins", "Fern paid 24 coins", "Coral paid 12 coins"]
+  wait(2s)
   expect text_of(tab, ".purse") == "56 coins"
 }
 

@@ -2,7 +2,7 @@
 // resting places are worked out here, and CSS transitions move things between them.
 import math { tau }
 import ./game { Game }
-import ./herd { Elephant, Island }
+import ./herd { Elephant }
 import ./load { Side }
 
 pub data Point { x: F64, y: F64 }
@@ -64,16 +64,6 @@ pub fn free_place(game: Game, side: Side) -> Point {
   place_in_bunch(talon_point(game, side), count, count + 1)
 }
 
-// The islands that this flight has stopped at so far.
-pub fn visited(game: Game) -> List<Island> {
-  var islands = List<Island>()
-  for elephant in game.flight.delivered {
-    if not islands.has(elephant.destination) { islands.push(elephant.destination) }
-  }
-
-  islands
-}
-
 // The islands stand in a row, with home at 0. A bird that tips only gets halfway to the next one.
 pub fn distance_flown(game: Game) -> F64 {
   onward = match game.phase {
@@ -82,7 +72,7 @@ pub fn distance_flown(game: Game) -> F64 {
     else => 0.0
   }
 
-  (F64(visited(game).size) + onward) * island_spacing
+  (F64(game.flight.visited().size) + onward) * island_spacing
 }
 
 pub fn stop_distance(index: Int) -> F64 { F64(index + 1) * island_spacing }
@@ -112,7 +102,7 @@ fn hanging(game: Game, side: Side) -> List<Figure> {
 
 fn on_beaches(game: Game) -> List<Figure> {
   var all = List<Figure>()
-  for index, island in visited(game) {
+  for index, island in game.flight.visited() {
     middle = Point { x: stop_distance(index) - distance_flown(game), y: beach_level }
     all += lined_up(game.flight.load.bound_for(island), :ashore, middle)
   }

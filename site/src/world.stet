@@ -12,7 +12,7 @@ pub view Islands(game: Game) {
   <Sliding game={game}>
     <g transform="translate(0 {staging.sea_level})">
       <HomeIsland floods={game.past_flights.size}/>
-      for index, island in staging.visited(game) + game.route key island {
+      for index, island in game.flight.visited() + game.route key island {
         <g transform="translate({staging.stop_distance(index)})"><Destination island={island}/></g>
       }
     </g>
