@@ -99,7 +99,11 @@ pub fn Game.move_stop(edit self, island: Island, to: Int) {
 
 pub fn Game.take_off(edit self) {
   claim if old @can_take_off() {
-    @phase == :flying and @flight.load == @load
+    @phase == :flying
+      and @flight.load == @load
+      and @load == old @load
+      and @route == old @route
+      and @limit() == old @limit()
   } else {
     identical(self, old self)
   }
