@@ -1,5 +1,6 @@
 import test_tabs { BrowserTab, css, wait }
-import ./playing { draw, loaded, open_story, text_of }
+import ./herd { Elephant }
+import ./playing { after_flights, board, draw, loaded, open_story, text_of }
 
 with test_tabs
 
@@ -55,4 +56,58 @@ test "a hopeless load can still take off, once the wave has stopped the draws" {
   expect tab.is_disabled("Draw") and text_of(tab, "#quote") == "for 0 of 160 coins"
   tab.click("Take off")
   expect tab.count(css(".verdict")) == 0 and tab.count(css(".planner ul[inert]")) == 1
+}
+
+// On each flight, the light elephant weighs just the limit, and each heavy one a tonne more.
+// `purse` is what the earlier flights paid.
+table Edge | limit: Int | mango: Elephant | light: Elephant | heavy: Elephant | purse: Int {
+  first    | 4          | :magnus         | :connie         | :cedric         | 0
+  second   | 3          | :marge          | :cleo           | :connie         | 1
+  third    | 3          | :marge          | :cleo           | :connie         | 3
+  fourth   | 2          | :mabel          | :coco           | :cleo           | 5
+}
+
+fn open_at_edge(edge: Edge, on_right: Elephant) -> BrowserTab {
+  var story = after_flights(Int(edge))
+  board(edit story, [edge.mango], [on_right])
+  open_story(story)
+}
+
+test "on every flight, a route that leans by just the limit is called balanced, and is" {
+  edge = Edge.all[each(0..4)]
+  fares = 2 * (2 * edge.limit + 1)
+  tab = open_at_edge(edge, edge.light)
+  expect text_of(tab, ".limit b") == "{edge.limit} t"
+  expect tab.count(css(".band[width='{20 * edge.limit + 10}']")) == 3
+  expect text_of(tab, ".verdict.success") == "Balanced all the way."
+  expect tab.texts(css(".place small")) == ["1 gets off", "1 gets off"]
+  expect tab.count(css(".gauge.over")) == 0 and tab.count(css(".bird.calm")) == 1
+  expect text_of(tab, ".ready #quote") == "for {fares} coins"
+  tab.click("Take off")
+  wait(7s)
+  expect text_of(tab, ".purse") == "{edge.purse + fares} coins"
+}
+
+test "on every flight, an order that leans a tonne too far tips, but gets no warning" {
+  edge = Edge.all[each(0..4)]
+  fares = 2 * edge.limit
+  tab = open_at_edge(edge, edge.light)
+  tab.drag(css(".place b", text: "Coral"), css(".place b", text: "Mango"))
+  expect text_of(tab, ".verdict") == "A different order stays balanced. Drag the stops to find it."
+  expect tab.texts(css(".place small")) == ["1 gets off", "missed"]
+  expect text_of(tab, ".over .bead") == "{edge.limit + 1}" and tab.count(css(".bird.calm")) == 1
+  expect tab.count(css(".verdict.success, .take-off.ready")) == 0
+  expect text_of(tab, "#quote") == "for {fares} of {2 * (2 * edge.limit + 1)} coins"
+  tab.click("Take off")
+  wait(5s)
+  expect text_of(tab, ".narration") == "Splash! 1 elephant swims back to the bag."
+  expect text_of(tab, ".purse") == "{edge.purse + fares} coins"
+}
+
+test "on every flight, the warning shows if both orders lean a tonne too far" {
+  edge = Edge.all[each(0..4)]
+  tab = open_at_edge(edge, edge.heavy)
+  expect text_of(tab, ".verdict") == "{warning} Another elephant might fix it."
+  expect tab.count(css(".verdict.danger[role=alert]")) == 1
+  expect tab.count(css(".bird.worried")) == 1
 }

@@ -54,3 +54,14 @@ pub fn with_islands_served(count: Int) -> Story {
 
   story
 }
+
+// Lu, Lola and Leo fly alone, one to a flight, and pay 1, 2 and 2 coins.
+pub fn after_flights(count: Int) -> Story {
+  var story = loaded([], [])
+  for elephant in [Elephant.lu, :lola, :leo][..count] {
+    board(edit story, [elephant], [])
+    fly(edit story)
+  }
+
+  story
+}
