@@ -29,6 +29,24 @@ test "each talon shows its weight, and what the drawn elephant would make it" {
   expect tab.texts(css(".talon-button small")) == ["7 t", "9 t"]
 }
 
+test "the button, the key and the bag all draw whoever the shuffle has next" {
+  var story = loaded([], [])
+  tab = open_story(story)
+  for turn in 0..6 {
+    match turn % 3 {
+      0 => tab.click("Draw")
+      1 => tab.press("d")
+      else => tab.click(css(".bag-count"))
+    }
+
+    story.play(story.next_draw())
+    :choosing(drawn) = story.replay().phase else panic("nobody has been drawn")
+    expect text_of(tab, ".narration").starts_with("{drawn.title}, ")
+    story.play(:hang(:left))
+    tab.click("Left talon")
+  }
+}
+
 test "a flight collects fares at each stop, until the bird tips" {
   tab = open_story(loaded([:mo, :marge, :cecil], [:fortuna]))
   tab.click("Take off")

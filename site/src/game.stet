@@ -60,6 +60,8 @@ pub fn Game.is_boarding(self) -> Bool { @phase is :loading | :choosing(_) }
 pub fn Game.is_away(self) -> Bool { @phase is :flying | :landed(_) | :tipped }
 
 pub fn Game.can_draw(self) -> Bool {
+  claim result == (@phase == :loading and @bag.size > 0 and @load.left.size + @load.right.size < 10)
+
   @phase == :loading and not @bag.is_empty() and @load.count() < draws_before_wave
 }
 
@@ -74,6 +76,13 @@ pub fn Game.needs_warning(self) -> Bool {
 
 // `roll` is a random number, which picks the elephant.
 pub fn Game.draw(edit self, roll: u32) {
+  // Rolls go round the whole bag, so each elephant in it has its share of them.
+  claim if old @can_draw() {
+    identical(self, Game { ..old self, phase: :choosing(@bag[roll % @bag.size]) })
+  } else {
+    identical(self, old self)
+  }
+
   if @can_draw() { @phase = :choosing(@bag[roll % @bag.size]) }
 }
 

@@ -1,4 +1,6 @@
+import ./game { Phase }
 import ./herd { Elephant }
+import ./playing { board, fly, with_islands_served }
 
 fn first_draws(shuffle: Shuffle, between: [Move]) -> List<Elephant> {
   var story = Story { shuffle }
@@ -17,6 +19,51 @@ test "a day's bag gives the same draws, whatever else is pressed, and the next d
   draws = first_draws(daily("2027-01-08"), [])
   expect first_draws(daily("2027-01-08"), [:draw(7), :take_off, :move_stop(:fern, 0)]) == draws
   expect first_draws(daily("2027-01-09"), []) != draws
+}
+
+test "a real draw gives each elephant in the bag about as often, and no other" {
+  var story = with_islands_served(each(0, 3))
+  board(edit story, [Elephant.lu, :leo, :ludwig][..each(0, 3)], [])
+  game = story.replay()
+  var drawn = List<Phase>()
+  for seed in 0..100 * game.bag.size {
+    story.shuffle = :fresh(seed)
+    var next = copy game
+    apply(edit next, story.next_draw())
+    drawn.push(next.phase)
+  }
+
+  // A fair draw gives each 100, with a standard deviation of under 10.
+  for elephant in Elephant.all {
+    times = drawn.count(phase => phase == :choosing(elephant))
+    expect if game.bag.has(elephant) { 60 <= times <= 140 } else { times == 0 }
+  }
+}
+
+test "every draw of a game has a roll of its own" {
+  var story = Story { shuffle: daily("2027-01-08") }, rolls = Set<Move>()
+  for _ in 0..4 {
+    for _ in 0..10 {
+      rolls.add(story.next_draw())
+      story.play(story.next_draw())
+      story.play(:hang(:left))
+    }
+
+    fly(edit story)
+  }
+
+  expect rolls.size == 40
+}
+
+test "no two days in three years share a shuffle" {
+  first = Date.parse("2027-01-01") else panic("that isn't a date")
+  var rolls = Set<Move>()
+  for day in 0..1096 {
+    date = first.plus_days(day) else panic("that's too late")
+    rolls.add(Story { shuffle: :daily(date) }.next_draw())
+  }
+
+  expect rolls.size == 1096
 }
 
 test "any list of moves can be saved, read and replayed" (moves: List<Move>) {
