@@ -26,6 +26,8 @@ pub type Game {
     @bag.count_of(one) + @load.count_of(one) + @ashore.count_of(one) == 1
   }
   claim if @phase is :choosing(drawn) { @bag.has(drawn) }
+  // Only a flight that's under way has passengers on its list.
+  claim if @phase is :loading | :choosing(_) | :over { @flight == Flight {} }
   // The route has each passenger's island once, and no other stop.
   claim every island: Island {
     @route.count_of(island) == if @load.has_stop(island) { 1 } else { 0 }
@@ -55,7 +57,11 @@ pub fn Game.weather(self) -> Weather { Weather.all[min(@past_flights.size, fligh
 
 pub fn Game.limit(self) -> Int { @weather().limit }
 
-pub fn Game.is_boarding(self) -> Bool { @phase is :loading | :choosing(_) }
+pub fn Game.is_boarding(self) -> Bool {
+  claim result == (@phase is not :flying | :landed(_) | :tipped | :over)
+
+  @phase is :loading | :choosing(_)
+}
 
 pub fn Game.is_away(self) -> Bool { @phase is :flying | :landed(_) | :tipped }
 
@@ -65,7 +71,11 @@ pub fn Game.can_draw(self) -> Bool {
   @phase == :loading and not @bag.is_empty() and @load.count() < draws_before_wave
 }
 
-pub fn Game.can_take_off(self) -> Bool { @phase == :loading and not @load.is_empty() }
+pub fn Game.can_take_off(self) -> Bool {
+  claim result == (@phase == :loading and @load.left.size + @load.right.size > 0)
+
+  @phase == :loading and not @load.is_empty()
+}
 
 pub fn Game.needs_warning(self) -> Bool {
   claim result
@@ -93,6 +103,22 @@ pub fn Game.hang(edit self, side: Side) {
     identical(self, old self)
   }
 
+  // The other talon stays as it was.
+  claim if side == :left { @load.right == old @load.right } else { @load.left == old @load.left }
+
+  // So does the order that the player has set, and a new island goes last.
+  claim if old @phase is :choosing(drawn) {
+    @phase == :loading
+      and if old @route.has(drawn.destination) {
+        @route == old @route
+      } else {
+        @route == old @route + [drawn.destination]
+      }
+  }
+
+  // Nobody goes ashore, and the flights, which give the coins and the weather, don't change.
+  claim @ashore == old @ashore and @flight == old @flight and @past_flights == old @past_flights
+
   :choosing(elephant) = @phase else return
   at = @bag.find(elephant) else panic("a drawn elephant is still in the bag")
   if not @load.has_stop(elephant.destination) { @route.push(elephant.destination) }
@@ -102,8 +128,32 @@ pub fn Game.hang(edit self, side: Side) {
 }
 
 pub fn Game.move_stop(edit self, island: Island, to: Int) {
+  // The stop goes where it's put, the others keep their order, and nothing else changes.
+  claim if old (@is_boarding() and @route.has(island) and 0 <= to < @route.size) {
+    @route[to] == island
+      and other_stops(@route, island) == old other_stops(@route, island)
+      and identical(self, Game { ..old self, route: @route })
+  } else {
+    identical(self, old self)
+  }
+
   from = @route.find(island) else return
-  if @is_boarding() and 0 <= to < @route.size { @route.insert(to, @route.remove(from)) }
+  if @is_boarding() and 0 <= to < @route.size {
+    proof skips_stop(@route, from)
+    @route.insert(to, @route.remove(from))
+    proof skips_stop(@route, to)
+  }
+}
+
+spec fn other_stops(route: [Island], island: Island) -> [Island] {
+  route.filter(other => other != island)
+}
+
+proof fn skips_stop(route: [Island], at: Int) {
+  require 0 <= at < route.size
+  claim other_stops(route, route[at]) == other_stops(route[..at] + route[at + 1..], route[at])
+
+  prove route == route[..at] + [route[at]] + route[at + 1..]
 }
 
 pub fn Game.take_off(edit self) {
@@ -116,6 +166,9 @@ pub fn Game.take_off(edit self) {
   } else {
     identical(self, old self)
   }
+
+  claim @bag == old @bag and @ashore == old @ashore and @past_flights == old @past_flights
+  claim @coins() == old @coins()
 
   if not @can_take_off() { return }
   @flight.load = @load
