@@ -32,6 +32,18 @@ pub type Game {
   claim every island: Island {
     @route.count_of(island) == if @load.has_stop(island) { 1 } else { 0 }
   }
+  // The wave stops an eleventh elephant from boarding.
+  claim @load.count() <= if @phase is :choosing(_) { 9 } else { 10 }
+  // The game ends after its fourth flight, or sooner if the whole herd is ashore.
+  claim if @phase == :over {
+    @load.is_empty() and (@past_flights.size == 4 or (@past_flights.size < 4 and @bag.is_empty()))
+  } else {
+    @past_flights.size < 4
+  }
+  // The player always has somebody to draw or to fly, and the bird has somewhere to fly to.
+  claim if @phase == :loading { not (@bag.is_empty() and @load.is_empty()) }
+  claim if @phase == :flying { not @load.is_empty() }
+  claim if @phase == :tipped { @load.is_empty() }
 
 pub proof fn has_four_stops_at_most(game: Game) {
   claim game.route.size <= 4
@@ -49,13 +61,26 @@ proof fn size_by_island(route: [Island]) {
   if route.size > 0 { size_by_island(route[..route.size - 1]) }
 }
 
-pub fn Game.new() -> Game { Game { bag: Elephant.all } }
+pub fn Game.new() -> Game {
+  claim result.phase == :loading and result.past_flights.is_empty()
+  claim every one: Elephant { result.bag.has(one) }
+
+  Game { bag: Elephant.all }
+}
 
 pub fn Game.coins(self) -> Int { @past_flights.sum(past => past.fares()) + @flight.fares() }
 
 pub fn Game.weather(self) -> Weather { Weather.all[min(@past_flights.size, flights_in_game - 1)] }
 
-pub fn Game.limit(self) -> Int { @weather().limit }
+pub fn Game.limit(self) -> Int {
+  claim result == match @past_flights.size {
+    0 => 4
+    1 | 2 => 3
+    else => 2
+  }
+
+  @weather().limit
+}
 
 pub fn Game.is_boarding(self) -> Bool {
   claim result == (@phase is not :flying | :landed(_) | :tipped | :over)
@@ -188,6 +213,22 @@ pub fn Game.fly_on(edit self) {
   }
 
   claim (@phase == :tipped) == (old @phase == :flying and not old @load.is_balanced(@limit()))
+  claim (@phase is :landed(_)) == (old @phase == :flying and old @load.is_balanced(@limit()))
+  claim if not old @is_away() { identical(self, old self) }
+
+  // She goes home once nobody is aboard, and until then the weather and the fare per tonne hold.
+  claim if old (@is_away() and @load.is_empty()) {
+    @phase is :loading | :over and @past_flights == old (@past_flights + [@flight])
+  } else if old @is_away() {
+    @is_away() and @past_flights == old @past_flights and @flight.load == old @flight.load
+  }
+
+  // Nobody changes talons in the air, and the order of the stops holds.
+  claim match @phase {
+    :landed(island) => @load == old @load.after_stop(island)
+    :tipped => @bag == old (@bag + @load.left + @load.right)
+    else => @load == old @load and @route == old @route
+  }
 
   // She lands where the player chose, and that island's passengers go ashore.
   claim if @phase is :landed(island) {
@@ -211,6 +252,8 @@ pub fn Game.fly_on(edit self) {
 }
 
 fn Game.land(edit self) {
+  proved require @phase == :flying
+
   island = @route.remove(0)
   arrivals = @load.bound_for(island)
   @ashore += arrivals
@@ -221,6 +264,8 @@ fn Game.land(edit self) {
 
 // Whoever is still aboard falls in the sea, swims home and climbs back into the bag.
 fn Game.tip(edit self) {
+  proved require @phase == :flying
+
   @bag += @load.passengers()
   @load = Load {}
   @route = []
@@ -228,6 +273,8 @@ fn Game.tip(edit self) {
 }
 
 fn Game.go_home(edit self) {
+  proved require @is_away() and @load.is_empty()
+
   @past_flights.push(replace(edit @flight, Flight {}))
   is_over = @past_flights.size == flights_in_game or @bag.is_empty()
   @phase = if is_over { :over } else { :loading }

@@ -31,9 +31,17 @@ pub fn Load.is_balanced(self, limit: Int) -> Bool {
 
 pub fn Load.passengers(self) -> List<Elephant> { @left + @right }
 
-pub fn Load.count(self) -> Int { @left.size + @right.size }
+pub fn Load.count(self) -> Int {
+  claim result == (@left + @right).size
 
-pub fn Load.is_empty(self) -> Bool { @left.is_empty() and @right.is_empty() }
+  @left.size + @right.size
+}
+
+pub fn Load.is_empty(self) -> Bool {
+  claim result == (@count() == 0)
+
+  @left.is_empty() and @right.is_empty()
+}
 
 pub fn Load.bound_for(self, island: Island) -> List<Elephant> {
   claim every one: Elephant {

@@ -41,6 +41,9 @@ fn apply(edit game: Game, move: Move) {
 }
 
 pub fn Story.replay(self) -> Game {
+  // The page is drawn from this, so a panic here would blank it on every visit.
+  claim never panics
+
   var game = Game()
   for move in @moves { apply(edit game, move) }
   game
