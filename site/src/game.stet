@@ -2,7 +2,7 @@
 import ./flight { Flight, Weather, draws_before_wave, flights_in_game }
 import ./herd { Elephant, Island }
 import ./load { Load, Side, total_weight }
-import ./route { find_safe_route, is_safe_route }
+import ./route { find_safe_route, is_route_for, is_safe_route }
 
 pub type Phase =
   | loading
@@ -29,9 +29,7 @@ pub type Game {
   // Only a flight that's under way has passengers on its list.
   claim if @phase is :loading | :choosing(_) | :over { @flight == Flight {} }
   // The route has each passenger's island once, and no other stop.
-  claim every island: Island {
-    @route.count_of(island) == if @load.has_stop(island) { 1 } else { 0 }
-  }
+  claim is_route_for(@load, @route)
   // The wave stops an eleventh elephant from boarding.
   claim @load.count() <= if @phase is :choosing(_) { 9 } else { 10 }
   // The game ends after its fourth flight, or sooner if the whole herd is ashore.

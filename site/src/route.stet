@@ -10,6 +10,13 @@ pub spec fn is_safe_route(load: Load, route: [Island], limit: Int) -> Bool {
   load.has_stop(first) and is_safe_route(load.after_stop(first), route[1..], limit)
 }
 
+// The route has each passenger's island once, and no other stop.
+pub spec fn is_route_for(load: Load, route: [Island]) -> Bool {
+  every island: Island {
+    route.count_of(island) == if load.has_stop(island) { 1 } else { 0 }
+  }
+}
+
 // Tries every order of the stops, of which there are 24 at most.
 pub fn find_safe_route(load: Load, limit: Int) -> List<Island>? {
   claim if result is some(route) { is_safe_route(load, route, limit) }
@@ -32,6 +39,9 @@ pub fn find_safe_route(load: Load, limit: Int) -> List<Island>? {
 pub fn stops_reached(load: Load, route: [Island], limit: Int) -> Int {
   claim 0 <= result <= route.size
   claim if is_safe_route(load, route, limit) { result == route.size }
+  claim if result == route.size and is_route_for(load, route) and limit >= 0 {
+    is_safe_route(load, route, limit)
+  }
 
   first = route.first() else return 0
   if not load.is_balanced(limit) { return 0 }
@@ -42,6 +52,14 @@ pub data Stop { key island: Island, arriving: Load, leaving: Load, is_reached: B
 
 // What each stop of a route would do to the load, including those that come after she has tipped.
 pub fn forecast(load: Load, route: [Island], limit: Int) -> List<Stop> {
+  claim result.size == route.size
+  claim every at in 0..route.size {
+    result[at].island == route[at]
+      and result[at].arriving == (if at == 0 { load } else { result[at - 1].leaving })
+      and result[at].leaving == result[at].arriving.after_stop(route[at])
+      and result[at].is_reached == (at < stops_reached(load, route, limit))
+  }
+
   reached = stops_reached(load, route, limit)
   var stops = List<Stop>()
   for at, island in route {
