@@ -2,18 +2,19 @@
 import icons { Icon }
 import extra/sortable { Sortable }
 import ./art/emblem { Badge }
-import ./flight { fares_on_route, flights_in_game, full_fares }
+import ./flight { flights_in_game }
 import ./game { Game }
 import ./gauge { Gauge }
 import ./help { QuickRules }
 import ./herd { Island }
 import ./load { total_weight }
-import ./route { Stop, forecast }
+import ./plan { Plan, Verdict }
+import ./route { Stop }
 import ./session
 import ./words
 
 pub view Planner(game: Game) {
-  live stops = forecast(game.load, game.route, game.limit())
+  live plan = Plan(game)
 
   <section class="panel planner" aria-label="Flight plan">
     <header>
@@ -25,17 +26,15 @@ pub view Planner(game: Game) {
         <Receipt island={island} fares={game.flight.fares_at(island)}/>
       }
       <StartRow game={game}/>
-      if not @stops.is_empty() {
-        <Stops game={game} stops={@stops}/>
+      if not @plan.stops.is_empty() {
+        <Stops game={game} stops={@plan.stops}/>
       } else if game.is_boarding() {
         <QuickRules/>
       }
     </div>
     <footer>
-      if game.is_boarding() and not @stops.is_empty() {
-        <Verdict game={game} is_safe={@stops.all(stop => stop.is_reached)}/>
-      }
-      <TakeOff game={game}/>
+      if @plan.verdict is some(verdict) { <Advice game={game} verdict={verdict}/> }
+      <TakeOff game={game} fares={@plan.fares} most={@plan.most}/>
     </footer>
   </section>
 }
@@ -91,9 +90,10 @@ view StopRow(stop: Stop, limit: Int) {
   </div>
 }
 
-// A poor order isn't a reason for the warning, as long as there's a better one.
-view Verdict(game: Game, is_safe: Bool) {
-  if game.needs_warning() {
+view Advice(game: Game, verdict: Verdict) {
+  live is_safe = verdict == :balanced
+
+  if verdict == :warning {
     <p class="verdict alert danger" role="alert">
       <Icon name={icons.triangle_alert}/>
       <span>
@@ -101,9 +101,9 @@ view Verdict(game: Game, is_safe: Bool) {
       </span>
     </p>
   } else {
-    <p class="verdict alert" class.success={is_safe} class.primary={not is_safe} role="status">
-      <Icon name={if is_safe { icons.check } else { icons.arrow_up_down }}/>
-      if is_safe {
+    <p class="verdict alert" class.success={@is_safe} class.primary={not @is_safe} role="status">
+      <Icon name={if @is_safe { icons.check } else { icons.arrow_up_down }}/>
+      if @is_safe {
         "Balanced all the way."
       } else {
         "A different order stays balanced. Drag the stops to find it."
@@ -112,13 +112,10 @@ view Verdict(game: Game, is_safe: Bool) {
   }
 }
 
-view TakeOff(game: Game) {
-  live fares = fares_on_route(game.load, game.route, game.limit())
-  live most = full_fares(game.load)
-
+view TakeOff(game: Game, fares: Int, most: Int) {
   <button
     class="take-off"
-    class.ready={game.can_take_off() and @fares == @most}
+    class.ready={game.can_take_off() and fares == most}
     aria-label="Take off"
     aria-describedby="quote"
     aria-disabled={not game.can_take_off()}
@@ -127,12 +124,8 @@ view TakeOff(game: Game) {
     <Icon name={icons.feather}/>
     <strong>"Take off"</strong>
     <span id="quote">
-      if game.is_boarding() and @most > 0 {
-        if @fares == @most {
-          "for {words.coins(@most)}"
-        } else {
-          "for {@fares} of {words.coins(@most)}"
-        }
+      if game.is_boarding() and most > 0 {
+        if fares == most { "for {words.coins(most)}" } else { "for {fares} of {words.coins(most)}" }
       }
     </span>
   </button>

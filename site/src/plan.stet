@@ -1,0 +1,44 @@
+// What the flight plan tells the player. It's worked out from the game alone, so a view can't give
+// it the wrong load, route or weather.
+import ./flight { fares_on_route, full_fares }
+import ./game { Game }
+import ./herd { Island }
+import ./route { Stop, forecast, is_safe_route }
+
+pub type Verdict = balanced | poor_order | warning
+
+// `fares` is what this order of stops would pay, and `most` is what it pays to deliver everyone.
+pub data Plan { stops: List<Stop>, verdict: Verdict?, fares: Int, most: Int }
+
+pub fn Plan.new(game: Game) -> Plan {
+  claim result.stops == forecast(game.load, game.route, game.limit())
+  claim (result.verdict is not none) == (game.is_boarding() and not game.load.is_empty())
+  claim (result.verdict == :warning) == game.needs_warning()
+  claim if result.verdict is some(verdict) {
+    (verdict == :balanced) == is_safe_route(game.load, game.route, game.limit())
+  }
+
+  // The player is never sent to look for an order that isn't there.
+  claim if result.verdict == :poor_order {
+    any route: List<Island> { is_safe_route(game.load, route, game.limit()) }
+  }
+
+  stops = forecast(game.load, game.route, game.limit())
+  prove if stops.size > 0 and stops[stops.size - 1].is_reached {
+    is_safe_route(game.load, game.route, game.limit())
+  }
+
+  Plan {
+    verdict: verdict_on(game, stops),
+    stops,
+    fares: fares_on_route(game.load, game.route, game.limit()),
+    most: full_fares(game.load),
+  }
+}
+
+// A poor order isn't a reason for the warning, as long as there's a better one.
+fn verdict_on(game: Game, stops: [Stop]) -> Verdict? {
+  if not game.is_boarding() or stops.is_empty() { return none }
+  if game.needs_warning() { return :warning }
+  if stops.all(stop => stop.is_reached) { :balanced } else { :poor_order }
+}
