@@ -1,7 +1,6 @@
 // The four flights of a game, and what each one earns.
 import ./herd { Elephant, Island }
 import ./load { Load, total_weight }
-import ./route { stops_reached }
 
 pub const flights_in_game = 4
 
@@ -30,17 +29,42 @@ pub fn Flight.visited(self) -> List<Island> {
 }
 
 // Each tonne pays a coin for every elephant that took off, so a bigger load raises every fare.
-pub fn Flight.fares(self) -> Int { total_weight(@delivered) * @load.count() }
+pub inline fn Flight.fares(self) -> Int { total_weight(@delivered) * @load.count() }
+
+pub proof fn fares_are_small(flight: Flight) {
+  require flight.delivered.size <= flight.load.count() <= 10
+  claim 0 <= flight.fares() <= 600
+}
 
 pub fn Flight.fares_at(self, island: Island) -> Int {
   Flight { load: @load, delivered: @load.bound_for(island) }.fares()
 }
 
 // What a load pays if all of it arrives.
-pub fn full_fares(load: Load) -> Int { Flight { load, delivered: load.passengers() }.fares() }
+pub fn full_fares(load: Load) -> Int {
+  claim result == (load.weight(:left) + load.weight(:right)) * load.count()
+
+  Flight { load, delivered: load.passengers() }.fares()
+}
+
+// The tonnes that get off along a route, until it ends or the bird tips.
+pub spec fn tonnes_delivered(load: Load, route: [Island], limit: Int) -> Int {
+  first = route.first() else return 0
+  if not load.is_balanced(limit) { return 0 }
+  total_weight(load.bound_for(first)) + tonnes_delivered(load.after_stop(first), route[1..], limit)
+}
 
 // What a load pays on this route, where the bird may tip before the end.
 pub fn fares_on_route(load: Load, route: [Island], limit: Int) -> Int {
-  reached = route[..stops_reached(load, route, limit)]
-  Flight { load, delivered: reached.flat_map(island => load.bound_for(island)) }.fares()
+  claim result == tonnes_delivered(load, route, limit) * load.count()
+
+  Flight { load, delivered: arrivals(load, route, limit) }.fares()
+}
+
+fn arrivals(load: Load, route: [Island], limit: Int) -> List<Elephant> {
+  claim result.sum(elephant => elephant.weight) == tonnes_delivered(load, route, limit)
+
+  first = route.first() else return []
+  if not load.is_balanced(limit) { return [] }
+  load.bound_for(first) + arrivals(load.after_stop(first), route[1..], limit)
 }

@@ -1,5 +1,5 @@
 // A whole game, and its moves. A move that isn't allowed just now changes nothing.
-import ./flight { Flight, Weather, draws_before_wave, flights_in_game }
+import ./flight { Flight, Weather, draws_before_wave, fares_are_small, flights_in_game }
 import ./herd { Elephant, Island }
 import ./load { Load, Side, total_weight }
 import ./route { find_safe_route, is_route_for, is_safe_route }
@@ -32,6 +32,11 @@ pub type Game {
   claim is_route_for(@load, @route)
   // The wave stops an eleventh elephant from boarding.
   claim @load.count() <= if @phase is :choosing(_) { 9 } else { 10 }
+  // No flight delivers more elephants than took off, so the coins can't overflow.
+  claim if @phase is :flying | :landed(_) | :tipped {
+    @flight.delivered.size + @load.count() <= @flight.load.count() <= 10
+  }
+  claim every past in @past_flights { past.delivered.size <= past.load.count() <= 10 }
   // The game ends after its fourth flight, or sooner if the whole herd is ashore.
   claim if @phase == :over {
     @load.is_empty() and (@past_flights.size == 4 or (@past_flights.size < 4 and @bag.is_empty()))
@@ -66,7 +71,15 @@ pub fn Game.new() -> Game {
   Game { bag: Elephant.all }
 }
 
-pub fn Game.coins(self) -> Int { @past_flights.sum(past => past.fares()) + @flight.fares() }
+pub fn Game.coins(self) -> Int {
+  claim never panics
+  claim terminates
+
+  prove @past_flights.size <= 4 and @flight.delivered.size <= @flight.load.count() <= 10
+  prove every past in @past_flights { 0 <= past.fares() <= 600 } by { fares_are_small(past) }
+  proof fares_are_small(@flight)
+  @past_flights.sum(past => past.fares()) + @flight.fares()
+}
 
 pub fn Game.weather(self) -> Weather { Weather.all[min(@past_flights.size, flights_in_game - 1)] }
 
@@ -221,11 +234,11 @@ pub fn Game.fly_on(edit self) {
     @is_away() and @past_flights == old @past_flights and @flight.load == old @flight.load
   }
 
-  // Nobody changes talons in the air, and the order of the stops holds.
+  // Nobody changes talons in the air, the stops keep their order, and only a tip fills the bag.
   claim match @phase {
-    :landed(island) => @load == old @load.after_stop(island)
+    :landed(island) => @load == old @load.after_stop(island) and @bag == old @bag
     :tipped => @bag == old (@bag + @load.left + @load.right)
-    else => @load == old @load and @route == old @route
+    else => @load == old @load and @route == old @route and @bag == old @bag
   }
 
   // She lands where the player chose, and that island's passengers go ashore.

@@ -6,7 +6,12 @@ pub type Side = left | right
 // No total is stored, so a talon's weight can't drift from the elephants that hang there.
 pub data Load { left: List<Elephant> = [], right: List<Elephant> = [] }
 
-pub fn total_weight(elephants: [Elephant]) -> Int { elephants.sum(elephant => elephant.weight) }
+pub fn total_weight(elephants: [Elephant]) -> Int {
+  claim elephants.size <= result <= 6 * elephants.size
+  claim never panics
+
+  elephants.sum(elephant => elephant.weight)
+}
 
 pub fn Load.talon(self, side: Side) -> [Elephant] {
   if side == :left { @left } else { @right }

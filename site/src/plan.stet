@@ -1,6 +1,6 @@
 // What the flight plan tells the player. It's worked out from the game alone, so a view can't give
 // it the wrong load, route or weather.
-import ./flight { fares_on_route, full_fares }
+import ./flight { fares_on_route, full_fares, tonnes_delivered }
 import ./game { Game }
 import ./herd { Island }
 import ./route { Stop, forecast, is_safe_route }
@@ -12,6 +12,8 @@ pub data Plan { stops: List<Stop>, verdict: Verdict?, fares: Int, most: Int }
 
 pub fn Plan.new(game: Game) -> Plan {
   claim result.stops == forecast(game.load, game.route, game.limit())
+  claim result.fares == tonnes_delivered(game.load, game.route, game.limit()) * game.load.count()
+  claim result.most == full_fares(game.load)
   claim (result.verdict is not none) == (game.is_boarding() and not game.load.is_empty())
   claim (result.verdict == :warning) == game.needs_warning()
   claim if result.verdict is some(verdict) {
