@@ -1,3 +1,4 @@
+import json
 import test_tabs { BrowserTab, becomes_true, css, open_blank_tab, open_tab, wait }
 import ./herd { Elephant }
 import ./playing { board, draw, fly, loaded, open_story, text_of, with_islands_served }
@@ -82,6 +83,27 @@ test "a flight pays once, though it's reloaded and a second tab flies it too" {
   for tab in [first, second] {
     expect text_of(tab, ".purse") == "16 coins" and not tab.is_disabled("Draw")
   }
+}
+
+test "a flight goes on, though another tab flew a moment of it that this one hadn't heard of" {
+  var story = loaded([:magnus], [:cleo])
+  story.play(:take_off)
+  tab = open_story(story)
+  story.play(:fly_on)
+  tab.store(:local, "two-talons", json.encode(story), is_heard: false)
+  wait(10s)
+  expect text_of(tab, ".purse") == "16 coins" and not tab.is_disabled("Draw")
+}
+
+test "a draw follows the shuffle, though another tab made one that this one hadn't heard of" {
+  var story = loaded([], [])
+  tab = open_story(story)
+  story.play(story.next_draw())
+  story.play(:hang(:left))
+  tab.store(:local, "two-talons", json.encode(story), is_heard: false)
+  tab.click("Draw")
+  story.play(story.next_draw())
+  expect tab.stored(:local, "two-talons") == json.encode(story)
 }
 
 test "a damaged save gives a new game" {

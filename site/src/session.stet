@@ -21,16 +21,20 @@ pub fn start_over(shuffle: Shuffle) { @saved.change(it => it.start_over(shuffle)
 
 pub fn play(move: Move) {
   sound.wake()
-  record(move)
+  record(it => it.play(move))
 }
 
-fn record(move: Move) {
+pub fn draw() {
+  sound.wake()
+  record(it => it.play(it.next_draw()))
+}
+
+// `change` gets the newest save, which may have another tab's moves that @story doesn't have yet.
+fn record(change: pure fn(edit Story)) {
   earlier = @game.phase
-  @saved.change(it => it.play(move))
+  @saved.change(change)
   if @game.phase != earlier { sound.announce(@game.phase) }
 }
-
-pub fn draw() { play(@story.next_draw()) }
 
 // How long each moment of a flight stays on the screen.
 table duration(phase: Phase) -> Duration {
@@ -40,8 +44,8 @@ table duration(phase: Phase) -> Duration {
 
 task fly {
   run while @game.is_away()
-  restart on @game.phase
+  restart on @story  // With another tab flying too, a move can end in the phase that it began in.
 
   await sleep(duration(@game.phase))
-  record(:fly_on)
+  record(it => it.play(:fly_on))
 }
