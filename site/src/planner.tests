@@ -1,6 +1,10 @@
+import json
 import test_tabs { BrowserTab, css, wait }
-import ./herd { Elephant }
-import ./playing { after_flights, board, draw, loaded, open_story, text_of }
+import ./herd { Elephant, Island }
+import ./load { Side }
+import ./model { lean_of, order_is_balanced, some_order_is_balanced }
+import ./playing { after_flights, board, draw, fly, loaded, open_story, text_of }
+import ./story { Story }
 
 with test_tabs
 
@@ -110,4 +114,42 @@ test "on every flight, the warning shows if both orders lean a tonne too far" {
   expect text_of(tab, ".verdict") == "{warning} Another elephant might fix it."
   expect tab.count(css(".verdict.danger[role=alert]")) == 1
   expect tab.count(css(".bird.worried")) == 1
+}
+
+fn expected_verdict(hung: [(Elephant, Side)], order: [Island], limit: Int) -> Str {
+  if order_is_balanced(hung, order, limit) { return "Balanced all the way." }
+  if some_order_is_balanced(hung, limit) { "A different order stays balanced." } else { warning }
+}
+
+test "the plan agrees with a plain model, as each elephant of three whole games is hung" {
+  set_time_limit(180s)
+  tab = open_story(loaded([], []))
+  var seen = Set<(Int, Text)>()
+  for seed in 0..3 {
+    var story = Story { shuffle: :fresh(seed) }
+    for flight, limit in [4, 3, 3, 2] {
+      var hung = List<(Elephant, Side)>(), order = List<Island>()
+      while story.replay().can_draw() {
+        story.play(story.next_draw())
+        :choosing(drawn) = story.replay().phase else panic("nobody has been drawn")
+        side = if lean_of(hung, order) > 0 { Side.left } else { Side.right }
+        story.play(:hang(side))
+        hung.push((drawn, side))
+        if not order.has(drawn.destination) { order.push(drawn.destination) }
+
+        tab.store(:local, "two-talons", json.encode(story))
+        verdict = expected_verdict(hung, order, limit)
+        expect text_of(tab, ".verdict").starts_with(verdict)
+        expect tab.texts(css(".place b")) == order.map(island => copy island.title)
+        expect tab.texts(css(".bead"))
+          == List.filled_by(order.size + 1, done => "{lean_of(hung, order[done..]).abs()}")
+        seen.add((flight, verdict))
+      }
+
+      fly(edit story)
+    }
+  }
+
+  // These games meet all three verdicts on each of the four flights.
+  expect seen.size == 12
 }
