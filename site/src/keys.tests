@@ -1,4 +1,4 @@
-import test_tabs { css, open_tab }
+import test_tabs { css, open_tab, wait }
 import ./playing { draw, loaded, open_story, text_of }
 
 with test_tabs
@@ -12,6 +12,16 @@ test "the keys load the bird and take off, and do nothing out of turn" {
   expect tab.count(css(".hanging.left")) == 1 and tab.count(css(".hanging.right")) == 2
   tab.press("t")
   expect text_of(tab, ".narration").starts_with("Flying to")
+}
+
+test "keys that are pressed in the air don't change the flight or hold it up" {
+  tab = open_story(loaded([:magnus], [:cleo]))
+  for key in ["t", "d", "left", "t", "right", "d", "t"] {
+    tab.press(key)
+    wait(900ms)
+  }
+
+  expect text_of(tab, ".purse") == "16 coins" and text_of(tab, ".draws-left") == "up to 10 more"
 }
 
 test "the keys are off while the rules are open" {

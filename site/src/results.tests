@@ -1,4 +1,5 @@
-import test_tabs { css, open_tab, wait }
+import json
+import test_tabs { BrowserTab, css, open_blank_tab, open_tab, wait }
 import ./playing { board, fly, loaded, open_story, text_of, with_islands_served }
 
 with test_tabs
@@ -64,4 +65,35 @@ test "a first visit plays today's bag" {
   tab.click("Today's bag")
   tab.click("Draw")
   expect text_of(tab, ".narration") == first
+}
+
+fn saved_story(tab: BrowserTab) -> Story {
+  json.decode<Story>(tab.stored(:local, "two-talons") else panic("nothing has been saved"))
+}
+
+test "today's bag goes by the player's own date, even if the page was opened yesterday" {
+  // A test's clock starts at 09:00 UTC on March 1, which is 23:00 the day before in Honolulu.
+  tab = open_blank_tab()
+  tab.set_time_zone("Pacific/Honolulu")
+  tab.visit("/")
+  tab.click("Draw")
+  expect words.shuffle_name(saved_story(tab).shuffle) == "The bag for 2027-02-28"
+  wait(2h)
+  tab.click("New game")
+  tab.click("Today's bag")
+  expect words.shuffle_name(saved_story(tab).shuffle) == "The bag for 2027-03-01"
+}
+
+test "each fresh bag has a new shuffle, and the best score outlasts them" {
+  tab = open_story(modest_game())
+  var rolls = Set.of([saved_story(tab).next_draw()])
+  tab.click("Play again")
+  rolls.add(saved_story(tab).next_draw())
+  for _ in 0..2 {
+    tab.click("New game")
+    tab.click("A fresh bag")
+    rolls.add(saved_story(tab).next_draw())
+  }
+
+  expect rolls.size == 4 and saved_story(tab).earlier_best == 44
 }
