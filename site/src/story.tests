@@ -82,3 +82,25 @@ test "only a finished game that beats the record replaces it" {
   story.start_over(:fresh(2))
   expect story == Story { shuffle: :fresh(2), earlier_best: after }
 }
+
+// A save holds rolls and not elephants, so it depends on the order of the herd and of the bag.
+// These two tests' values come from the first version of the page.
+test "a day's bag is the same in every version" {
+  expect first_draws(daily("2027-01-08"), []) == [:coco, :connie, :lu, :maximus, :cleo, :leviathan]
+}
+
+const first_version_save = """
+  \{"shuffle":\{"daily":"2027-01-08"},"earlier_best":0,"moves":[
+    \{"draw":1645490793},\{"hang":"left"},\{"draw":784501822},\{"hang":"right"},
+    \{"draw":2314404922},\{"hang":"left"},\{"move_stop":["luna",0]},
+    "take_off","fly_on","fly_on","fly_on","fly_on",
+    \{"draw":876106856},\{"hang":"left"},\{"draw":3861140621},\{"hang":"right"},
+    \{"draw":2353360931},\{"hang":"left"}
+  ]}
+  """
+
+test "a game that the first version saved is still the same game" {
+  game = json.decode<Story>(first_version_save).replay()
+  expect game.ashore == [:lu, :coco, :connie] and game.coins() == 21
+  expect game.load.left == [:maximus, :leviathan] and game.load.right == [:cleo]
+}
