@@ -29,11 +29,20 @@ pub fn Flight.visited(self) -> List<Island> {
 }
 
 // Each tonne pays a coin for every elephant that took off, so a bigger load raises every fare.
-pub inline fn Flight.fares(self) -> Int { total_weight(@delivered) * @load.count() }
+pub spec fn Flight.earned(self) -> Int {
+  @delivered.sum(elephant => elephant.weight) * (@load.left.size + @load.right.size)
+}
+
+// It's inline so that a caller who knows the size of the load can prove that it doesn't overflow.
+pub inline fn Flight.fares(self) -> Int {
+  claim result == @earned()
+
+  total_weight(@delivered) * @load.count()
+}
 
 pub proof fn fares_are_small(flight: Flight) {
   require flight.delivered.size <= flight.load.count() <= 10
-  claim 0 <= flight.fares() <= 600
+  claim 0 <= flight.earned() <= 600
 }
 
 pub fn Flight.fares_at(self, island: Island) -> Int {

@@ -71,12 +71,14 @@ pub fn Game.new() -> Game {
   Game { bag: Elephant.all }
 }
 
+pub spec fn Game.earned(self) -> Int { @past_flights.sum(past => past.earned()) + @flight.earned() }
+
 pub fn Game.coins(self) -> Int {
+  claim result == @earned()
   claim never panics
-  claim terminates
 
   prove @past_flights.size <= 4 and @flight.delivered.size <= @flight.load.count() <= 10
-  prove every past in @past_flights { 0 <= past.fares() <= 600 } by { fares_are_small(past) }
+  prove every past in @past_flights { 0 <= past.earned() <= 600 } by { fares_are_small(past) }
   proof fares_are_small(@flight)
   @past_flights.sum(past => past.fares()) + @flight.fares()
 }
@@ -204,7 +206,7 @@ pub fn Game.take_off(edit self) {
   }
 
   claim @bag == old @bag and @ashore == old @ashore and @past_flights == old @past_flights
-  claim @coins() == old @coins()
+  claim @earned() == old @earned()
 
   if not @can_take_off() { return }
   @flight.load = @load
@@ -250,9 +252,9 @@ pub fn Game.fly_on(edit self) {
 
   // Everyone who gets off pays, and nothing else in a flight changes the coins.
   claim if @phase is :landed(island) {
-    @coins() == old @coins() + old total_weight(@load.bound_for(island)) * @flight.load.count()
+    @earned() == old @earned() + old total_weight(@load.bound_for(island)) * @flight.load.count()
   } else {
-    @coins() == old @coins()
+    @earned() == old @earned()
   }
 
   match @phase {

@@ -19,40 +19,46 @@ pub fn after_flight(start: Game) -> Game {
 
   var game = start
   game.take_off()
-  spec is_safe = is_safe_route(start.load, start.route, start.limit())
+  fly_home(edit game)
   prove Plan(start).verdict is not none
-  prove (Plan(start).verdict == :balanced) == is_safe
-  spec quote = tonnes_to_come(start) * start.load.count()
+  prove (Plan(start).verdict == :balanced) == is_safe(start)
+  game
+}
+
+fn fly_home(edit game: Game) {
+  proved require game.is_away()
+  claim terminates
+  claim game.phase is :loading | :over and game.past_flights.size == old game.past_flights.size + 1
+  claim game.earned() == old (game.earned() + fares_to_come(game))
+  claim (game.bag == old game.bag) == old is_safe(game)
+
+  spec start = game
   while game.is_away() {
     decreases moments_left(game)
-    invariant if game.is_away() {
-      game.flight.load == start.load and game.past_flights.size == start.past_flights.size
-    } else {
-      game.phase is :loading | :over
-        and game.load.is_empty()
-        and game.past_flights.size == start.past_flights.size + 1
-    }
-
-    invariant coins_by_the_end(game) == start.coins() + quote
+    invariant game.is_away() or (game.phase is :loading | :over and game.route.is_empty())
+    invariant game.past_flights.size == start.past_flights.size + if game.is_away() { 0 } else { 1 }
+    invariant game.earned() + fares_to_come(game) == start.earned() + fares_to_come(start)
     invariant if game.bag == start.bag {
-      is_safe_route(game.load, game.route, game.limit()) == is_safe
+      is_safe(game) == is_safe(start)
     } else {
-      not is_safe and game.load.is_empty()
+      not is_safe(start) and game.route.is_empty()
     }
 
     fly_one_moment(edit game)
   }
 
-  prove if is_safe { game.bag == start.bag }
-  prove game.route.is_empty() and is_safe_route(game.load, game.route, game.limit())
-  game
+  proof no_stops_means_nobody_aboard(game)
 }
 
 fn fly_one_moment(edit game: Game) {
-  claim coins_by_the_end(game) == old coins_by_the_end(game)
+  proved require game.is_away()
+  claim moments_left(game) < old moments_left(game)
+  claim game.earned() + fares_to_come(game) == old (game.earned() + fares_to_come(game))
 
   spec before = game
+  proof no_stops_means_nobody_aboard(game)
   game.fly_on()
+  proof no_stops_means_nobody_aboard(game)
   prove if game.phase is :landed(island) {
     before.route[0] == island and before.route[1..] == game.route and before.limit() == game.limit()
   }
@@ -66,9 +72,14 @@ fn fly_one_moment(edit game: Game) {
   prove if game.phase is not :landed(_) { tonnes_to_come(before) == tonnes_to_come(game) }
 }
 
-spec fn coins_by_the_end(game: Game) -> Int {
-  game.coins() + tonnes_to_come(game) * game.flight.load.count()
+proof fn no_stops_means_nobody_aboard(game: Game) {
+  claim game.route.is_empty() == game.load.is_empty()
+  claim if game.route.is_empty() { is_safe(game) }
 }
+
+spec fn is_safe(game: Game) -> Bool { is_safe_route(game.load, game.route, game.limit()) }
+
+spec fn fares_to_come(game: Game) -> Int { tonnes_to_come(game) * game.flight.load.count() }
 
 spec fn tonnes_to_come(game: Game) -> Int { tonnes_delivered(game.load, game.route, game.limit()) }
 
