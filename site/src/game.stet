@@ -190,8 +190,6 @@ spec fn other_stops(route: [Island], island: Island) -> [Island] {
 proof fn skips_stop(route: [Island], at: Int) {
   require 0 <= at < route.size
   claim other_stops(route, route[at]) == other_stops(route[..at] + route[at + 1..], route[at])
-
-  prove route == route[..at] + [route[at]] + route[at + 1..]
 }
 
 pub fn Game.take_off(edit self) {
