@@ -1,8 +1,8 @@
 // A whole game, and its moves. A move that isn't allowed just now changes nothing.
 import ./flight { Flight, Weather, draws_before_wave, fares_are_small, flights_in_game }
 import ./herd { Elephant, Island }
-import ./load { Load, Side, total_weight }
-import ./route { find_safe_route, is_route_for, is_safe_route }
+import ./load { Load, Side, stop_splits_load, total_weight }
+import ./route { find_safe_route, is_route_for, is_safe_route, rest_is_a_route }
 
 pub type Phase =
   | loading
@@ -264,6 +264,10 @@ pub fn Game.fly_on(edit self) {
 
 fn Game.land(edit self) {
   proved require @phase == :flying
+
+  // Without these two steps, the search is slow and may fail.
+  proof rest_is_a_route(@load, @route)
+  proof stop_splits_load(@load, @route[0])
 
   island = @route.remove(0)
   arrivals = @load.bound_for(island)

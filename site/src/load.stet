@@ -83,3 +83,23 @@ pub fn Load.after_stop(self, island: Island) -> Load {
     right: @right.filter(elephant => elephant.destination != island),
   }
 }
+
+// At a stop, each elephant either gets off or stays on.
+pub proof fn stop_splits_load(load: Load, island: Island) {
+  claim load.bound_for(island).size + load.after_stop(island).count() == load.count()
+  claim every one: Elephant {
+    load.bound_for(island).count_of(one) + load.after_stop(island).count_of(one)
+      == load.count_of(one)
+  }
+
+  stop_splits_talon(load.left, island)
+  stop_splits_talon(load.right, island)
+}
+
+proof fn stop_splits_talon(talon: [Elephant], island: Island) {
+  claim talon.size
+    == talon.filter(elephant => elephant.destination == island).size
+      + talon.filter(elephant => elephant.destination != island).size
+
+  if talon.size > 0 { stop_splits_talon(talon[..talon.size - 1], island) }
+}

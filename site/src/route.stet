@@ -17,6 +17,11 @@ pub spec fn is_route_for(load: Load, route: [Island]) -> Bool {
   }
 }
 
+pub proof fn rest_is_a_route(load: Load, route: [Island]) {
+  require is_route_for(load, route) and route.size > 0
+  claim is_route_for(load.after_stop(route[0]), route[1..])
+}
+
 // Tries every order of the stops, of which there are 24 at most.
 pub fn find_safe_route(load: Load, limit: Int) -> List<Island>? {
   claim if result is some(route) { is_safe_route(load, route, limit) }
