@@ -11,3 +11,15 @@ test "the narration counts down to the wave" {
     each((8, "Draw another"), (9, "There's time for one last"), (10, "Here comes the wave"))
   expect narration(loaded(Elephant.all[..aboard], []).replay()).starts_with(start)
 }
+
+test rank {
+  0   => "Fledgling"
+  299 => "Fledgling"
+  300 => "Puddle Jumper"
+  599 => "Puddle Jumper"
+  600 => "Island Hopper"
+  799 => "Island Hopper"
+  800 => "Jumbo Jet"
+  949 => "Jumbo Jet"
+  950 => "Roc Star"
+}
