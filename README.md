@@ -29,18 +29,31 @@ The brief left these open, so they're this page's own rules:
 
 These are proved, for every game:
 
-- **Each talon's load is the exact sum** of its elephants' whole-number weights, and a drawn elephant joins the talon that you chose.
+- **Each talon's load is the exact sum** of its elephants' whole-number weights.
 - **Every elephant is in the bag, aboard or ashore,** and in just one of them.
-- **The takeoff warning is due exactly when no order of the stops stays balanced,** while the bird is being loaded. A poor order doesn't raise it if there's a better one.
+- **The takeoff warning is due exactly when no order of the stops stays balanced** in this flight's weather, while the bird is being loaded. A poor order doesn't raise it if there's a better one, and you're only told to look for a better one if it exists.
+- **A flight goes as its plan said.** "Balanced all the way" is due exactly when nobody will swim back to the bag. Every flight ends, and pays just what was quoted.
+- You can draw exactly when she's loading, nobody is waiting to be hung, the bag isn't empty and fewer than ten are aboard. The rolls go round the whole bag, so each elephant in it has its share of them, and a draw changes nothing else.
+- A drawn elephant joins the talon that you chose. The other talon, the coins and your order of stops stay as they were, and a new island goes last.
+- A stop moves to where you put it, and the others keep their order. None can be moved in the air.
 - The route has each passenger's island once and nothing else, so it has four stops at most.
-- On a balanced route, the bird never tips and nobody goes back to the bag. She does tip whenever she flies with an unbalanced load.
-- When she lands, it's at the route's next stop, and just that island's passengers go ashore and pay. The proof about fares assumes that adding up the coins and listing the passengers don't overflow.
+- The bird tips exactly when she flies with an unbalanced load. Otherwise she lands at the route's next stop, and just that island's passengers go ashore and pay.
+- The coins are each flight's tonnes delivered times its elephants at takeoff, and can't overflow.
+- A game has four flights, with limits of 4, 3, 3 and 2 tonnes. It could only end sooner with the whole herd ashore, and until it ends there's always a move to make.
+- No list of moves, even one that was edited by hand, makes the rules panic as it's replayed.
+
+The proofs stop at the values that the page is given. Those about the plan assume that working it out doesn't panic. The one about a whole flight takes its moments one after another, and leaves out the timer that plays them.
 
 These are only tested:
 
-- All that the page shows, including that it draws the warning when it's due, the gauges, and the fare that the takeoff button quotes.
-- That a stop moves to where you put it, that the wave stops an eleventh draw, and that a game has four flights with those limits.
-- Saving, reloading, a second tab, the daily shuffle, the best score, the keys and the fit on a phone.
+- All that the page shows. The verdict, the gauges and the quote are read back at the very limit of each flight's weather. The verdict, the stops and their balance are also compared with a plain model, through three whole games.
+- That each button, key and drag makes the move that it should, and that the timer flies the bird home.
+- That the rolls are fair: over thousands of shuffles, each elephant in the bag is drawn about as often.
+- The daily shuffle, by the player's own date, and that each fresh bag is new.
+- Saving, reloading, a save from the first version, and a second tab, even one that has missed the other's moves.
+- The best score, the ranks and the fit on a phone.
+
+These are checked as the page runs: that it connects to no other site, and each index and sum that isn't proved safe.
 
 No test checks how the animations look in motion, or what the sounds are like.
 
@@ -50,7 +63,7 @@ It's all in site/src, with each file's tests and styles beside it.
 
 | Part | Files |
 |-|-|
-| The rules and their claims | herd, load, route, flight, game |
+| The rules and their claims | herd, load, route, flight, game, plan, promises (a whole flight against its plan) |
 | Other plain functions | story (a game as saved moves), staging (where things stand), words |
 | State and input | session, keys, sound |
 | Panels | app, controls, planner, gauge, roster, logbook, results, help |
