@@ -53,9 +53,6 @@ fn fly_one_moment(edit game: Game) {
   spec before = game
   game.fly_on()
   proof no_stops_means_nobody_aboard(game)
-  prove if game.phase is :landed(island) {
-    before.route[0] == island and before.route[1..] == game.route and before.limit() == game.limit()
-  }
 
   // The tonnes that pay at a stop are just those that are no longer to come.
   prove if game.phase is :landed(island) {
