@@ -1,5 +1,5 @@
 import test_tabs { css, open_tab, wait }
-import ./playing { draw, loaded, open_story, text_of }
+import ./playing { draw, loaded, open_story, stops_shown, text_of }
 
 with test_tabs
 
@@ -41,6 +41,17 @@ test "a stop can be moved by the keys, without hanging the drawn elephant" {
   tab.focus("Move Mango")
   for key in ["space", "right", "down", "space"] { tab.press(key) }
   expect tab.texts(css(".place b")) == ["Coral", "Mango"] and tab.count(css(".drawn")) == 1
+}
+
+test "taking off flies a stop where the arrow keys have put it, though it's still held" {
+  tab = open_story(loaded([:cleo], [:magnus]))
+  tab.click("Move Coral")
+  tab.press("down")
+  wait(1s)
+  expect stops_shown(tab) == ["Mango", "Coral"]
+  tab.click("Take off")
+  wait(10s)
+  expect text_of(tab, ".purse") == "16 coins"
 }
 
 test "taking off in the middle of a drag flies the route that the plan shows" {

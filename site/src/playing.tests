@@ -11,6 +11,11 @@ pub fn text_of(tab: BrowserTab, selector: Str) -> Text {
   text
 }
 
+// The stops from the top of the screen down. While one is held, that isn't the document's order.
+pub fn stops_shown(tab: BrowserTab) -> List<Text> {
+  tab.texts(css(".place b")).sorted_by(name => tab.bounding_box(css(".place b", text: name)).y)
+}
+
 pub fn draw(edit story: Story, elephant: Elephant) {
   at = story.replay().bag.find(elephant) else panic("{elephant.title} isn't in the bag")
   story.play(:draw(u32(at)))
