@@ -3,7 +3,7 @@ import test_tabs { BrowserTab, css, wait }
 import ./herd { Elephant, Island }
 import ./load { Side }
 import ./model { lean_of, order_is_balanced, some_order_is_balanced }
-import ./playing { after_flights, board, draw, fly, loaded, open_story, text_of }
+import ./playing { after_flights, board, draw, fly, loaded, open_story, stops_shown, text_of }
 import ./story { Story }
 
 with test_tabs
@@ -152,4 +152,75 @@ test "the plan agrees with a plain model, as each elephant of three whole games 
 
   // These games meet all three verdicts on each of the four flights.
   expect seen.size == 12
+}
+
+// Reads the order from where the rows are on the screen, and checks the rest of the plan against
+// it.
+fn expect_plan_fits_rows(tab: BrowserTab, hung: [(Elephant, Side)]) {
+  order = stops_shown(tab).filter_map(name => Island.from_name(name.lower_ascii()))
+  expect order.size == 4
+  expect text_of(tab, ".verdict").starts_with(expected_verdict(hung, order, 4))
+  for at, island in order {
+    expect text_of(tab, ".leg:has(.{island.name}) .bead")
+      == "{lean_of(hung, order[at + 1..]).abs()}"
+  }
+}
+
+// Takes off, and checks the flight against the order and the quote that were on the screen.
+fn expect_flight_fits_rows(tab: BrowserTab, take_off: fn()) {
+  order = stops_shown(tab)
+  quote = text_of(tab, "#quote")
+  take_off()
+  wait(500ms)
+  for at, name in order {
+    expect text_of(tab, ".narration") == "Flying to {name}…" and stops_shown(tab) == order[at..]
+    will_tip = tab.count(css(".start .over")) == 1
+    wait(3s)
+    if will_tip { break }
+  }
+
+  expect quote.starts_with("for {text_of(tab, ".purse").cut(' ').0} ")
+}
+
+type Grip = keys | mouse
+type Ending = key_while_held | click_while_held | drop | escape | tab_away
+
+test "however a stop is moved and let go, the plan and the flight follow the order on the screen" {
+  set_time_limit(180s)
+  grip = each(Grip.keys, Grip.mouse)
+  ending = Ending.all[each(0..5)]
+  hung = [(Elephant.magnus, Side.left), (:cecil, :left), (:fortuna, :right), (:lu, :right)]
+  tab = open_story(loaded([:magnus, :cecil], [:fortuna, :lu]))
+  tab.set_frame_rate(10)
+  if grip == :keys {
+    tab.press_in("Move Fern", "space")
+    tab.press("up")
+  } else {
+    tab.point_at(css(".place b", text: "Fern"), 5.0, 5.0)
+    tab.pointer_down()
+    tab.point_at(css(".place b", text: "Coral"), 5.0, 2.0)
+  }
+
+  wait(500ms)
+  expect stops_shown(tab) == ["Mango", "Fern", "Coral", "Luna"]
+  expect_plan_fits_rows(tab, hung)
+  match (ending, grip) {
+    (:drop, :keys) => tab.press("space")
+    (:drop | :click_while_held, :mouse) => tab.pointer_up()
+    (:escape, _) => tab.press("escape")
+    (:tab_away, _) => tab.press("tab")
+    else => {}
+  }
+
+  wait(500ms)
+  if ending == :escape {
+    expect stops_shown(tab) == ["Mango", "Coral", "Fern", "Luna"]
+  }
+
+  expect_plan_fits_rows(tab, hung)
+  expect_flight_fits_rows(tab, () => if ending == :click_while_held {
+    tab.click("Take off")
+  } else {
+    tab.press("t")
+  })
 }
