@@ -12,7 +12,7 @@ It's a web page of HTML and SVG, written in Stet. Stet's pages are experimental,
 ## How to play
 
 1. **Draw** an elephant (D), and hang it on the left (←) or the right (→). It weighs 1 to 6 tonnes, and wants one of four islands. It can't be put back.
-2. **Order the stops** by dragging them, or by pressing a handle and using the arrow keys. Each row shows the balance after that stop.
+2. **Order the stops** by dragging them, or by pressing a handle, using the arrow keys and pressing it again. Each row shows the balance after that stop. A stop that you're holding counts where you hold it, even at takeoff, and Escape puts it back.
 3. **Take off** (T) when you dare.
 
 The brief left these open, so they're this page's own rules:

@@ -28,7 +28,7 @@ pub view Help(on.close) {
       </li>
       <li>
         <b>"You choose the order of the stops. "</b>
-        "Drag them, or press a stop's handle and use the arrow keys. The takeoff warning means that no order works."
+        "Drag them, or press a stop's handle, use the arrow keys and press it again. The takeoff warning means that no order works."
       </li>
       <li>
         <b>"Fares are tonnes delivered × elephants at takeoff. "</b>

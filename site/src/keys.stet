@@ -16,6 +16,6 @@ pub fn run(shortcut: Shortcut) {
   match shortcut {
     :draw => session.draw()
     :hang(side) => session.play(:hang(side))
-    :take_off => session.play(:take_off)
+    :take_off => session.take_off()
   }
 }

@@ -61,6 +61,6 @@ test "taking off in the middle of a drag flies the route that the plan shows" {
   tab.point_at(css(".place b", text: "Coral"), 5.0, 25.0)
   tab.press("t")
   tab.pointer_up()
-  expect tab.texts(css(".place b")) == ["Mango", "Coral"]
-  expect text_of(tab, ".narration") == "Flying to Mango…"
+  expect stops_shown(tab) == ["Coral", "Mango"]
+  expect text_of(tab, ".narration") == "Flying to Coral…"
 }

@@ -1,6 +1,6 @@
 // The flight plan: the stops to put in order, what each would do to the balance, and takeoff.
 import icons { Icon }
-import extra/sortable { Sortable }
+import extra/sortable
 import ./art/emblem { Badge }
 import ./flight { flights_in_game }
 import ./game { Game }
@@ -11,6 +11,7 @@ import ./load { total_weight }
 import ./plan { Plan, Verdict }
 import ./route { Stop }
 import ./session
+import ./story { Move }
 import ./words
 
 pub view Planner(game: Game) {
@@ -27,7 +28,8 @@ pub view Planner(game: Game) {
       }
       <StartRow game={game}/>
       if not @plan.stops.is_empty() {
-        <Stops game={game} stops={@plan.stops}/>
+        // The key makes the list let go of a held stop at takeoff.
+        <Stops key={game.is_away()} game={game} stops={@plan.stops}/>
       } else if game.is_boarding() {
         <QuickRules/>
       }
@@ -61,17 +63,29 @@ view StartRow(game: Game) {
 }
 
 view Stops(game: Game, stops: [Stop]) {
-  <Sortable
-    items={stops}
-    id={stop => stop.island}
-    name={stop => stop.island.title}
-    label="Stops"
-    inert={game.is_away()}
-    on.move={session.play(:move_stop(value.id, value.to.index))}
-  >
-    view row(stop) { <StopRow stop={stop} limit={game.limit()}/> }
-  </Sortable>
+  live list = sortable.board(
+    [session.saved_route],
+    island => island,
+    island => island.title,
+    on.move: session.play(stop_move(value)),
+  )
+
+  task show_held_stop {
+    restart on @list.planned
+
+    session.hold_stop(@list.planned.map(stop_move))
+  }
+
+  <sortable.Column board={@list} index={0} label="Stops" inert={game.is_away()}>
+    view row(island) {
+      if stops.first_where(stop => stop.island == island) is some(stop) {
+        <StopRow stop={stop} limit={game.limit()}/>
+      }
+    }
+  </sortable.Column>
 }
+
+fn stop_move(move: sortable.Move<Island>) -> Move { :move_stop(move.id, move.to.index) }
 
 view StopRow(stop: Stop, limit: Int) {
   <div class="leg" class.unreached={not stop.is_reached}>
@@ -112,6 +126,7 @@ view Advice(game: Game, verdict: Verdict) {
   }
 }
 
+// It starts work as it's pressed, since the list has put a held stop back by the time of the click.
 view TakeOff(game: Game, fares: Int, most: Int) {
   <button
     class="take-off"
@@ -119,7 +134,8 @@ view TakeOff(game: Game, fares: Int, most: Int) {
     aria-label="Take off"
     aria-describedby="quote"
     aria-disabled={not game.can_take_off()}
-    on.click={session.play(:take_off)}
+    on.pointerdown={session.prepare_takeoff()}
+    on.click={session.take_off()}
   >
     <Icon name={icons.feather}/>
     <strong>"Take off"</strong>

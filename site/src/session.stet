@@ -8,8 +8,14 @@ import ./story { Move, Shuffle, Story }
 var first_story = Story { shuffle: todays_shuffle() }
 live saved = storage.slot("two-talons", @first_story)
 
+// The move that a stop in the player's hand would make, if it were put down where it is now.
+var held_stop: Move? = none
+
 pub live story = @saved.value
-pub live game = @story.replay()
+pub live saved_route = @story.replay().route
+
+// This is the game as it's shown, so a held stop counts as being in its new place.
+pub live game = @story.with_move(@held_stop).replay()
 
 pub fn todays_shuffle() -> Shuffle {
   :daily(locale.local_date(Clock.now()) else panic("the clock is out of range"))
@@ -22,6 +28,18 @@ pub fn start_over(shuffle: Shuffle) { @saved.change(it => it.start_over(shuffle)
 pub fn play(move: Move) {
   sound.wake()
   record(it => it.play(move))
+}
+
+pub fn hold_stop(move: Move?) { @held_stop = move }
+
+// She flies the order that's on the screen, so a held stop is put down first.
+pub fn prepare_takeoff() {
+  if @game.can_take_off() and @held_stop is some(move) { play(move) }
+}
+
+pub fn take_off() {
+  prepare_takeoff()
+  play(:take_off)
 }
 
 pub fn draw() {

@@ -56,6 +56,10 @@ pub fn Story.play(edit self, move: Move) {
   if game != @replay() { @moves.push(move) }
 }
 
+pub fn Story.with_move(self, pending: Move?) -> Story {
+  if pending is some(move) { Story { ..self, moves: @moves + [move] } } else { self }
+}
+
 pub fn Story.next_draw(self) -> Move {
   var rolls = random.stream(@shuffle.seed(), @moves.count(move => move is :draw(_)))
   :draw(u32.wrap(rolls.next()))
