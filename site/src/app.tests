@@ -102,6 +102,8 @@ test "a draw follows the shuffle, though another tab made one that this one hadn
   story.play(:hang(:left))
   tab.store(:local, "two-talons", json.encode(story), is_heard: false)
   tab.click("Draw")
+  expect tab.stored(:local, "two-talons") == json.encode(story)
+  tab.click("Draw")
   story.play(story.next_draw())
   expect tab.stored(:local, "two-talons") == json.encode(story)
 }

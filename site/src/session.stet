@@ -3,7 +3,7 @@ import locale
 import storage
 import ./game { Phase }
 import ./sound
-import ./story { Move, Shuffle, Story }
+import ./story { Move, Request, Shuffle, Story }
 
 var first_story = Story { shuffle: todays_shuffle() }
 live saved = storage.slot("two-talons", @first_story)
@@ -23,11 +23,11 @@ pub fn todays_shuffle() -> Shuffle {
 
 pub fn fresh_shuffle() -> Shuffle { :fresh(Random.below(1 << 32)) }
 
-pub fn start_over(shuffle: Shuffle) { @saved.change(it => it.start_over(shuffle)) }
+pub fn start_over(shuffle: Shuffle) { _ = save(:start_over(shuffle)) }
 
 pub fn play(move: Move) {
   sound.wake()
-  record(it => it.play(move))
+  _ = save(:play(move))
 }
 
 pub fn hold_stop(move: Move?) { @held_stop = move }
@@ -42,16 +42,15 @@ pub fn take_off() {
   play(:take_off)
 }
 
-pub fn draw() {
-  sound.wake()
-  record(it => it.play(it.next_draw()))
-}
+pub fn draw() { play(@story.next_draw()) }
 
-// `change` gets the newest save, which may have another tab's moves that @story doesn't have yet.
-fn record(change: pure fn(edit Story)) {
+// Every change to the game comes through here. Returns false if another tab had changed it first.
+fn save(request: Request) -> Bool {
+  seen = @story
   earlier = @game.phase
-  @saved.change(change)
-  if @game.phase != earlier { sound.announce(@game.phase) }
+  was_current = @saved.change(it => it.answer(request, seen))
+  if was_current and request is :play(_) and @game.phase != earlier { sound.announce(@game.phase) }
+  was_current
 }
 
 // How long each moment of a flight stays on the screen.
@@ -65,5 +64,5 @@ task fly {
   restart on @story  // With another tab flying too, a move can end in the phase that it began in.
 
   await sleep(duration(@game.phase))
-  record(it => it.play(:fly_on))
+  _ = save(:play(:fly_on))
 }

@@ -1,6 +1,6 @@
 import json
-import test_tabs { BrowserTab, wait }
-import ./playing { board, loaded, open_story, text_of, with_islands_served }
+import test_tabs { BrowserTab, css, wait }
+import ./playing { loaded, open_story, text_of, with_islands_served }
 
 with test_tabs
 
@@ -24,4 +24,54 @@ test "Play again, in a tab that's behind, doesn't erase a game that's under way"
   save_unheard(tab, with_islands_served(3))
   tab.click("Play again")
   expect text_of(tab, ".purse") == "624 coins"
+}
+
+type Control =
+  | draw
+  | hang
+  | drag
+  | take_off
+  | hold_and_click
+  | hold_and_key
+  | timer
+  | play_again
+  | new_game
+
+fn story_for(control: Control) -> Story {
+  if control == :play_again { return with_islands_served(4) }
+  var shown = loaded([:magnus], [:cleo])
+  if control == :hang { playing.draw(edit shown, :lu) }
+  if control == :timer { shown.play(:take_off) }
+  shown
+}
+
+fn operate(tab: BrowserTab, control: Control) {
+  match control {
+    :draw => tab.click("Draw")
+    :hang => tab.press("left")
+    :drag => tab.drag(css(".place b", text: "Coral"), css(".place b", text: "Mango"))
+    :take_off => tab.click("Take off")
+    :hold_and_click | :hold_and_key => {
+      tab.press("escape")
+      tab.press_in("Move Mango", "space")
+      tab.press("down")
+      if control == :hold_and_click { tab.click("Take off") } else { tab.press("t") }
+    }
+    :timer => wait(1.6s)
+    :play_again => tab.click("Play again")
+    :new_game => for label in ["New game", "Today's bag"] { tab.click(label) }
+  }
+}
+
+test "whatever is done in a tab that's behind only brings it up to date, and then works" {
+  set_time_limit(120s)
+  control = Control.all[each(0..Control.all.size)]
+  tab = open_story(story_for(control))
+  newer = Story { ..story_for(control), shuffle: :fresh(2) }
+  save_unheard(tab, newer)
+  operate(tab, control)
+  expect tab.stored(:local, "two-talons") == json.encode(newer)
+  expect tab.has_text(css("body"), "another tab") == (control != :timer)
+  operate(tab, control)
+  expect tab.stored(:local, "two-talons") != json.encode(newer)
 }

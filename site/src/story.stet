@@ -72,3 +72,20 @@ pub fn Story.start_over(edit self, shuffle: Shuffle) {
   @shuffle = shuffle
   @moves = []
 }
+
+pub type Request = play(Move) | start_over(Shuffle)
+
+// `seen` is what the page was showing, and another tab may have moved the story on since then.
+// Returns whether the request was taken up.
+pub fn Story.answer(edit self, request: Request, seen: Story) -> Bool {
+  // Nothing is done to a game that the player hasn't seen.
+  claim if old self != seen { identical(self, old self) }
+  claim result == (old self == seen)
+
+  match request {
+    :play(move) => @play(move)
+    :start_over(shuffle) => @start_over(shuffle)
+  }
+
+  true
+}
