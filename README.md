@@ -23,7 +23,7 @@ The brief left these open, so they're this page's own rules:
 - You may take off despite the warning. If the bird tips, those still aboard swim back to the bag, and you keep the fares so far. The order can't be changed in the air.
 - A drawn elephant sits in the bag's mouth, and counts as in the bag until it's hung.
 - "Today's bag" has the same shuffle for everyone, by their own date. Nothing stops you from playing it twice.
-- The browser keeps your game and your best finished score, and its tabs share them.
+- The browser keeps your game and your best finished score, and its tabs share them. If a tab has missed another's moves, your next move there only brings it up to date, and it says so.
 
 ## The rules that it keeps
 

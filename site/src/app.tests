@@ -124,6 +124,14 @@ test "the game can be played when nothing can be saved" {
   expect text_of(tab, ".draws-left") == "up to 9 more"
 }
 
+test "a saved game can be flown on when the storage fills up" {
+  tab = open_story(loaded([:magnus], [:cleo]))
+  tab.set_storage_full(true)
+  tab.click("Take off")
+  wait(7s)
+  expect text_of(tab, ".purse") == "16 coins" and not tab.is_disabled("Draw")
+}
+
 test "the page fits a small phone, and takeoff brings the bird back into view" {
   tab = open_story(loaded([:mo, :marge, :cecil, :ludwig], [:fortuna, :lottie, :lola]))
   tab.resize(340, 600)

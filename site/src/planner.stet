@@ -128,14 +128,16 @@ view Advice(game: Game, verdict: Verdict) {
 
 // It starts work as it's pressed, since the list has put a held stop back by the time of the click.
 view TakeOff(game: Game, fares: Int, most: Int) {
+  var is_press_refused = false
+
   <button
     class="take-off"
     class.ready={game.can_take_off() and fares == most}
     aria-label="Take off"
     aria-describedby="quote"
     aria-disabled={not game.can_take_off()}
-    on.pointerdown={session.prepare_takeoff()}
-    on.click={session.take_off()}
+    on.pointerdown={@is_press_refused = not session.prepare_takeoff()}
+    on.click={if not replace(edit @is_press_refused, false) { session.take_off() }}
   >
     <Icon name={icons.feather}/>
     <strong>"Take off"</strong>

@@ -1,6 +1,7 @@
 // The game that's being played, which the browser keeps between visits.
 import locale
 import storage
+import widgets/toasts
 import ./game { Phase }
 import ./sound
 import ./story { Move, Request, Shuffle, Story }
@@ -23,26 +24,31 @@ pub fn todays_shuffle() -> Shuffle {
 
 pub fn fresh_shuffle() -> Shuffle { :fresh(Random.below(1 << 32)) }
 
-pub fn start_over(shuffle: Shuffle) { _ = save(:start_over(shuffle)) }
+pub fn start_over(shuffle: Shuffle) { _ = ask(:start_over(shuffle)) }
 
-pub fn play(move: Move) {
-  sound.wake()
-  _ = save(:play(move))
-}
+pub fn play(move: Move) { _ = ask(:play(move)) }
+
+pub fn draw() { play(@story.next_draw()) }
 
 pub fn hold_stop(move: Move?) { @held_stop = move }
 
-// She flies the order that's on the screen, so a held stop is put down first.
-pub fn prepare_takeoff() {
-  if @game.can_take_off() and @held_stop is some(move) { play(move) }
+// She flies the order that's on the screen, so a held stop is put down first. Returns false if
+// another tab has changed the game, and then she mustn't go.
+pub fn prepare_takeoff() -> Bool {
+  if @game.can_take_off() and @held_stop is some(move) { ask(:play(move)) } else { true }
 }
 
 pub fn take_off() {
-  prepare_takeoff()
-  play(:take_off)
+  if prepare_takeoff() { play(:take_off) }
 }
 
-pub fn draw() { play(@story.next_draw()) }
+// Saves a request of the player's, or tells them why it came to nothing.
+fn ask(request: Request) -> Bool {
+  sound.wake()
+  if save(request) { return true }
+  toasts.show("This game had moved on in another tab. Have a look, and try again.")
+  false
+}
 
 // Every change to the game comes through here. Returns false if another tab had changed it first.
 fn save(request: Request) -> Bool {

@@ -75,3 +75,13 @@ test "whatever is done in a tab that's behind only brings it up to date, and the
   operate(tab, control)
   expect tab.stored(:local, "two-talons") != json.encode(newer)
 }
+
+test "a tab that's behind can still be played, if the save was erased or damaged" {
+  // An erased game starts afresh, and a damaged one goes on from what this tab has.
+  (text, draws_left) = each((none, 9), (some("[oops"), 7))
+  tab = open_story(loaded([:magnus], [:cleo]))
+  tab.store(:local, "two-talons", text, is_heard: false)
+  tab.set_storage_full(each(false, true))
+  for label in ["Draw", "Draw", "Left talon"] { tab.click(label) }
+  expect text_of(tab, ".draws-left") == "up to {draws_left} more"
+}

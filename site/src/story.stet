@@ -82,6 +82,7 @@ pub fn Story.answer(edit self, request: Request, seen: Story) -> Bool {
   claim if old self != seen { identical(self, old self) }
   claim result == (old self == seen)
 
+  if self != seen { return false }
   match request {
     :play(move) => @play(move)
     :start_over(shuffle) => @start_over(shuffle)
