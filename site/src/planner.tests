@@ -54,6 +54,14 @@ test "the warning shows when no order works, and goes when another elephant make
   expect text_of(tab, ".verdict") == "A different order stays balanced. Drag the stops to find it."
 }
 
+test "the warning doesn't hold out hope of a last draw that can't fix it" {
+  tab = open_story(
+    loaded([:ludwig, :fergus, :fortuna, :mimi], [:lu, :loretta, :lottie, :maximus, :magnus])
+  )
+  expect not tab.is_disabled("Draw")
+  expect text_of(tab, ".verdict") == "{warning} The next elephant won't be enough to fix it."
+}
+
 test "a hopeless load can still take off, once the wave has stopped the draws" {
   tab = open_story(loaded([:mo, :mimi, :milo, :cub, :coco, :chip, :fig, :fifi, :finn, :lu], []))
   expect text_of(tab, ".verdict") == "{warning} Luckily, elephants can swim."
