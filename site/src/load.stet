@@ -71,6 +71,12 @@ pub fn Load.hang(edit self, elephant: Elephant, side: Side) {
   if side == :left { @left.push(elephant) } else { @right.push(elephant) }
 }
 
+pub fn Load.with_hung(self, elephant: Elephant, side: Side) -> Load {
+  var heavier = self
+  heavier.hang(elephant, side)
+  heavier
+}
+
 // What's left once everyone for this island has got off.
 pub fn Load.after_stop(self, island: Island) -> Load {
   claim every one: Elephant {

@@ -2,7 +2,8 @@
 // it the wrong load, route or weather.
 import ./flight { fares_on_route, full_fares, tonnes_delivered }
 import ./game { Game }
-import ./herd { Island }
+import ./herd { Elephant, Island }
+import ./load { Side }
 import ./route { Stop, forecast, is_safe_route }
 
 pub type Verdict = balanced | poor_order | warning
@@ -43,4 +44,23 @@ fn verdict_on(game: Game, stops: [Stop]) -> Verdict? {
   if not game.is_boarding() or stops.is_empty() { return none }
   if game.needs_warning() { return :warning }
   if stops.all(stop => stop.is_reached) { :balanced } else { :poor_order }
+}
+
+// Whether the next elephant to board could leave the load with a balanced order.
+pub fn next_elephant_might_fix(game: Game) -> Bool {
+  claim result == any one: Elephant {
+    may_board_next(game, one) and (would_fix(game, one, :left) or would_fix(game, one, :right))
+  }
+
+  game.can_draw() or game.phase is :choosing(_)
+}
+
+spec fn may_board_next(game: Game, elephant: Elephant) -> Bool {
+  game.phase == :choosing(elephant) or (game.can_draw() and game.bag.has(elephant))
+}
+
+spec fn would_fix(game: Game, elephant: Elephant, side: Side) -> Bool {
+  any route: List<Island> {
+    is_safe_route(game.load.with_hung(elephant, side), route, game.limit())
+  }
 }

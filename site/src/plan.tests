@@ -1,4 +1,5 @@
 import ./playing { after_flights, board, loaded }
+import ./words
 
 test "the same load gets a worse verdict as the weather worsens" {
   (flights, verdict, fares) =
@@ -15,4 +16,35 @@ test "there's no verdict on an empty bird, or once she's in the air" {
   expect Plan(story.replay()).verdict == :warning
   story.play(:take_off)
   expect Plan(story.replay()).verdict is none
+}
+
+// Makes every draw that there is, and hangs it on each talon.
+fn some_draw_lifts_warning(game: Game) -> Bool {
+  for roll in 0..game.bag.size {
+    for side in Side.all {
+      var next = copy game
+      next.draw(u32(roll))
+      next.hang(side)
+      if not next.needs_warning() { return true }
+    }
+  }
+
+  false
+}
+
+fn expect_honest_remedy(game: Game) {
+  if not game.needs_warning() { return }
+  expect (words.remedy(game) == "Another elephant might fix it.") == some_draw_lifts_warning(game)
+}
+
+test "the warning holds out hope just when the next elephant could lift it" (
+  draws: List<(u32, Side)>,
+) {
+  var game = after_flights(each(0, 1, 3)).replay()
+  for (roll, side) in draws {
+    game.draw(roll)
+    expect_honest_remedy(game)
+    game.hang(side)
+    expect_honest_remedy(game)
+  }
 }

@@ -3,6 +3,7 @@ import ./flight { draws_before_wave }
 import ./game { Game }
 import ./herd { Elephant, Island }
 import ./load { Load }
+import ./plan { next_elephant_might_fix }
 import ./story { Shuffle }
 
 pub fn describe(elephant: Elephant) -> Text {
@@ -52,7 +53,7 @@ pub fn balance(load: Load, limit: Int) -> Text {
 
 // What can still be done about the takeoff warning.
 pub fn remedy(game: Game) -> Str {
-  if game.can_draw() or game.phase is :choosing(_) { return "Another elephant might fix it." }
+  if next_elephant_might_fix(game) { return "Another elephant might fix it." }
   if game.load.is_balanced(game.limit()) {
     "Deliver as many as you can."
   } else {
