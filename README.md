@@ -32,6 +32,7 @@ These are proved, for every game:
 - **Each talon's load is the exact sum** of its elephants' whole-number weights.
 - **Every elephant is in the bag, aboard or ashore,** and in just one of them.
 - **The takeoff warning is due exactly when no order of the stops stays balanced** in this flight's weather, while the bird is being loaded. A poor order doesn't raise it if there's a better one, and you're only told to look for a better one if it exists.
+- The warning is due to hold out hope exactly when the next elephant could give the load a balanced order.
 - **A flight goes as its plan said.** "Balanced all the way" is due exactly when nobody will swim back to the bag. Every flight ends, and pays just what was quoted.
 - You can draw exactly when she's loading, nobody is waiting to be hung, the bag isn't empty and fewer than ten are aboard. The rolls go round the whole bag, so each elephant in it has its share of them, and a draw changes nothing else.
 - A drawn elephant joins the talon that you chose. The other talon, the coins and your order of stops stay as they were, and a new island goes last.

@@ -4,7 +4,7 @@ import ./flight { fares_on_route, full_fares, tonnes_delivered }
 import ./game { Game }
 import ./herd { Elephant, Island }
 import ./load { Side }
-import ./route { Stop, forecast, is_safe_route }
+import ./route { Stop, find_safe_route, forecast, is_safe_route }
 
 pub type Verdict = balanced | poor_order | warning
 
@@ -52,7 +52,15 @@ pub fn next_elephant_might_fix(game: Game) -> Bool {
     may_board_next(game, one) and (would_fix(game, one, :left) or would_fix(game, one, :right))
   }
 
-  game.can_draw() or game.phase is :choosing(_)
+  if game.phase is :choosing(drawn) { return could_fix(game, drawn) }
+  game.can_draw() and game.bag.any(elephant => could_fix(game, elephant))
+}
+
+fn could_fix(game: Game, elephant: Elephant) -> Bool {
+  claim result == (would_fix(game, elephant, :left) or would_fix(game, elephant, :right))
+
+  find_safe_route(game.load.with_hung(elephant, :left), game.limit()) is not none
+    or find_safe_route(game.load.with_hung(elephant, :right), game.limit()) is not none
 }
 
 spec fn may_board_next(game: Game, elephant: Elephant) -> Bool {

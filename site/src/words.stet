@@ -54,6 +54,10 @@ pub fn balance(load: Load, limit: Int) -> Text {
 // What can still be done about the takeoff warning.
 pub fn remedy(game: Game) -> Str {
   if next_elephant_might_fix(game) { return "Another elephant might fix it." }
+  if game.can_draw() or game.phase is :choosing(_) {
+    return "The next elephant won't be enough to fix it."
+  }
+
   if game.load.is_balanced(game.limit()) {
     "Deliver as many as you can."
   } else {
