@@ -1,5 +1,5 @@
-import test_tabs { css, open_tab, wait }
-import ./playing { draw, loaded, open_story, stops_shown, text_of }
+import test_tabs { css, open_tab, role, wait }
+import ./playing { draw, loaded, open_story, stops_shown, text_of, with_islands_served }
 
 with test_tabs
 
@@ -63,4 +63,19 @@ test "taking off in the middle of a drag flies the route that the plan shows" {
   tab.pointer_up()
   expect stops_shown(tab) == ["Coral", "Mango"]
   expect text_of(tab, ".narration") == "Flying to Coral…"
+}
+
+test "Tab shows every tooltip that the pointer can, during a game and after it" {
+  set_time_limit(120s)
+  tab = open_story(each(loaded([:magnus], [:cleo]), with_islands_served(4)))
+  tab.set_frame_rate(4)
+  var shown = Set<Text>()
+  tab.focus("How to play")
+  for _ in 0..tab.count(css("button, [data-tip]")) {
+    wait(400ms)
+    for tip in tab.texts(role(:tooltip)) { shown.add(tip) }
+    tab.press("tab")
+  }
+
+  expect shown.size == tab.count(css("[data-tip], [title], svg title"))
 }
