@@ -34,10 +34,11 @@ pub view Roster(game: Game) {
   </section>
 }
 
+// The tokens come after every control, so Tab doesn't have to pass them during play.
 view Token(elephant: Elephant, place: Place) {
   live label = "{words.describe(elephant)}: {place.title}"
 
-  <span class="token {place.name}" role="img" aria-label={@label} data-tip={@label}>
+  <span class="token {place.name}" role="img" tabindex="0" aria-label={@label} data-tip={@label}>
     "{elephant.weight}"
     if place == :aboard { <Icon name={icons.feather}/> }
     if place == :ashore { <Icon name={icons.check}/> }
