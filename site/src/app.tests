@@ -142,6 +142,12 @@ test "the page fits a small phone, and takeoff brings the bird back into view" {
   expect becomes_true(2s, () => tab.bounding_box(css(".scene")).y > -1.0)
 }
 
+test "a stop's figures stay inside its row on a small phone" {
+  tab = open_story(loaded([:marge, :cecil, :ludwig], [:fortuna, :lottie, :lola]))
+  tab.resize(320, 600)
+  expect not tab.overflows_horizontally(css(".planner li"))
+}
+
 test "random clicks never break the page" {
   set_time_limit(120s)
   open_tab("/").run_random_steps(80)
