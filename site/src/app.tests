@@ -2,6 +2,7 @@ import json
 import test_tabs { BrowserTab, becomes_true, css, open_blank_tab, open_tab, wait }
 import ./herd { Elephant }
 import ./playing { board, draw, fly, loaded, open_story, text_of, with_islands_served }
+import ./story { Story }
 
 with test_tabs
 
@@ -146,6 +147,27 @@ test "a stop's figures stay inside its row on a small phone" {
   tab = open_story(loaded([:marge, :cecil, :ludwig], [:fortuna, :lottie, :lola]))
   tab.resize(320, 600)
   expect not tab.overflows_horizontally(css(".planner li"))
+}
+
+test "nothing spills out of its box, at any width or stage of a game" {
+  set_time_limit(120s)
+  var story = with_islands_served(1)
+  board(edit story, [:connie, :cecil, :ludwig], [:fortuna, :lottie, :lola])
+  var choosing = copy story
+  draw(edit choosing, :colossa)
+  landed = Story { ..story, moves: story.moves + [:take_off, :fly_on] }
+  tab = open_story(each(loaded([], []), story, choosing, landed, with_islands_served(4)))
+  var spills = List<(Int, Text)>()
+  for width in [320, 340, 360, 390, 543, 544, 895, 896, 1920] {
+    tab.resize(width, 700)
+    for box in ["html", "header", "section", "li", "button", ".leg", ".token"] {
+      if tab.count(css(box)) > 0 and tab.overflows_horizontally(css(box)) {
+        spills.push((width, box))
+      }
+    }
+  }
+
+  expect spills == []
 }
 
 test "random clicks never break the page" {
