@@ -47,3 +47,8 @@ small {
   strong { font-size: 0.9rem; }
   small { font-size: 0.8rem; }
 }
+
+@media (width < 23rem) {
+  strong { gap: 0.1rem; font-size: 0.8rem; }
+  small { font-size: 0.75rem; }
+}

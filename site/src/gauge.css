@@ -3,7 +3,7 @@
   display: grid;
   grid-template-columns: 1.2rem minmax(0, 1fr) 1.2rem;
   align-items: center;
-  width: min(14rem, 55vw);
+  width: min(14rem, 100vw - 12rem); /* That leaves room for a stop's handle, badge and name. */
   text-align: center;
 }
 
@@ -16,3 +16,7 @@ svg { width: 100%; }
 .swing { stroke: var(--tone); stroke-width: 4; stroke-linecap: round; opacity: 0.6; }
 .bead { fill: var(--tone); transition: translate 0.25s; }
 .bead text { fill: var(--card); font-size: 12px; font-weight: 700; text-anchor: middle; }
+
+@media (width < 23rem) {
+  .bead { scale: 1.3; }
+}

@@ -19,3 +19,7 @@ li {
 
 li[aria-current="true"] { box-shadow: inset 0 0 0 2px var(--primary-text); }
 b { display: flex; align-items: center; justify-content: center; gap: 0.25rem; font-size: 0.9rem; }
+
+@media (width < 23rem) {
+  b { gap: 0.1rem; font-size: 0.8rem; }
+}
