@@ -51,6 +51,10 @@ pub fn Story.replay(self) -> Game {
 
 // A move that the rules refuse isn't recorded, so it can't use up a roll.
 pub fn Story.play(edit self, move: Move) {
+  // No earlier move is lost or changed, so a draw can't be put back.
+  claim @moves == old @moves or @moves == old @moves + [move]
+  claim @shuffle == old @shuffle and @earlier_best == old @earlier_best
+
   var game = @replay()
   apply(edit game, move)
   if game != @replay() { @moves.push(move) }
@@ -67,6 +71,14 @@ pub fn Story.next_draw(self) -> Move {
 
 // Only a game that was played to its end can set a record.
 pub fn Story.start_over(edit self, shuffle: Shuffle) {
+  claim @shuffle == shuffle and @moves.is_empty()
+  claim @earlier_best
+    == old (if @replay().phase == :over {
+      max(@earlier_best, @replay().earned())
+    } else {
+      @earlier_best
+    })
+
   game = @replay()
   if game.phase == :over { @earlier_best = max(@earlier_best, game.coins()) }
   @shuffle = shuffle
@@ -81,6 +93,9 @@ pub fn Story.answer(edit self, request: Request, seen: Story) -> Bool {
   // Nothing is done to a game that the player hasn't seen.
   claim if old self != seen { identical(self, old self) }
   claim result == (old self == seen)
+
+  // Nothing that the player does can lower their best score.
+  claim @earlier_best >= old @earlier_best
 
   if self != seen { return false }
   match request {
