@@ -72,6 +72,9 @@ pub fn Load.hang(edit self, elephant: Elephant, side: Side) {
 }
 
 pub fn Load.with_hung(self, elephant: Elephant, side: Side) -> Load {
+  claim if side == :left { result.left == @left + [elephant] and result.right == @right }
+  claim if side == :right { result.right == @right + [elephant] and result.left == @left }
+
   var heavier = self
   heavier.hang(elephant, side)
   heavier
@@ -100,6 +103,12 @@ pub proof fn stop_splits_load(load: Load, island: Island) {
 
   stop_splits_talon(load.left, island)
   stop_splits_talon(load.right, island)
+}
+
+pub proof fn stop_lightens_load(load: Load, island: Island) {
+  claim if load.has_stop(island) { load.after_stop(island).count() < load.count() }
+
+  stop_splits_load(load, island)
 }
 
 proof fn stop_splits_talon(talon: [Elephant], island: Island) {

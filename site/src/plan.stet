@@ -12,6 +12,8 @@ pub type Verdict = balanced | poor_order | warning
 pub data Plan { stops: List<Stop>, verdict: Verdict?, fares: Int, most: Int }
 
 pub fn Plan.new(game: Game) -> Plan {
+  claim terminates
+  claim never panics except ["deep recursion"]
   claim result.stops == forecast(game.load, game.route, game.limit())
   claim result.fares == tonnes_delivered(game.load, game.route, game.limit()) * game.load.count()
   claim result.most == full_fares(game.load)
@@ -48,6 +50,8 @@ fn verdict_on(game: Game, stops: [Stop]) -> Verdict? {
 
 // Whether the next elephant to board could leave the load with a balanced order.
 pub fn next_elephant_might_fix(game: Game) -> Bool {
+  claim terminates
+  claim never panics except ["deep recursion"]
   claim result == any one: Elephant {
     may_board_next(game, one) and (would_fix(game, one, :left) or would_fix(game, one, :right))
   }

@@ -1,6 +1,6 @@
 // A route is an order of stops. This file finds out which routes stay balanced.
 import ./herd { Island }
-import ./load { Load }
+import ./load { Load, stop_lightens_load }
 
 // This says what a safe route is. The load is balanced at takeoff and after every stop, somebody
 // gets off at each stop, and nobody is left at the end.
@@ -24,6 +24,7 @@ pub proof fn rest_is_a_route(load: Load, route: [Island]) {
 
 // Tries every order of the stops, of which there are 24 at most.
 pub fn find_safe_route(load: Load, limit: Int) -> List<Island>? {
+  decreases load.count()
   claim if result is some(route) { is_safe_route(load, route, limit) }
   claim if result is none {
     every route: List<Island> { not is_safe_route(load, route, limit) }
@@ -32,6 +33,7 @@ pub fn find_safe_route(load: Load, limit: Int) -> List<Island>? {
   if not load.is_balanced(limit) { return none }
   if load.is_empty() { return [] }
   for island in Island.all {
+    proof stop_lightens_load(load, island)
     if load.has_stop(island) and find_safe_route(load.after_stop(island), limit) is some(rest) {
       return [island] + rest
     }
@@ -65,9 +67,21 @@ pub fn forecast(load: Load, route: [Island], limit: Int) -> List<Stop> {
       and result[at].is_reached == (at < stops_reached(load, route, limit))
   }
 
+  // A stop is reached exactly when she's balanced on every leg up to it.
+  claim every at in 0..route.size {
+    result[at].is_reached
+      == ((at == 0 or result[at - 1].is_reached) and result[at].arriving.is_balanced(limit))
+  }
+
   reached = stops_reached(load, route, limit)
   var stops = List<Stop>()
   for at, island in route {
+    invariant if at <= reached {
+      reached
+        == at
+          + stops_reached(if at == 0 { load } else { stops[at - 1].leaving }, route[at..], limit)
+    }
+
     arriving = stops.last()?.leaving else load
     stops.push(Stop {
       island,
