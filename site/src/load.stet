@@ -105,12 +105,6 @@ pub proof fn stop_splits_load(load: Load, island: Island) {
   stop_splits_talon(load.right, island)
 }
 
-pub proof fn stop_lightens_load(load: Load, island: Island) {
-  claim if load.has_stop(island) { load.after_stop(island).count() < load.count() }
-
-  stop_splits_load(load, island)
-}
-
 proof fn stop_splits_talon(talon: [Elephant], island: Island) {
   claim talon.size
     == talon.filter(elephant => elephant.destination == island).size

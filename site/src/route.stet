@@ -1,6 +1,6 @@
 // A route is an order of stops. This file finds out which routes stay balanced.
 import ./herd { Island }
-import ./load { Load, stop_lightens_load }
+import ./load { Load }
 
 // This says what a safe route is. The load is balanced at takeoff and after every stop, somebody
 // gets off at each stop, and nobody is left at the end.
@@ -33,7 +33,7 @@ pub fn find_safe_route(load: Load, limit: Int) -> List<Island>? {
   if not load.is_balanced(limit) { return none }
   if load.is_empty() { return [] }
   for island in Island.all {
-    proof stop_lightens_load(load, island)
+    prove if load.has_stop(island) { load.after_stop(island).count() < load.count() }
     if load.has_stop(island) and find_safe_route(load.after_stop(island), limit) is some(rest) {
       return [island] + rest
     }
