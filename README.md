@@ -9,6 +9,13 @@ It's a web page of HTML and SVG, written in Stet. Stet's pages are experimental,
     stet prove          # proves the claims
     stet release        # writes the site to site/dist
 
+## Questions for the owner
+
+- **Should a replay of today's bag count?** It does now, for the best score and the copied result, though the player knows the draws. Only the first try could count instead.
+- **Should swimmers raise the fares?** They do now, and again on their next flight, so tipping on purpose can pay. Fares could count only those delivered.
+- **Should today's bag stay alike after a splash?** Swimmers go back left talon first, so two friends who lose the same elephants can get different draws afterward. Sorting the bag would mend that, and would change saved games.
+- **Should an untouched bag move on at midnight?** A first visit that's left open keeps that day's bag, and its date only shows in the results.
+
 ## How to play
 
 1. **Draw** an elephant (D), and hang it on the left (←) or the right (→). It weighs 1 to 6 tonnes, and wants one of four islands. It can't be put back.
@@ -39,24 +46,28 @@ These are proved, for every game:
 - A stop moves to where you put it, and the others keep their order. None can be moved in the air.
 - The route has each passenger's island once and nothing else, so it has four stops at most.
 - The bird tips exactly when she flies with an unbalanced load. Otherwise she lands at the route's next stop, and just that island's passengers go ashore and pay.
+- The plan has a stop down as missed exactly when she would tip before it.
 - The coins are each flight's tonnes delivered times its elephants at takeoff, and can't overflow.
 - A game has four flights, with limits of 4, 3, 3 and 2 tonnes. It could only end sooner with the whole herd ashore, and until it ends there's always a move to make.
-- No list of moves, even one that was edited by hand, makes the rules panic as it's replayed.
+- No list of moves, even one that was edited by hand, makes the rules panic as it's replayed. Working out the plan always ends, and can't panic unless the stack runs out.
+- A request that was made while looking at an older save changes nothing. No move erases an earlier one, and no move or new game lowers the best score.
 
-The proofs stop at the values that the page is given. Those about the plan assume that working it out doesn't panic. The one about a whole flight takes its moments one after another, and leaves out the timer that plays them.
+The proofs stop at the values that the page is given. The one about a whole flight takes its moments one after another, and leaves out the timer that plays them.
 
 These are only tested:
 
 - All that the page shows. The verdict, the gauges and the quote are read back at the very limit of each flight's weather. The verdict, the stops and their balance are also compared with a plain model, through three whole games.
 - That each button, key and drag makes the move that it should, and that the timer flies the bird home.
+- That the plan and the flight follow the order on the screen, however a stop is held or let go.
+- That the keyboard reaches every tooltip.
 - That the rolls are fair: over thousands of shuffles, each elephant in the bag is drawn about as often.
 - The daily shuffle, by the player's own date, and that each fresh bag is new.
-- Saving, reloading, a save from the first version, and a second tab, even one that has missed the other's moves.
-- The best score, the ranks and the fit on a phone.
+- Saving, reloading, a save from the first version, and a second tab. That includes each control telling the rules which save it was showing.
+- Showing the best score, the ranks, and the fit at widths from 320 pixels up.
 
 These are checked as the page runs: that it connects to no other site, and each index and sum that isn't proved safe.
 
-No test checks how the animations look in motion, or what the sounds are like.
+No test checks how the animations look in motion, what the sounds are like, or that Mute silences them.
 
 ## The code
 
