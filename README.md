@@ -9,13 +9,6 @@ It's a web page of HTML and SVG, written in Stet. Stet's pages are experimental,
     stet prove          # proves the claims
     stet release        # writes the site to site/dist
 
-## Questions for the owner
-
-- **Should a replay of today's bag count?** It does now, for the best score and the copied result, though the player knows the draws. Only the first try could count instead.
-- **Should swimmers raise the fares?** They do now, and again on their next flight, so tipping on purpose can pay. Fares could count only those delivered.
-- **Should today's bag stay alike after a splash?** Swimmers go back left talon first, so two friends who lose the same elephants can get different draws afterward. Sorting the bag would mend that, and would change saved games.
-- **Should an untouched bag move on at midnight?** A first visit that's left open keeps that day's bag, and its date only shows in the results.
-
 ## How to play
 
 1. **Draw** an elephant (D), and hang it on the left (←) or the right (→). It weighs 1 to 6 tonnes, and wants one of four islands. It can't be put back.
@@ -26,11 +19,16 @@ The brief left these open, so they're this page's own rules:
 
 - *Balanced* means that the talons differ by no more than the limit, at takeoff and after every stop. The limit is 4, 3, 3 and then 2 tonnes, as the weather worsens.
 - After ten draws a wave comes, and you must go. Otherwise you could draw your way out of any trouble.
-- Fares are the tonnes delivered, times the number of elephants at takeoff.
+- A flight pays the tonnes delivered, times the number of elephants delivered, so swimmers add nothing. That number is known at takeoff. Each stop pays its tonnes times that number as she lands, and no coin is taken back.
 - You may take off despite the warning. If the bird tips, those still aboard swim back to the bag, and you keep the fares so far. The order can't be changed in the air.
 - A drawn elephant sits in the bag's mouth, and counts as in the bag until it's hung.
-- "Today's bag" has the same shuffle for everyone, by their own date. Nothing stops you from playing it twice.
+- "Today's bag" is the same for everyone. Its next draw depends only on its date, how many draws have been made, and who is in the bag, even after a splash.
+- A day's bag takes the player's own date at its first draw, and keeps it from then on. A fresh bag has no date. The page shows which bag is in play.
+- A replay of today's bag counts, for the best score and the copied result.
 - The browser keeps your game and your best finished score, and its tabs share them. If a tab has missed another's moves, your next move there only brings it up to date, and it says so.
+- A game that an earlier version saved opens with every elephant where it was. Its coins and its further draws follow the rules above, and the best score from earlier games stays.
+- An unreadable save starts a new game, without the best score.
+- A muted page starts no sound.
 
 ## The rules that it keeps
 
