@@ -21,6 +21,33 @@ test "a day's bag gives the same draws, whatever else is pressed, and the next d
   expect first_draws(daily("2027-01-09"), []) != draws
 }
 
+// Draws from the shuffle, and hangs an elephant on each of these sides in turn.
+fn draw_onto(edit story: Story, sides: [Side]) -> ignorable List<Elephant> {
+  var drawn = List<Elephant>()
+  for side in sides {
+    story.play(story.next_draw())
+    if story.replay().phase is :choosing(elephant) { drawn.push(elephant) }
+    story.play(:hang(side))
+  }
+
+  drawn
+}
+
+fn draws_after_splash(sides: [Side]) -> List<Elephant> {
+  var story = Story { shuffle: daily("2027-01-08") }
+  expect draw_onto(edit story, sides) == [:coco, :connie, :lu, :maximus]
+  fly(edit story)
+  expect story.replay().bag.size == 32 and story.replay().coins() == 0
+  draw_onto(edit story, [Side.left; 10])
+}
+
+test "a day's draws after a splash are the same, whichever talons the swimmers hung from" {
+  draws = draws_after_splash([:left, :left, :left, :left])
+  expect draws.size == 10
+  expect draws_after_splash([:right, :left, :left, :left]) == draws
+  expect draws_after_splash([:right, :right, :left, :right]) == draws
+}
+
 test "a real draw gives each elephant in the bag about as often, and no other" {
   var story = with_islands_served(each(0, 3))
   board(edit story, [Elephant.lu, :leo, :ludwig][..each(0, 3)], [])
