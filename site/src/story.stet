@@ -4,7 +4,7 @@ import json { Json }
 import random
 import time { Date }
 import ./game { Game }
-import ./herd { Island }
+import ./herd { Elephant, Island }
 import ./load { Side }
 
 // Everyone who plays a day's bag gets the same shuffle.
@@ -49,24 +49,39 @@ pub fn Story.replay(self) -> Game {
   game
 }
 
+fn Story.game_after(self, move: Move) -> Game {
+  var game = @replay()
+  apply(edit game, move)
+  game
+}
+
 // A move that the rules refuse isn't recorded, so it can't use up a roll.
 pub fn Story.play(edit self, move: Move) {
   // No earlier move is lost or changed, so a draw can't be put back.
   claim @moves == old @moves or @moves == old @moves + [move]
   claim @shuffle == old @shuffle and @earlier_best == old @earlier_best
 
-  var game = @replay()
-  apply(edit game, move)
-  if game != @replay() { @moves.push(move) }
+  if @game_after(move) != @replay() { @moves.push(move) }
 }
 
 pub fn Story.with_move(self, pending: Move?) -> Story {
   if pending is some(move) { Story { ..self, moves: @moves + [move] } } else { self }
 }
 
+pub fn Story.draws_made(self) -> Int { @moves.count(move => move is :draw(_)) }
+
 pub fn Story.next_draw(self) -> Move {
-  var rolls = random.stream(@shuffle.seed(), @moves.count(move => move is :draw(_)))
+  var rolls = random.stream(@shuffle.seed(), @draws_made())
   :draw(u32.wrap(rolls.next()))
+}
+
+// Two players of one shuffle, with as many draws made and the same elephants in the bag, draw the
+// same elephant next.
+pub proof fn friends_draw_alike(mine: Story, theirs: Story) {
+  require mine.shuffle == theirs.shuffle and mine.draws_made() == theirs.draws_made()
+  require every one: Elephant { mine.replay().bag.has(one) == theirs.replay().bag.has(one) }
+  require mine.replay().can_draw() and theirs.replay().can_draw()
+  claim mine.game_after(mine.next_draw()).phase == theirs.game_after(theirs.next_draw()).phase
 }
 
 // Only a game that was played to its end can set a record.

@@ -48,6 +48,28 @@ test "a day's draws after a splash are the same, whichever talons the swimmers h
   expect draws_after_splash([:right, :right, :left, :right]) == draws
 }
 
+// Boards these in turn, and tips at takeoff, since the first four outweigh any three others.
+fn after_tipping(seed: Int, others: [(Elephant, Side)]) -> Story {
+  var story = Story { shuffle: :fresh(seed) }
+  board(edit story, [:maximus, :colossa, :fortuna, :leviathan], [])
+  for (elephant, side) in others {
+    if story.replay().bag.has(elephant) { playing.draw(edit story, elephant) }
+    story.play(:hang(side))
+  }
+
+  fly(edit story)
+  story
+}
+
+test "the draws after a splash don't depend on how the swimmers boarded" (
+  seed: Int,
+  others: [(Elephant, Side); 3],
+) {
+  var mine = after_tipping(seed, others)
+  var theirs = after_tipping(seed, others.reversed().map(((one, _)) => (one, Side.left)))
+  expect draw_onto(edit mine, [Side.left; 10]) == draw_onto(edit theirs, [Side.right; 10])
+}
+
 test "a real draw gives each elephant in the bag about as often, and no other" {
   var story = with_islands_served(each(0, 3))
   board(edit story, [Elephant.lu, :leo, :ludwig][..each(0, 3)], [])
