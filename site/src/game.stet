@@ -25,6 +25,7 @@ pub type Game {
   claim every one: Elephant {
     @bag.count_of(one) + @load.count_of(one) + @ashore.count_of(one) == 1
   }
+  claim @bag.size + @load.count() + @ashore.size == 32
   claim if @phase is :choosing(drawn) { @bag.has(drawn) }
   // Only a flight that's under way has passengers on its list.
   claim if @phase is :loading | :choosing(_) | :over { @flight == Flight {} }

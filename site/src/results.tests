@@ -86,13 +86,13 @@ test "today's bag goes by the player's own date, even if the page was opened yes
 
 test "each fresh bag has a new shuffle, and the best score outlasts them" {
   tab = open_story(modest_game())
-  var rolls = Set.of([saved_story(tab).next_draw()])
+  var rolls = Set.of([saved_story(tab).next_roll()])
   tab.click("Play again")
-  rolls.add(saved_story(tab).next_draw())
+  rolls.add(saved_story(tab).next_roll())
   for _ in 0..2 {
     tab.click("New game")
     tab.click("A fresh bag")
-    rolls.add(saved_story(tab).next_draw())
+    rolls.add(saved_story(tab).next_roll())
   }
 
   expect rolls.size == 4 and saved_story(tab).earlier_best == 44

@@ -70,9 +70,34 @@ pub fn Story.with_move(self, pending: Move?) -> Story {
 
 pub fn Story.draws_made(self) -> Int { @moves.count(move => move is :draw(_)) }
 
-pub fn Story.next_draw(self) -> Move {
+pub fn Story.next_roll(self) -> u32 {
   var rolls = random.stream(@shuffle.seed(), @draws_made())
-  :draw(u32.wrap(rolls.next()))
+  u32.wrap(rolls.next())
+}
+
+// The roll counts through the bag in the herd's order, since the bag's own order depends on how its
+// swimmers had hung. The move names a place in the bag's own order, as in every earlier save.
+pub fn Story.next_draw(self) -> Move {
+  claim never panics
+  spec order = in_herd_order(@replay().bag)
+  claim if @replay().can_draw() {
+    order.size > 0 and @game_after(result).phase == :choosing(order[@next_roll() % order.size])
+  }
+
+  bag = @replay().bag
+  if bag.is_empty() { return :draw(0) }  // The rules will refuse it.
+  choices = in_herd_order(bag)
+  prove choices.count_of(bag[0]) == 1
+  at = bag.find(choices[@next_roll() % choices.size]) else panic("each choice is in the bag")
+  :draw(u32(at))
+}
+
+fn in_herd_order(bag: [Elephant]) -> List<Elephant> {
+  claim every one: Elephant {
+    result.count_of(one) == if bag.has(one) { 1 } else { 0 }
+  }
+
+  Elephant.all.filter(elephant => bag.has(elephant))
 }
 
 // Two players of one shuffle, with as many draws made and the same elephants in the bag, draw the
@@ -82,6 +107,15 @@ pub proof fn friends_draw_alike(mine: Story, theirs: Story) {
   require every one: Elephant { mine.replay().bag.has(one) == theirs.replay().bag.has(one) }
   require mine.replay().can_draw() and theirs.replay().can_draw()
   claim mine.game_after(mine.next_draw()).phase == theirs.game_after(theirs.next_draw()).phase
+
+  same_herd_order(mine.replay().bag, theirs.replay().bag)
+}
+
+proof fn same_herd_order(mine: [Elephant], theirs: [Elephant]) {
+  require every one: Elephant { mine.has(one) == theirs.has(one) }
+  claim in_herd_order(mine) == in_herd_order(theirs)
+
+  filter_same(Elephant.all, elephant => mine.has(elephant), elephant => theirs.has(elephant))
 }
 
 // Only a game that was played to its end can set a record.

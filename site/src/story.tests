@@ -1,6 +1,7 @@
+import test_tabs { css, open_blank_tab }
 import ./game { Phase }
 import ./herd { Elephant }
-import ./playing { board, fly, with_islands_served }
+import ./playing { board, fly, text_of, with_islands_served }
 
 fn first_draws(shuffle: Shuffle, between: [Move]) -> List<Elephant> {
   var story = Story { shuffle }
@@ -90,10 +91,10 @@ test "a real draw gives each elephant in the bag about as often, and no other" {
 }
 
 test "every draw of a game has a roll of its own" {
-  var story = Story { shuffle: daily("2027-01-08") }, rolls = Set<Move>()
+  var story = Story { shuffle: daily("2027-01-08") }, rolls = Set<u32>()
   for _ in 0..4 {
     for _ in 0..10 {
-      rolls.add(story.next_draw())
+      rolls.add(story.next_roll())
       story.play(story.next_draw())
       story.play(:hang(:left))
     }
@@ -106,10 +107,10 @@ test "every draw of a game has a roll of its own" {
 
 test "no two days in three years share a shuffle" {
   first = Date.parse("2027-01-01") else panic("that isn't a date")
-  var rolls = Set<Move>()
+  var rolls = Set<u32>()
   for day in 0..1096 {
     date = first.plus_days(day) else panic("that's too late")
-    rolls.add(Story { shuffle: :daily(date) }.next_draw())
+    rolls.add(Story { shuffle: :daily(date) }.next_roll())
   }
 
   expect rolls.size == 1096
@@ -133,7 +134,7 @@ test "only a finished game that beats the record replaces it" {
 }
 
 // A save holds rolls and not elephants, so it depends on the order of the herd and of the bag.
-// These two tests' values come from the first version of the page.
+// These tests' values come from earlier versions of the page.
 test "a day's bag is the same in every version" {
   expect first_draws(daily("2027-01-08"), []) == [:coco, :connie, :lu, :maximus, :cleo, :leviathan]
 }
@@ -152,4 +153,42 @@ test "a game that the first version saved is still the same game" {
   game = json.decode<Story>(first_version_save).replay()
   expect game.ashore == [:lu, :coco, :connie] and game.coins() == 21
   expect game.load.left == [:maximus, :leviathan] and game.load.right == [:cleo]
+}
+
+// Coco hung on the right when she tipped, and the last roll gave Lu by the order of the swimmers.
+const save_after_splash = """
+  \{"shuffle":\{"daily":"2027-01-08"},"earlier_best":0,"moves":[
+    \{"draw":1645490793},\{"hang":"right"},\{"draw":784501822},\{"hang":"left"},
+    \{"draw":2314404922},\{"hang":"left"},\{"draw":876106856},\{"hang":"left"},
+    "take_off","fly_on","fly_on",
+    \{"draw":3861140621},\{"hang":"left"},\{"draw":2353360931},\{"hang":"left"},
+    \{"draw":1382934595},\{"hang":"left"},\{"draw":3416400982},\{"hang":"left"},
+    \{"draw":3076926517},\{"hang":"left"},\{"draw":495654607},\{"hang":"left"},
+    \{"draw":2660612107},\{"hang":"left"}
+  ]}
+  """
+
+test "an old save opens with those that it drew after a splash" with test_tabs {
+  expect json.decode<Story>(save_after_splash).replay().load.left
+    == [:fig, :lenny, :leviathan, :colossa, :lottie, :mimi, :lu]
+  tab = open_blank_tab()
+  tab.store(:local, "two-talons", save_after_splash)
+  tab.visit("/")
+  expect text_of(tab, ".planner h2") == "Flight 2 of 4" and tab.count(css(".hanging.left")) == 7
+  expect text_of(tab, ".census") == "25 in the bag · 7 aboard · 0 ashore"
+}
+
+test "an old save's further draws are those of any game with the same bag" {
+  var saved = json.decode<Story>(save_after_splash)
+  var other = Story { shuffle: saved.shuffle }
+  draw_onto(edit other, [Side.left; 4])
+  fly(edit other)
+  board(edit other, [], saved.replay().load.left)
+  for _ in 0..3 {
+    expect draw_onto(edit saved, [Side.left; 10]) == draw_onto(edit other, [Side.right; 10])
+    fly(edit saved)
+    fly(edit other)
+  }
+
+  expect saved.draws_made() == 34
 }
