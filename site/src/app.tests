@@ -55,11 +55,11 @@ test "a flight collects fares at each stop, until the bird tips" {
   wait(100ms)
   for (narration, purse) in [
     ("Flying to Mango…", "0 coins"),
-    ("2 elephants ashore at Mango, for 20 coins.", "20 coins"),
-    ("Flying to Coral…", "20 coins"),
-    ("1 elephant ashore at Coral, for 12 coins.", "32 coins"),
-    ("Flying to Fern…", "32 coins"),
-    ("Splash! 1 elephant swims back to the bag.", "32 coins"),
+    ("2 elephants ashore at Mango, for 15 coins.", "15 coins"),
+    ("Flying to Coral…", "15 coins"),
+    ("1 elephant ashore at Coral, for 9 coins.", "24 coins"),
+    ("Flying to Fern…", "24 coins"),
+    ("Splash! 1 elephant swims back to the bag.", "24 coins"),
   ] {
     expect text_of(tab, ".narration") == narration and text_of(tab, ".purse") == purse
     wait(1.5s)

@@ -1,6 +1,6 @@
 // The four flights of a game, and what each one earns.
 import ./herd { Elephant, Island }
-import ./load { Load, total_weight }
+import ./load { Load, stop_splits_load, total_weight }
 
 pub const flights_in_game = 4
 
@@ -15,8 +15,9 @@ pub table Weather | title: Str | limit: Int {
   storm           | "Storm"    | 2
 }
 
-// `load` is what took off, and `delivered` is the part of it that has been put ashore.
-pub data Flight { load: Load = Load {}, delivered: List<Elephant> = [] }
+// `load` is what took off, and `delivered` is the part of it that has been put ashore. `rate` is
+// what each tonne pays: a coin for each elephant that the whole flight delivers.
+pub data Flight { load: Load = Load {}, rate: Int = 0, delivered: List<Elephant> = [] }
 
 // The islands that this flight has stopped at so far.
 pub fn Flight.visited(self) -> List<Island> {
@@ -28,32 +29,38 @@ pub fn Flight.visited(self) -> List<Island> {
   islands
 }
 
-// Each tonne pays a coin for every elephant that took off, so a bigger load raises every fare.
-pub spec fn Flight.earned(self) -> Int {
-  @delivered.sum(elephant => elephant.weight) * (@load.left.size + @load.right.size)
-}
+pub spec fn Flight.earned(self) -> Int { @delivered.sum(elephant => elephant.weight) * @rate }
 
 // It's inline so that a caller who knows the size of the load can prove that it doesn't overflow.
 pub inline fn Flight.fares(self) -> Int {
   claim result == @earned()
 
-  total_weight(@delivered) * @load.count()
+  total_weight(@delivered) * @rate
 }
 
 pub proof fn fares_are_small(flight: Flight) {
-  require flight.delivered.size <= flight.load.count() <= 10
+  require flight.delivered.size <= flight.rate <= 10
   claim 0 <= flight.earned() <= 600
 }
 
 pub fn Flight.fares_at(self, island: Island) -> Int {
-  Flight { load: @load, delivered: @load.bound_for(island) }.fares()
+  claim result == total_weight(@load.bound_for(island)) * @rate
+
+  Flight { ..self, delivered: @load.bound_for(island) }.fares()
+}
+
+// What a whole flight pays, if it delivers just these.
+pub fn fares_for(delivered: [Elephant]) -> Int {
+  claim result == delivered.sum(elephant => elephant.weight) * delivered.size
+
+  total_weight(delivered) * delivered.size
 }
 
 // What a load pays if all of it arrives.
 pub fn full_fares(load: Load) -> Int {
   claim result == (load.weight(:left) + load.weight(:right)) * load.count()
 
-  Flight { load, delivered: load.passengers() }.fares()
+  fares_for(load.passengers())
 }
 
 // The tonnes that get off along a route, until it ends or the bird tips.
@@ -63,17 +70,33 @@ pub spec fn tonnes_delivered(load: Load, route: [Island], limit: Int) -> Int {
   total_weight(load.bound_for(first)) + tonnes_delivered(load.after_stop(first), route[1..], limit)
 }
 
-// What a load pays on this route, where the bird may tip before the end.
-pub fn fares_on_route(load: Load, route: [Island], limit: Int) -> Int {
-  claim result == tonnes_delivered(load, route, limit) * load.count()
+// How many elephants get off along a route, until it ends or the bird tips.
+pub spec fn number_delivered(load: Load, route: [Island], limit: Int) -> Int {
+  claim result >= 0
 
-  Flight { load, delivered: arrivals(load, route, limit) }.fares()
+  first = route.first() else return 0
+  if not load.is_balanced(limit) { return 0 }
+  load.bound_for(first).size + number_delivered(load.after_stop(first), route[1..], limit)
 }
 
-fn arrivals(load: Load, route: [Island], limit: Int) -> List<Elephant> {
+// Who gets off along this route, where the bird may tip before the end.
+pub fn delivered_on(load: Load, route: [Island], limit: Int) -> List<Elephant> {
   claim result.sum(elephant => elephant.weight) == tonnes_delivered(load, route, limit)
+  claim result.size == number_delivered(load, route, limit) and result.size <= load.count()
 
-  first = route.first() else return []
-  if not load.is_balanced(limit) { return [] }
-  load.bound_for(first) + arrivals(load.after_stop(first), route[1..], limit)
+  var delivered = List<Elephant>(), aboard = load
+  for at, island in route {
+    invariant delivered.size + aboard.count() == load.count()
+    invariant tonnes_delivered(load, route, limit)
+      == delivered.sum(elephant => elephant.weight) + tonnes_delivered(aboard, route[at..], limit)
+    invariant number_delivered(load, route, limit)
+      == delivered.size + number_delivered(aboard, route[at..], limit)
+
+    if not aboard.is_balanced(limit) { break }
+    proof stop_splits_load(aboard, island)
+    delivered += aboard.bound_for(island)
+    aboard = aboard.after_stop(island)
+  }
+
+  delivered
 }

@@ -1,5 +1,8 @@
 // A whole game, and its moves. A move that isn't allowed just now changes nothing.
-import ./flight { Flight, Weather, draws_before_wave, fares_are_small, flights_in_game }
+import ./flight {
+  Flight, Weather, delivered_on, draws_before_wave, fares_are_small, flights_in_game,
+  number_delivered,
+}
 import ./herd { Elephant, Island }
 import ./load { Load, Side, stop_splits_load, total_weight }
 import ./route { find_safe_route, is_route_for, is_safe_route, rest_is_a_route }
@@ -38,6 +41,14 @@ pub type Game {
     @flight.delivered.size + @load.count() <= @flight.load.count() <= 10
   }
   claim every past in @past_flights { past.delivered.size <= past.load.count() <= 10 }
+  // Swimmers don't raise the fares: a flight's rate counts just those that it delivers.
+  claim if @phase is :flying | :landed(_) | :tipped {
+    @flight.rate
+        == @flight.delivered.size
+          + number_delivered(@load, @route, weather_after(@past_flights.size).limit)
+      and @flight.rate <= 10
+  }
+  claim every past in @past_flights { past.rate == past.delivered.size }
   // The game ends after its fourth flight, or sooner if the whole herd is ashore.
   claim if @phase == :over {
     @load.is_empty() and (@past_flights.size == 4 or (@past_flights.size < 4 and @bag.is_empty()))
@@ -78,13 +89,15 @@ pub fn Game.coins(self) -> Int {
   claim result == @earned()
   claim never panics
 
-  prove @past_flights.size <= 4 and @flight.delivered.size <= @flight.load.count() <= 10
+  prove @past_flights.size <= 4 and @flight.delivered.size <= @flight.rate <= 10
   prove every past in @past_flights { 0 <= past.earned() <= 600 } by { fares_are_small(past) }
   proof fares_are_small(@flight)
   @past_flights.sum(past => past.fares()) + @flight.fares()
 }
 
-pub fn Game.weather(self) -> Weather { Weather.all[min(@past_flights.size, flights_in_game - 1)] }
+fn weather_after(flights: Size) -> Weather { Weather.all[min(flights, flights_in_game - 1)] }
+
+pub fn Game.weather(self) -> Weather { weather_after(@past_flights.size) }
 
 pub fn Game.limit(self) -> Int {
   claim result == match @past_flights.size {
@@ -208,7 +221,7 @@ pub fn Game.take_off(edit self) {
   claim @earned() == old @earned()
 
   if not @can_take_off() { return }
-  @flight.load = @load
+  @flight = Flight { load: @load, rate: delivered_on(@load, @route, @limit()).size }
   @phase = :flying
 }
 
@@ -232,7 +245,10 @@ pub fn Game.fly_on(edit self) {
   claim if old (@is_away() and @load.is_empty()) {
     @phase is :loading | :over and @past_flights == old (@past_flights + [@flight])
   } else if old @is_away() {
-    @is_away() and @past_flights == old @past_flights and @flight.load == old @flight.load
+    @is_away()
+      and @past_flights == old @past_flights
+      and @flight.load == old @flight.load
+      and @flight.rate == old @flight.rate
   }
 
   // Nobody changes talons in the air, the stops keep their order, and only a tip fills the bag.
@@ -251,10 +267,13 @@ pub fn Game.fly_on(edit self) {
 
   // Everyone who gets off pays, and nothing else in a flight changes the coins.
   claim if @phase is :landed(island) {
-    @earned() == old @earned() + old total_weight(@load.bound_for(island)) * @flight.load.count()
+    @earned() == old @earned() + old total_weight(@load.bound_for(island)) * @flight.rate
   } else {
     @earned() == old @earned()
   }
+
+  // The purse never falls during a flight.
+  claim @earned() >= old @earned()
 
   match @phase {
     :flying => if @load.is_balanced(@limit()) { @land() } else { @tip() }
@@ -264,7 +283,7 @@ pub fn Game.fly_on(edit self) {
 }
 
 fn Game.land(edit self) {
-  proved require @phase == :flying
+  proved require @phase == :flying and @load.is_balanced(@limit())
 
   // Without these two steps, the search is slow and may fail.
   proof rest_is_a_route(@load, @route)
@@ -280,7 +299,7 @@ fn Game.land(edit self) {
 
 // Whoever is still aboard falls in the sea, swims home and climbs back into the bag.
 fn Game.tip(edit self) {
-  proved require @phase == :flying
+  proved require @phase == :flying and not @load.is_balanced(@limit())
 
   @bag += @load.passengers()
   @load = Load {}

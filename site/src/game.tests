@@ -1,4 +1,4 @@
-import ./flight { fares_on_route }
+import ./flight { fares_for }
 import ./route { stops_reached }
 
 fn board(edit game: Game, elephants: [Elephant], side: Side) {
@@ -71,7 +71,7 @@ test "the same load tips in the other order, and only the first stop pays" {
   game.move_stop(:coral, 0)
   expect not game.needs_warning()
   expect fly(edit game) == [:flying, :landed(:coral), :flying, :tipped]
-  expect game.ashore == [:cleo] and game.bag.has(:magnus) and game.coins() == 6
+  expect game.ashore == [:cleo] and game.bag.has(:magnus) and game.coins() == 3
 }
 
 test "another elephant can lift the warning" {
@@ -103,8 +103,8 @@ test "every flight goes as its forecast said" (flights: List<List<(u32, Side)>>)
     reached = game.route[..stops_reached(game.load, game.route, game.limit())]
     arriving = reached.flat_map(island => game.load.bound_for(island))
     ashore = game.ashore + arriving
-    coins = game.coins() + arriving.sum(elephant => elephant.weight * game.load.count())
-    expect game.coins() + fares_on_route(game.load, game.route, game.limit()) == coins
+    coins = game.coins() + arriving.sum(elephant => elephant.weight * arriving.size)
+    expect game.coins() + fares_for(delivered_on(game.load, game.route, game.limit())) == coins
     fly(edit game)
     expect game.ashore == ashore and game.coins() == coins
     expect game.phase == :over or game.can_draw()

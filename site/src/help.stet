@@ -31,12 +31,12 @@ pub view Help(on.close) {
         "Drag them, or press a stop's handle, use the arrow keys and press it again. The takeoff warning means that no order works."
       </li>
       <li>
-        <b>"Fares are tonnes delivered × elephants at takeoff. "</b>
-        "A 5 t elephant pays 10 coins in a load of two, and 45 in a load of nine."
+        <b>"Fares are tonnes delivered × elephants delivered. "</b>
+        "A 5 t elephant pays 10 coins if its flight delivers two, and 45 if it delivers nine. Each stop pays as she lands."
       </li>
       <li>
         <b>"If the bird tips, "</b>
-        "everyone still aboard swims back to the bag. You keep what you've earned, but you only get four flights."
+        "everyone still aboard swims back to the bag. Swimmers don't pay, or raise the fares. You keep what you've earned, but you only get four flights."
       </li>
     </ul>
     <p>

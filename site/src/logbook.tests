@@ -8,8 +8,8 @@ test "the logbook shows past flights' results, and later flights' limits" with t
   fly(edit story)
   tab = open_story(story)
   expect tab.texts(css(".flights small"))
-    == ["1 of 2 safe", "12 coins", "3 of 3 safe", "30 coins", "within 3 t", "within 2 t"]
+    == ["1 of 2 safe", "6 coins", "3 of 3 safe", "30 coins", "within 3 t", "within 2 t"]
   expect text_of(tab, ".flights [aria-current=true] b") == "Rain"
   expect text_of(tab, ".planner h2") == "Flight 3 of 4" and tab.count(css(".scene.rain")) == 1
-  expect text_of(tab, ".purse") == "42 coins" and text_of(tab, ".limit b") == "3 t"
+  expect text_of(tab, ".purse") == "36 coins" and text_of(tab, ".limit b") == "3 t"
 }

@@ -1,6 +1,6 @@
 // What the flight plan tells the player. It's worked out from the game alone, so a view can't give
 // it the wrong load, route or weather.
-import ./flight { fares_on_route, full_fares, tonnes_delivered }
+import ./flight { delivered_on, fares_for, full_fares, number_delivered, tonnes_delivered }
 import ./game { Game }
 import ./herd { Elephant, Island }
 import ./load { Side }
@@ -8,14 +8,23 @@ import ./route { Stop, find_safe_route, forecast, is_safe_route }
 
 pub type Verdict = balanced | poor_order | warning
 
-// `fares` is what this order of stops would pay, and `most` is what it pays to deliver everyone.
-pub data Plan { stops: List<Stop>, verdict: Verdict?, fares: Int, most: Int }
+// This order of stops would put `delivered` ashore, for `fares`. Delivering everyone pays `most`.
+pub data Plan {
+  stops: List<Stop>,
+  verdict: Verdict?,
+  delivered: List<Elephant>,
+  fares: Int,
+  most: Int,
+}
 
 pub fn Plan.new(game: Game) -> Plan {
   claim terminates
   claim never panics except ["deep recursion"]
   claim result.stops == forecast(game.load, game.route, game.limit())
-  claim result.fares == tonnes_delivered(game.load, game.route, game.limit()) * game.load.count()
+  spec tonnes = tonnes_delivered(game.load, game.route, game.limit())
+  spec number = number_delivered(game.load, game.route, game.limit())
+  claim result.delivered.sum(one => one.weight) == tonnes and result.delivered.size == number
+  claim result.fares == tonnes * number
   claim result.most == full_fares(game.load)
   claim (result.verdict is not none) == (game.is_boarding() and not game.load.is_empty())
   claim (result.verdict == :warning) == game.needs_warning()
@@ -33,10 +42,12 @@ pub fn Plan.new(game: Game) -> Plan {
     is_safe_route(game.load, game.route, game.limit())
   }
 
+  delivered = delivered_on(game.load, game.route, game.limit())
   Plan {
     verdict: verdict_on(game, stops),
     stops,
-    fares: fares_on_route(game.load, game.route, game.limit()),
+    fares: fares_for(delivered),
+    delivered,
     most: full_fares(game.load),
   }
 }

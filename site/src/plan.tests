@@ -3,7 +3,7 @@ import ./words
 
 test "the same load gets a worse verdict as the weather worsens" {
   (flights, verdict, fares) =
-    each((0, Verdict.balanced, 14), (1, :poor_order, 6), (2, :poor_order, 6), (3, :warning, 6))
+    each((0, Verdict.balanced, 14), (1, :poor_order, 3), (2, :poor_order, 3), (3, :warning, 3))
   var story = after_flights(flights)
   board(edit story, [:cleo], [:marge])
   plan = Plan(story.replay())

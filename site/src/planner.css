@@ -17,5 +17,6 @@
 
 footer { display: grid; gap: 0.5rem; margin-top: auto; }
 .verdict { margin: 0; padding: 0.45rem 0.7rem; line-height: 1.3; }
-.take-off { height: 3rem; font-size: 1.05rem; }
+.take-off { flex-wrap: wrap; align-content: center; row-gap: 0; height: 3rem; padding-inline: 0.3rem; font-size: 1.05rem; line-height: 1.2; }
+.take-off small { flex-basis: 100%; color: inherit; }
 .take-off.ready { border-color: #105636; background: #17734a; color: white; }

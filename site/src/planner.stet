@@ -36,7 +36,7 @@ pub view Planner(game: Game) {
     </div>
     <footer>
       if @plan.verdict is some(verdict) { <Advice game={game} verdict={verdict}/> }
-      <TakeOff game={game} fares={@plan.fares} most={@plan.most}/>
+      <TakeOff game={game} plan={@plan}/>
     </footer>
   </section>
 }
@@ -127,14 +127,15 @@ view Advice(game: Game, verdict: Verdict) {
 }
 
 // It starts work as it's pressed, since the list has put a held stop back by the time of the click.
-view TakeOff(game: Game, fares: Int, most: Int) {
+view TakeOff(game: Game, plan: Plan) {
   var is_press_refused = false
+  live would_tip = plan.fares < plan.most
 
   <button
     class="take-off"
-    class.ready={game.can_take_off() and fares == most}
+    class.ready={game.can_take_off() and not @would_tip}
     aria-label="Take off"
-    aria-describedby="quote"
+    aria-describedby="quote shortfall"
     aria-disabled={not game.can_take_off()}
     on.pointerdown={@is_press_refused = not session.prepare_takeoff()}
     on.click={if not replace(edit @is_press_refused, false) { session.take_off() }}
@@ -142,9 +143,13 @@ view TakeOff(game: Game, fares: Int, most: Int) {
     <Icon name={icons.feather}/>
     <strong>"Take off"</strong>
     <span id="quote">
-      if game.is_boarding() and most > 0 {
-        if fares == most { "for {words.coins(most)}" } else { "for {fares} of {words.coins(most)}" }
+      if game.is_boarding() and plan.most > 0 {
+        most = words.coins(plan.most)
+        if @would_tip { "for {plan.fares} of {most}" } else { "for {most}" }
       }
     </span>
+    <small id="shortfall">
+      if game.is_boarding() and @would_tip { {words.shortfall(plan.delivered, game.load)} }
+    </small>
   </button>
 }

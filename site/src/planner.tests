@@ -32,7 +32,7 @@ test "the plan shows what each stop leaves on each talon" {
 test "a poor order gets no warning, and dragging a stop mends it" {
   tab = open_three_stops()
   expect text_of(tab, ".verdict") == "A different order stays balanced. Drag the stops to find it."
-  expect text_of(tab, "#quote") == "for 32 of 56 coins"
+  expect text_of(tab, "#quote") == "for 24 of 56 coins"
   tab.drag(css(".place b", text: "Fern"), css(".place b", text: "Coral"))
   expect tab.texts(css(".place b")) == ["Mango", "Fern", "Coral"]
   expect text_of(tab, ".verdict") == "Balanced all the way."
@@ -43,6 +43,74 @@ test "a poor order gets no warning, and dragging a stop mends it" {
     == ["Mango paid 20 coins", "Fern paid 24 coins", "Coral paid 12 coins"]
   wait(2s)
   expect text_of(tab, ".purse") == "56 coins"
+}
+
+// The stops are in the order Mango, Coral, Luna, Fern, and she would tip before Fern.
+fn nine_aboard() -> Story {
+  loaded([:magnus, :cecil, :leviathan, :mo, :fig], [:fortuna, :lu, :coco, :mabel])
+}
+
+// Takes off, and checks all that's shown of each stop's pay as she lands there.
+fn expect_stops_pay(tab: BrowserTab, stops: [(Island, Int)]) {
+  tab.click("Take off")
+  var purse = 0
+  for (island, fares) in stops {
+    wait(1s)
+    expect text_of(tab, ".purse") == "{purse} coins"
+    wait(1s)
+    purse += fares
+    expect text_of(tab, ".purse") == "{purse} coins" and text_of(tab, ".payout") == "+{fares}"
+    expect text_of(tab, ".narration").ends_with("at {island.title}, for {fares} coins.")
+    expect text_of(tab, ".receipt:has(.{island.name})") == "{island.title} paid {fares} coins"
+    expect not tab.has_text(css(".take-off"), "would be delivered")
+    wait(1s)
+  }
+}
+
+test "a flight that tips is quoted and paid for just those that it delivers" {
+  tab = open_story(nine_aboard())
+  expect text_of(tab, "#quote") == "for 147 of 252 coins"
+  expect text_of(tab, "#shortfall") == "7 of 9 would be delivered: 21 t × 7"
+  expect_stops_pay(tab, [(:mango, 63), (:coral, 35), (:luna, 49)])
+  wait(2s)
+  expect tab.texts(css(".swimming .fern text")) == ["1", "6"]
+  expect text_of(tab, ".purse") == "147 coins"
+  wait(4s)
+  expect tab.texts(css(".flights li:first-child small")) == ["7 of 9 safe", "147 coins"]
+  expect text_of(tab, ".purse") == "147 coins"
+}
+
+test "the same load pays in full in an order that delivers everyone" {
+  var story = nine_aboard()
+  story.moves += [:move_stop(:luna, 0), :move_stop(:fern, 1)]
+  tab = open_story(story)
+  expect text_of(tab, ".verdict") == "Balanced all the way."
+  expect text_of(tab, "#quote") == "for 252 coins"
+  expect not tab.has_text(css(".take-off"), "would be delivered")
+  expect_stops_pay(tab, [(:luna, 63), (:fern, 63), (:mango, 81), (:coral, 45)])
+  wait(1s)
+  expect tab.texts(css(".flights li:first-child small")) == ["9 of 9 safe", "252 coins"]
+}
+
+test "an elephant that boards only to swim adds nothing to the fares" {
+  var story = loaded([:maximus, :magnus], [:marge, :mabel])
+  draw(edit story, :fergus)
+  tab = open_story(story)
+  expect text_of(tab, "#quote") == "for 72 coins"
+  tab.click("Right talon")
+  expect text_of(tab, "#quote") == "for 72 of 115 coins"
+  expect text_of(tab, "#shortfall") == "4 of 5 would be delivered: 18 t × 4"
+  expect_stops_pay(tab, [(:mango, 72)])
+  wait(2s)
+  expect tab.texts(css(".swimming .fern text")) == ["5"]
+  wait(4s)
+  expect text_of(tab, ".purse") == "72 coins"
+}
+
+test "the rules say that only those delivered count" {
+  tab = open_three_stops()
+  tab.click("How to play")
+  expect tab.has_text(css(".rules"), "Fares are tonnes delivered × elephants delivered.")
 }
 
 test "the warning shows when no order works, and goes when another elephant makes one" {
@@ -102,7 +170,7 @@ test "on every flight, a route that leans by just the limit is called balanced, 
 
 test "on every flight, an order that leans a tonne too far tips, but gets no warning" {
   edge = Edge.all[each(0..4)]
-  fares = 2 * edge.limit
+  fares = edge.limit
   tab = open_at_edge(edge, edge.light)
   tab.drag(css(".place b", text: "Coral"), css(".place b", text: "Mango"))
   expect text_of(tab, ".verdict") == "A different order stays balanced. Drag the stops to find it."

@@ -1,5 +1,5 @@
 // A proof that a whole flight goes as its plan said. It compares the plan with the game's moves.
-import ./flight { tonnes_delivered }
+import ./flight { number_delivered, tonnes_delivered }
 import ./game { Game }
 import ./load { total_weight }
 import ./plan { Plan }
@@ -14,12 +14,18 @@ pub fn after_flight(start: Game) -> Game {
   // The takeoff button's quote is what the player gets.
   claim result.coins() == start.coins() + Plan(start).fares
 
+  // That's the tonnes that have really gone ashore, times the elephants that have.
+  claim result.coins() - start.coins()
+    == (tonnes_ashore(result) - tonnes_ashore(start)) * (result.ashore.size - start.ashore.size)
+
   // "Balanced all the way" is said exactly when nobody will have to swim back to the bag.
   claim (Plan(start).verdict == :balanced) == (result.bag == start.bag)
 
   var game = start
   game.take_off()
   fly_home(edit game)
+  prove tonnes_ashore(game) - tonnes_ashore(start) == tonnes_to_come(start)
+  prove game.ashore.size - start.ashore.size == number_to_come(start)
   game
 }
 
@@ -28,6 +34,7 @@ fn fly_home(edit game: Game) {
   claim terminates
   claim game.phase is :loading | :over and game.past_flights.size == old game.past_flights.size + 1
   claim game.earned() == old (game.earned() + fares_to_come(game))
+  claim ashore_at_end(game) == old ashore_at_end(game) and game.route.is_empty()
   claim (game.bag == old game.bag) == old is_safe(game)
 
   spec start = game
@@ -35,6 +42,7 @@ fn fly_home(edit game: Game) {
     decreases moments_left(game)
     invariant game.past_flights.size == start.past_flights.size + if game.is_away() { 0 } else { 1 }
     invariant game.earned() + fares_to_come(game) == start.earned() + fares_to_come(start)
+    invariant ashore_at_end(game) == ashore_at_end(start)
     invariant if game.bag == start.bag {
       is_safe(game) == is_safe(start)
     } else {
@@ -48,6 +56,7 @@ fn fly_home(edit game: Game) {
 fn fly_one_moment(edit game: Game) {
   proved require game.is_away()
   claim moments_left(game) < old moments_left(game)
+  claim ashore_at_end(game) == old ashore_at_end(game)
   claim game.earned() + fares_to_come(game) == old (game.earned() + fares_to_come(game))
 
   spec before = game
@@ -67,9 +76,18 @@ proof fn no_stops_means_nobody_aboard(game: Game) {
 
 spec fn is_safe(game: Game) -> Bool { is_safe_route(game.load, game.route, game.limit()) }
 
-spec fn fares_to_come(game: Game) -> Int { tonnes_to_come(game) * game.flight.load.count() }
+spec fn fares_to_come(game: Game) -> Int { tonnes_to_come(game) * game.flight.rate }
 
 spec fn tonnes_to_come(game: Game) -> Int { tonnes_delivered(game.load, game.route, game.limit()) }
+
+spec fn number_to_come(game: Game) -> Int { number_delivered(game.load, game.route, game.limit()) }
+
+spec fn tonnes_ashore(game: Game) -> Int { game.ashore.sum(elephant => elephant.weight) }
+
+// The tonnes and the elephants that will be ashore once this flight is over.
+spec fn ashore_at_end(game: Game) -> (Int, Int) {
+  (tonnes_ashore(game) + tonnes_to_come(game), game.ashore.size + number_to_come(game))
+}
 
 spec fn moments_left(game: Game) -> Int {
   match game.phase {

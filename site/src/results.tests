@@ -4,7 +4,7 @@ import ./playing { board, fly, loaded, open_story, text_of, with_islands_served 
 
 with test_tabs
 
-// The flights pay 12, 30, 0 and 2, and deliver five elephants.
+// The flights pay 6, 30, 0 and 2, and deliver five elephants.
 fn modest_game() -> Story {
   var story = loaded([:maximus], [:colossa])
   fly(edit story)
@@ -19,13 +19,13 @@ fn modest_game() -> Story {
 
 test "the end shows the fares, who got where, and a result to copy" {
   tab = open_story(modest_game())
-  expect text_of(tab, ".total") == "44 coins" and text_of(tab, ".results h2") == "Fledgling"
+  expect text_of(tab, ".total") == "38 coins" and text_of(tab, ".results h2") == "Fledgling"
   expect text_of(tab, ".narration")
     == "The island is gone. 27 elephants sail off in the bag, free of charge."
   expect tab.texts(css(".settlement text")).join(" ") == "Mango 6 2 Coral Fern 5 4 Luna 1"
   tab.click("Copy result")
   expect tab.copied()
-    == "Two Talons of Elephants\nA fresh bag: 44 coins (Fledgling)\n🐘💦\n🐘🐘🐘\n💦\n🐘"
+    == "Two Talons of Elephants\nA fresh bag: 38 coins (Fledgling)\n🐘💦\n🐘🐘🐘\n💦\n🐘"
 }
 
 test "the whole herd can be saved" {
@@ -36,7 +36,7 @@ test "the whole herd can be saved" {
 }
 
 test "a tie doesn't beat the record" {
-  (earlier_best, record) = each((43, "That beats your best of 43!"), (44, "Your best is 44."))
+  (earlier_best, record) = each((37, "That beats your best of 37!"), (38, "Your best is 38."))
   tab = open_story(Story { ..modest_game(), earlier_best })
   expect text_of(tab, ".record") == record
   tab.click("Play again")
@@ -95,5 +95,5 @@ test "each fresh bag has a new shuffle, and the best score outlasts them" {
     rolls.add(saved_story(tab).next_roll())
   }
 
-  expect rolls.size == 4 and saved_story(tab).earlier_best == 44
+  expect rolls.size == 4 and saved_story(tab).earlier_best == 38
 }

@@ -47,7 +47,7 @@ test "the island under the bird is the one that she has stopped at" {
   scene = tab.bounding_box(css(".scene"))
   sign = tab.bounding_box(css(".sign", text: "Coral"))
   expect sign.x < scene.x + scene.width / 2.0 < sign.x + sign.width
-  expect tab.texts(css(".payout")) == ["+6"]
+  expect tab.texts(css(".payout")) == ["+3"]
 }
 
 test "a lone elephant's rope hangs straight down from its own talon" {

@@ -192,3 +192,17 @@ test "an old save's further draws are those of any game with the same bag" {
 
   expect saved.draws_made() == 34
 }
+
+// Maximus got off, and Colossa swam. The version that saved this paid 12 coins for that.
+const save_with_swimmer = """
+  \{"shuffle":\{"fresh":1},"earlier_best":987,"moves":[
+    \{"draw":7},\{"hang":"left"},\{"draw":14},\{"hang":"right"},
+    "take_off","fly_on","fly_on","fly_on","fly_on"
+  ]}
+  """
+
+test "an old save's coins are recounted, and its best score stays" {
+  story = json.decode<Story>(save_with_swimmer)
+  expect story.replay().ashore == [:maximus] and story.replay().past_flights[0].load.count() == 2
+  expect story.replay().coins() == 6 and story.earlier_best == 987
+}

@@ -2,7 +2,7 @@
 import ./flight { draws_before_wave }
 import ./game { Game }
 import ./herd { Elephant, Island }
-import ./load { Load }
+import ./load { Load, total_weight }
 import ./plan { next_elephant_might_fix }
 import ./story { Shuffle }
 
@@ -49,6 +49,11 @@ pub fn balance(load: Load, limit: Int) -> Text {
   side = if load.lean() < 0 { "left" } else { "right" }
   excess = if load.is_balanced(limit) { "" } else { ", which is too much" }
   "{load.lean().abs()} t heavier on the {side}{excess}"
+}
+
+// Why the quote is lower when she would tip.
+pub fn shortfall(delivered: [Elephant], load: Load) -> Text {
+  "{delivered.size} of {load.count()} would be delivered: {total_weight(delivered)} t × {delivered.size}"
 }
 
 // What can still be done about the takeoff warning.
