@@ -52,6 +52,26 @@ main {
   background: var(--card);
 }
 
+.picture {
+  position: relative;
+  display: flex;
+  flex: 1;
+  flex-direction: column;
+  min-height: 0;
+}
+
+.bag-name {
+  position: absolute;
+  inset: auto 0 0;
+  width: fit-content;
+  margin: 0 auto;
+  padding: 0 0.7rem;
+  border-radius: 0.5rem 0.5rem 0 0;
+  background: var(--card);
+  font-size: 0.8rem;
+  line-height: 1.45;
+}
+
 .panels {
   display: grid;
   grid-template: 1fr auto / minmax(0, 1fr);

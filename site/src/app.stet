@@ -49,8 +49,11 @@ view Stage() {
   }
 
   <div class="stage" id="stage">
-    // Each flight fades in afresh, so the islands don't slide all the way back.
-    <Scene key={session.game.past_flights.size} game={session.game}/>
+    <div class="picture">
+      // Each flight fades in afresh, so the islands don't slide all the way back.
+      <Scene key={session.game.past_flights.size} game={session.game}/>
+      if session.game.phase != :over { <p class="bag-name">{words.bag_in_play(session.story)}</p> }
+    </div>
     <Controls/>
   </div>
 }

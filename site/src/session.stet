@@ -1,6 +1,7 @@
 // The game that's being played, which the browser keeps between visits.
 import locale
 import storage
+import time { Date }
 import widgets/toasts
 import ./game { Phase }
 import ./sound
@@ -18,9 +19,11 @@ pub live saved_route = @story.replay().route
 // This is the game as it's shown, so a held stop counts as being in its new place.
 pub live game = @story.with_move(@held_stop).replay()
 
-pub fn todays_shuffle() -> Shuffle {
-  :daily(locale.local_date(Clock.now()) else panic("the clock is out of range"))
+fn today() -> Date {
+  locale.local_date(Clock.now()) else panic("the clock is out of range")
 }
+
+pub fn todays_shuffle() -> Shuffle { :daily(today()) }
 
 pub fn fresh_shuffle() -> Shuffle { :fresh(Random.below(1 << 32)) }
 
@@ -28,7 +31,7 @@ pub fn start_over(shuffle: Shuffle) { _ = ask(:start_over(shuffle)) }
 
 pub fn play(move: Move) { _ = ask(:play(move)) }
 
-pub fn draw() { play(@story.next_draw()) }
+pub fn draw() { _ = ask(:draw(today())) }
 
 pub fn hold_stop(move: Move?) { @held_stop = move }
 
@@ -55,7 +58,10 @@ fn save(request: Request) -> Bool {
   seen = @story
   earlier = @game.phase
   was_current = @saved.change(it => it.answer(request, seen))
-  if was_current and request is :play(_) and @game.phase != earlier { sound.announce(@game.phase) }
+  if was_current and request is not :start_over(_) and @game.phase != earlier {
+    sound.announce(@game.phase)
+  }
+
   was_current
 }
 

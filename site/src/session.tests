@@ -1,5 +1,7 @@
+import clock { FakeClock }
 import json
-import test_tabs { BrowserTab, css, wait }
+import test_tabs { BrowserTab, css, open_blank_tab, wait }
+import time
 import ./playing { loaded, open_story, text_of, with_islands_served }
 
 with test_tabs
@@ -84,4 +86,71 @@ test "a tab that's behind can still be played, if the save was erased or damaged
   tab.set_storage_full(each(false, true))
   for label in ["Draw", "Draw", "Left talon"] { tab.click(label) }
   expect text_of(tab, ".draws-left") == "up to {draws_left} more"
+}
+
+// The player is in Honolulu, where midnight is ten hours after UTC's.
+fn clock_at(local_time: Str) -> FakeClock {
+  FakeClock { ms: (time.parse("{local_time}:00-10:00") else panic("that isn't a time")).ms() }
+}
+
+fn open_in_honolulu() -> BrowserTab {
+  tab = open_blank_tab()
+  tab.set_time_zone("Pacific/Honolulu")
+  tab.visit("/")
+  tab
+}
+
+fn expect_draw(tab: BrowserTab, name: Str, bag: Str) {
+  tab.click("Draw")
+  expect text_of(tab, ".narration").starts_with("{name}, ") and text_of(tab, ".bag-name") == bag
+  tab.click("Left talon")
+}
+
+test "a first visit that's left open past midnight draws from the new day's bag"
+    with Clock = clock_at("2027-01-07T23:50") {
+  tab = open_in_honolulu()
+  for key in ["t", "left"] { tab.press(key) }
+  wait(20m)
+  expect text_of(tab, ".bag-name") == "Today's bag"
+  expect_draw(tab, "Coco", "The bag for 2027-01-08")
+}
+
+test "today's bag moves on if it was chosen yesterday, and the page is reopened"
+    with Clock = clock_at("2027-01-07T23:50") {
+  yesterday = open_in_honolulu()
+  for label in ["New game", "Today's bag"] { yesterday.click(label) }
+  expect yesterday.stored(:local, "two-talons")?.contains("2027-01-07") == true
+  yesterday.close()
+  wait(20m)
+  expect_draw(open_in_honolulu(), "Coco", "The bag for 2027-01-08")
+}
+
+test "two tabs that were opened on different days play one bag"
+    with Clock = clock_at("2027-01-07T23:50") {
+  first = open_in_honolulu()
+  wait(20m)
+  second = open_in_honolulu()
+  expect_draw(first, "Coco", "The bag for 2027-01-08")
+  expect_draw(second, "Connie", "The bag for 2027-01-08")
+}
+
+test "a day's bag keeps the date of its first draw" with Clock = clock_at("2027-01-08T23:55") {
+  tab = open_in_honolulu()
+  expect_draw(tab, "Coco", "The bag for 2027-01-08")
+  wait(20m)
+  if each(false, true) { tab.reload() }
+  expect_draw(tab, "Connie", "The bag for 2027-01-08")
+}
+
+test "an untouched fresh bag stays as it is past midnight"
+    with Clock = clock_at("2027-01-07T23:50") {
+  tab = open_in_honolulu()
+  var fresh = loaded([], [])
+  tab.store(:local, "two-talons", json.encode(fresh))
+  wait(20m)
+  expect text_of(tab, ".bag-name") == "A fresh bag"
+  tab.click("Draw")
+  fresh.play(fresh.next_draw())
+  expect tab.stored(:local, "two-talons") == json.encode(fresh)
+  expect text_of(tab, ".bag-name") == "A fresh bag"
 }

@@ -118,6 +118,21 @@ proof fn same_herd_order(mine: [Elephant], theirs: [Elephant]) {
   filter_same(Elephant.all, elephant => mine.has(elephant), elephant => theirs.has(elephant))
 }
 
+// A day's bag takes the player's date at its first draw, and keeps it from then on.
+fn Story.draw(edit self, today: Date) {
+  spec is_undated = old (@shuffle is :daily(_) and @draws_made() == 0)
+  claim @shuffle == if is_undated { :daily(today) } else { old @shuffle }
+
+  // Even that first draw comes from the shuffle that the game keeps.
+  claim @moves == old @moves
+    or @moves == old @moves + [Story { ..old self, shuffle: @shuffle }.next_draw()]
+
+  if @awaits_date() { @shuffle = :daily(today) }
+  @play(@next_draw())
+}
+
+pub fn Story.awaits_date(self) -> Bool { @shuffle is :daily(_) and @draws_made() == 0 }
+
 // Only a game that was played to its end can set a record.
 pub fn Story.start_over(edit self, shuffle: Shuffle) {
   claim @shuffle == shuffle and @moves.is_empty()
@@ -134,7 +149,7 @@ pub fn Story.start_over(edit self, shuffle: Shuffle) {
   @moves = []
 }
 
-pub type Request = play(Move) | start_over(Shuffle)
+pub type Request = draw(today: Date) | play(Move) | start_over(Shuffle)
 
 // `seen` is what the page was showing, and another tab may have moved the story on since then.
 // Returns whether the request was taken up.
@@ -146,8 +161,12 @@ pub fn Story.answer(edit self, request: Request, seen: Story) -> Bool {
   // Nothing that the player does can lower their best score.
   claim @earlier_best >= old @earlier_best
 
+  // Once there has been a draw, only a new game changes the bag.
+  claim if old @draws_made() > 0 and request is not :start_over(_) { @shuffle == old @shuffle }
+
   if self != seen { return false }
   match request {
+    :draw(today) => @draw(today)
     :play(move) => @play(move)
     :start_over(shuffle) => @start_over(shuffle)
   }

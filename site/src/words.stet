@@ -4,7 +4,7 @@ import ./game { Game }
 import ./herd { Elephant, Island }
 import ./load { Load, total_weight }
 import ./plan { next_elephant_might_fix }
-import ./story { Shuffle }
+import ./story { Shuffle, Story }
 
 pub fn describe(elephant: Elephant) -> Text {
   "{elephant.title}, {elephant.weight} t, for {elephant.destination.title}"
@@ -85,6 +85,11 @@ pub table rank(fares: Int) -> Str {
 
 pub fn shuffle_name(shuffle: Shuffle) -> Text {
   if shuffle is :daily(date) { "The bag for {date}" } else { "A fresh bag" }
+}
+
+// A day's bag has no date to show before its first draw, which may come after midnight.
+pub fn bag_in_play(story: Story) -> Text {
+  if story.awaits_date() { "Today's bag" } else { shuffle_name(story.shuffle) }
 }
 
 // A result to send to a friend, which gives away none of the draws.
