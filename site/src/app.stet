@@ -13,7 +13,13 @@ import ./roster { Roster }
 import ./scene { Scene }
 import ./session
 import ./sound
+import ./speaker { BrowserSpeaker, Speaker }
 import ./words
+
+with Speaker = BrowserSpeaker {}
+
+// Only `announce`, which minds Mute, gives the speaker a note.
+claim never uses Speaker.start except [sound.announce]
 
 view Page() {
   var listener = shortcuts.Listener()

@@ -1,4 +1,5 @@
-import test_tabs { open_tab }
+import test_tabs { BrowserTab, open_tab, wait }
+import ./playing { after_flights, board, open_story, text_of }
 
 test "a heavier elephant trumpets lower" {
   expect 100.0 < tune(:choosing(:maximus))[0].from < tune(:choosing(:mo))[0].from
@@ -10,4 +11,42 @@ test "muting outlasts a reload" with test_tabs {
   tab.reload()
   tab.click("Unmute")
   expect tab.is_visible("Mute")
+}
+
+data FakeSpeaker { is_awake: Bool = false }
+
+FakeSpeaker is Speaker {
+  fn wake(edit self) { @is_awake = true }
+
+  fn start(self, _note: Note) { expect @is_awake }
+}
+
+fn notes_started() -> List<Note> { Speaker.start.calls.map(call => call.args.note) }
+
+test "a muted page starts no note, and an elephant trumpets once it's unmuted"
+    with test_tabs, Speaker = FakeSpeaker {} {
+  tab = open_tab("/")
+  for label in ["Mute", "Draw", "Left talon", "Take off"] { tab.click(label) }
+  wait(5s)
+  expect text_of(tab, ".planner h2") == "Flight 2 of 4" and notes_started() == []
+  for label in ["Unmute", "Draw"] { tab.click(label) }
+  expect notes_started().map(note => note.is_brassy) == [true, true]
+}
+
+test "every moment of a game plays its own tune once, unless the page is muted"
+    with test_tabs, Speaker = FakeSpeaker {} {
+  // On this last flight Magnus gets off, and then she tips.
+  var story = after_flights(3)
+  board(edit story, [:magnus], [])
+  playing.draw(edit story, :cedric)
+  tab = open_story(story)
+  mutes = each(false, true)
+  if mutes { tab.click("Mute") }
+  tab.reload()
+  for label in ["Right talon", "Take off"] { tab.click(label) }
+  wait(10s)
+  expect text_of(tab, ".total") == "10 coins"
+  moments = [Phase.loading, :flying, :landed(:mango), :flying, :tipped, :over]
+  expect moments.all(moment => not tune(moment).is_empty())
+  expect notes_started() == if mutes { [] } else { moments.flat_map(tune) }
 }
