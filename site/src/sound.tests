@@ -13,12 +13,16 @@ test "muting outlasts a reload" with test_tabs {
   expect tab.is_visible("Mute")
 }
 
-data FakeSpeaker { is_awake: Bool = false }
+// `starts` has the moment at which each note begins to sound.
+data FakeSpeaker { is_awake: Bool = false, starts: List<Moment> = [] }
 
 FakeSpeaker is Speaker {
   fn wake(edit self) { @is_awake = true }
 
-  fn start(self, _note: Note) { expect @is_awake }
+  fn start(edit self, note: Note) {
+    expect @is_awake
+    @starts.push(Clock.now() + 1ms * ((1000.0 * note.delay).to_int() else panic("no such delay")))
+  }
 }
 
 fn notes_started() -> List<Note> { Speaker.start.calls.map(call => call.args.note) }
@@ -49,4 +53,24 @@ test "every moment of a game plays its own tune once, unless the page is muted"
   moments = [Phase.loading, :flying, :landed(:mango), :flying, :tipped, :over]
   expect moments.all(moment => not tune(moment).is_empty())
   expect notes_started() == if mutes { [] } else { moments.flat_map(tune) }
+}
+
+port Listener {
+  notes_heard() -> Int
+}
+
+FakeSpeaker is Listener {
+  fn notes_heard(self) -> Int { @starts.count(start => start <= Clock.now()) }
+}
+
+test "the rest of a tune doesn't start after Mute, in this tab or another"
+    with test_tabs, Speaker, Listener = FakeSpeaker {} {
+  tab = open_story(playing.loaded([:mo], []))
+  muter = if each(false, true) { open_tab("/") } else { tab }
+  tab.click("Take off")
+  wait(100ms)
+  expect notes_started().size == 3 and Listener.notes_heard() == 1
+  muter.click("Mute")
+  wait(5s)
+  expect Listener.notes_heard() == 1
 }
