@@ -16,6 +16,13 @@ pub fn announce(phase: Phase) {
   for note in tune(phase) { Speaker.start(note) }
 }
 
+// A tune's notes are queued as it begins, so Mute has to stop those that are still to come.
+task cut_short {
+  run while @is_muted
+
+  Speaker.hush()
+}
+
 fn tune(phase: Phase) -> List<Note> {
   match phase {
     :loading => [Note { from: 220.0, to: 90.0, length: 0.15 }]

@@ -23,6 +23,8 @@ FakeSpeaker is Speaker {
     expect @is_awake
     @starts.push(Clock.now() + 1ms * ((1000.0 * note.delay).to_int() else panic("no such delay")))
   }
+
+  fn hush(edit self) { @starts.retain(start => start <= Clock.now()) }
 }
 
 fn notes_started() -> List<Note> { Speaker.start.calls.map(call => call.args.note) }

@@ -8,9 +8,13 @@ pub data Note { from: F64, to: F64, length: F64, delay: F64 = 0.0, is_brassy: Bo
 pub port Speaker {
   wake()
   start(note: Note)
+  hush()  // Ends every note, including those whose delay hasn't passed.
 }
 
 var audio: AudioContext? = none
+
+// Every note since the last hush plays through this.
+var outlet: GainNode? = none
 
 pub data BrowserSpeaker {}
 
@@ -21,6 +25,10 @@ pub BrowserSpeaker is Speaker {
 
   fn start(self, note: Note) {
     if speaker.audio is some(context) { play(context, note) }
+  }
+
+  fn hush(self) {
+    if speaker.outlet.take() is some(outlet) { outlet.disconnect() }
   }
 }
 
@@ -36,8 +44,11 @@ fn play(context: AudioContext, note: Note) {
   volume.gain.linear_ramp_to_value_at_time(if note.is_brassy { 0.04 } else { 0.1 }, start + 0.02)
   volume.gain.linear_ramp_to_value_at_time(0.0, end)
 
+  output = @outlet else GainNode(context)
+  @outlet = output
   tone.connect(volume)
-  volume.connect(context.destination)
+  volume.connect(output)
+  output.connect(context.destination)
   tone.start(start)
   tone.stop(end)
 }
