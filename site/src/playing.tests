@@ -1,6 +1,6 @@
 // Steps and questions that the page tests share.
 import json
-import test_tabs { BrowserTab, css, open_blank_tab }
+import test_tabs { BoundingBox, BrowserTab, css, open_blank_tab }
 import ./herd { Elephant }
 import ./load { Side }
 import ./story { Story }
@@ -14,6 +14,11 @@ pub fn text_of(tab: BrowserTab, selector: Str) -> Text {
 // The stops from the top of the screen down. While one is held, that isn't the document's order.
 pub fn stops_shown(tab: BrowserTab) -> List<Text> {
   tab.texts(css(".place b")).sorted_by(name => tab.bounding_box(css(".place b", text: name)).y)
+}
+
+pub fn is_inside(inner: BoundingBox, outer: BoundingBox) -> Bool {
+  outer.x <= inner.x <= outer.x + outer.width - inner.width
+    and outer.y <= inner.y <= outer.y + outer.height - inner.height
 }
 
 pub fn draw(edit story: Story, elephant: Elephant) {

@@ -1,5 +1,5 @@
-import test_tabs { css, wait }
-import ./playing { draw, loaded, open_story }
+import test_tabs { BrowserTab, css, wait }
+import ./playing { draw, is_inside, loaded, open_story }
 
 with test_tabs
 
@@ -53,4 +53,16 @@ test "the island under the bird is the one that she has stopped at" {
 test "a lone elephant's rope hangs straight down from its own talon" {
   tab = open_story(loaded([:mo], []))
   expect tab.attribute(css(".rope"), "style")?.contains("rotate: 1.57") == true
+}
+
+// A test sees an animation's first frame, and there her wings are at the top of their beat.
+fn parts_cut_off(tab: BrowserTab) -> Int {
+  picture = tab.bounding_box(css(".scene"))
+  tab.bounding_boxes(css(".bird :is(path, ellipse)")).count(part => not is_inside(part, picture))
+}
+
+test "her raised wing is in the picture when she leans by 4 t" {
+  tab = open_story(loaded([:marge], []))
+  tab.resize(1280, 720)
+  expect parts_cut_off(tab) == 0
 }
