@@ -1,4 +1,6 @@
+import json
 import test_tabs { BrowserTab, css, wait }
+import ./herd { Elephant }
 import ./playing { draw, is_inside, loaded, open_story }
 
 with test_tabs
@@ -65,4 +67,19 @@ test "her raised wing is in the picture when she leans by 4 t" {
   tab = open_story(loaded([:marge], []))
   tab.resize(1280, 720)
   expect parts_cut_off(tab) == 0
+}
+
+test "all of her is in the picture as she's loaded, at any lean and on any screen" {
+  set_time_limit(120s)
+  (width, height) = each((320, 568), (375, 667), (844, 390), (768, 1024), (1920, 1080))
+  tab = open_story(loaded([], []))
+  tab.resize(width, height)
+  for count in [0, 1, 2, 3, 4, 10] {
+    bunch = Elephant.all[..count]
+    for story in [loaded(bunch, []), loaded([], bunch)] {
+      tab.store(:local, "two-talons", json.encode(story))
+      wait(1s)
+      expect parts_cut_off(tab) == 0
+    }
+  }
 }
