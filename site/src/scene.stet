@@ -14,11 +14,12 @@ pub view Scene(game: Game) {
   // The storm clears for the last picture.
   live weather = if game.phase == :over { Weather.gusts } else { game.weather() }
 
+  // The sky above y = 0 is room for her raised wing, at her steepest lean.
   <svg
     class="scene {@weather.name}"
     class.away={game.is_away()}
     class.gliding={game.phase == :flying}
-    viewBox="-390 -20 780 660"
+    viewBox="-390 -80 780 720"
     preserveAspectRatio="xMidYMax meet"
     role="img"
     aria-label="The bird carries {game.load.weight(:left)} t on the left and {game.load.weight(:right)} t on the right."
