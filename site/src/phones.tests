@@ -1,6 +1,8 @@
 // What a player can see on a small screen.
-import test_tabs { BoundingBox, BrowserTab, css }
-import ./playing { is_inside, loaded, open_story }
+import json
+import test_tabs { BoundingBox, BrowserTab, css, wait }
+import ./playing { draw, is_inside, loaded, open_story, stops_shown }
+import ./story { Story }
 
 with test_tabs
 
@@ -20,4 +22,56 @@ test "at 375 × 667, the warning and Take off show with the buttons, though ther
   tab.resize(375, 667)
   expect tab.count(css(".place")) == 4 and tab.has_text(css(".verdict"), "Takeoff warning")
   expect_choice_in_sight(tab, 375, 667)
+}
+
+// These have from one stop to four, and every verdict, including the longest.
+fn sample_loads() -> List<Story> {
+  var choosing = loaded([:maximus, :colossa, :fortuna], [:lu])
+  draw(edit choosing, :leviathan)
+  [
+    loaded([:mo], []),
+    loaded([:maximus], [:colossa]),
+    loaded([:mo, :marge, :cecil], [:fortuna]),
+    loaded([:mo, :cub], [:fig, :lu]),
+    loaded([:magnus, :cecil, :leviathan, :mo, :fig], [:fortuna, :lu, :coco, :mabel, :cub]),
+    choosing,
+  ]
+}
+
+test "whatever the load, a phone shows the verdict and Take off with the buttons" {
+  set_time_limit(120s)
+  (width, height) = each((375, 667), (360, 640), (390, 664), (430, 932))
+  tab = open_story(loaded([], []))
+  tab.resize(width, height)
+  for story in sample_loads() {
+    tab.store(:local, "two-talons", json.encode(story))
+    expect_choice_in_sight(tab, width, height)
+  }
+}
+
+fn is_uncovered(tab: BrowserTab, box: BoundingBox) -> Bool {
+  0.0 <= box.y <= tab.bounding_box(css(".planner footer")).y - box.height
+}
+
+test "on a phone, scrolling shows all four stops, and the last can be dragged to the top" {
+  tab = open_story(loaded([:magnus, :cecil], [:fortuna, :lu]))
+  tab.resize(375, 667)
+  tab.scroll_by(css(".controls"), 0.0, 260.0)
+  wait(1s)
+  expect tab.bounding_boxes(css(".planner li")).count(row => is_uncovered(tab, row)) == 4
+  expect_choice_in_sight(tab, 375, 667)
+  tab.drag(css(".place b", text: "Luna"), css(".place b", text: "Mango"))
+  wait(1s)
+  expect stops_shown(tab) == ["Luna", "Mango", "Coral", "Fern"]
+}
+
+test "on a phone, Tab brings each stop into sight" {
+  tab = open_story(loaded([:maximus, :colossa, :fortuna], [:lu]))
+  tab.resize(375, 667)
+  tab.focus("Right talon")
+  for name in ["Mango", "Coral", "Fern", "Luna"] {
+    tab.press("tab")
+    wait(1s)
+    expect tab.is_focused("Move {name}") and is_uncovered(tab, tab.bounding_box("Move {name}"))
+  }
 }
