@@ -40,6 +40,11 @@ body { background: light-dark(#f8f0df, #14181d); }
   white-space: nowrap;
 }
 
+/* Whatever takes the focus scrolls clear of the flight plan's footer. */
+@media (width < 56rem) {
+  html { scroll-padding-bottom: 9rem; }
+}
+
 @media (prefers-reduced-motion: reduce) {
   svg, svg * { animation: none !important; transition: none !important; }
 }

@@ -20,3 +20,20 @@ footer { display: grid; gap: 0.5rem; margin-top: auto; }
 .take-off { flex-wrap: wrap; align-content: center; row-gap: 0; height: 3rem; padding-inline: 0.3rem; font-size: 1.05rem; line-height: 1.2; }
 .take-off small { flex-basis: 100%; color: inherit; }
 .take-off.ready { border-color: #105636; background: #17734a; color: white; }
+
+/* Below the picture, the stops may be past the fold. They scroll out from under the verdict. */
+@media (width < 56rem) {
+  footer:has(.verdict) {
+    position: sticky;
+    bottom: 0;
+    z-index: 1;
+    gap: 0.3rem;
+    margin: 0 -0.8rem -0.8rem;
+    padding: 0.4rem 0.5rem;
+    border-radius: 0 0 1rem 1rem;
+    background: var(--card);
+    box-shadow: 0 -0.4rem 0.4rem -0.4rem #0006;
+  }
+
+  .verdict { padding-block: 0.3rem; }
+}

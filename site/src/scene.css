@@ -46,8 +46,9 @@
 .free-place circle { fill: #fff8e8b0; stroke-width: 2.5; stroke-dasharray: 5 8.35; }
 .free-place:hover circle { fill: var(--gold); }
 
+/* It leaves room for the top bar, the buttons, the verdict and Take off. */
 @media (width < 56rem) {
-  .scene { flex: none; max-height: 58dvh; }
+  .scene { flex: none; max-height: clamp(13rem, 100dvh - 21rem, 58dvh); }
 }
 
 @keyframes appear { from { opacity: 0; } }
