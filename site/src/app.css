@@ -62,7 +62,7 @@ main {
 
 .bag-name {
   position: absolute;
-  inset: auto 0 0;
+  inset: auto 0 -0.35rem;
   width: fit-content;
   margin: 0 auto;
   padding: 0 0.7rem;
@@ -70,6 +70,7 @@ main {
   background: var(--card);
   font-size: 0.8rem;
   line-height: 1.45;
+  pointer-events: none;
 }
 
 .panels {
