@@ -6,13 +6,16 @@ import ./story { Story }
 
 with test_tabs
 
+fn screen_of(width: Int, height: Int) -> BoundingBox {
+  BoundingBox { x: 0.0, y: 0.0, width: F64(width), height: F64(height) }
+}
+
 // The buttons, the verdict and Take off are all on the screen, each one clear of the next.
 fn expect_choice_in_sight(tab: BrowserTab, width: Int, height: Int) {
-  screen = BoundingBox { x: 0.0, y: 0.0, width: F64(width), height: F64(height) }
   var top = 0.0
   for part in [".controls", ".verdict", ".take-off"] {
     box = tab.bounding_box(css(part))
-    expect is_inside(box, screen) and box.y >= top
+    expect is_inside(box, screen_of(width, height)) and box.y >= top
     top = box.y + box.height
   }
 }
@@ -74,4 +77,19 @@ test "on a phone, Tab brings each stop into sight" {
     wait(1s)
     expect tab.is_focused("Move {name}") and is_uncovered(tab, tab.bounding_box("Move {name}"))
   }
+}
+
+// Each weight is on the screen, in type of about 14 pixels or more, whose line is 16 tall.
+fn expect_readable_weights(tab: BrowserTab, width: Int, height: Int) {
+  picture = tab.bounding_box(css(".scene"))
+  expect is_inside(picture, screen_of(width, height))
+  for weight in tab.bounding_boxes(css(".actor text")) {
+    expect weight.height >= 16.0 and is_inside(weight, picture)
+  }
+}
+
+test "at 844 × 390, the lightest elephant's weight can be read" {
+  tab = open_story(loaded([:mo], []))
+  tab.resize(844, 390)
+  expect_readable_weights(tab, 844, 390)
 }
