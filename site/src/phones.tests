@@ -1,6 +1,7 @@
 // What a player can see on a small screen.
 import json
 import test_tabs { BoundingBox, BrowserTab, css, wait }
+import ./herd { Elephant }
 import ./playing { draw, is_inside, loaded, open_story, stops_shown }
 import ./story { Story }
 
@@ -92,4 +93,19 @@ test "at 844 × 390, the lightest elephant's weight can be read" {
   tab = open_story(loaded([:mo], []))
   tab.resize(844, 390)
   expect_readable_weights(tab, 844, 390)
+}
+
+test "a phone that's held sideways shows every weight readably, beside the buttons and the verdict" {
+  set_time_limit(120s)
+  (width, height) = each((844, 390), (812, 375), (932, 430))
+  tab = open_story(loaded([], []))
+  tab.set_reduced_motion(true)  // A drawn elephant is small until it has popped out of the bag.
+  tab.resize(width, height)
+  for story in sample_loads() + [loaded(Elephant.all[..10], [])] {
+    tab.store(:local, "two-talons", json.encode(story))
+    expect_readable_weights(tab, width, height)
+    expect_choice_in_sight(tab, width, height)
+    picture = tab.bounding_box(css(".scene"))
+    expect tab.bounding_boxes(css("header, section")).all(box => box.x >= picture.x + picture.width)
+  }
 }
