@@ -41,7 +41,7 @@ body { background: light-dark(#f8f0df, #14181d); }
 }
 
 /* Whatever takes the focus scrolls clear of the flight plan's footer. */
-@media (width < 56rem) {
+@media (width < 56rem) or (height < 32rem) {
   html { scroll-padding-bottom: 9rem; }
 }
 

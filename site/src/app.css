@@ -80,19 +80,26 @@ main {
 }
 
 /* The bird and her buttons stay in sight, even if the panels beside them have to scroll. */
-@media (width >= 56rem) {
+@media (width >= 56rem) and (height >= 32rem) {
   .stage { position: sticky; top: 0.7rem; height: calc(100dvh - 4.8rem); min-height: 22rem; }
 }
 
-@media (width < 56rem) {
+@media (width < 56rem) or (height < 32rem) {
   main { grid-template-columns: minmax(0, 1fr); align-content: start; }
 }
 
-@media (width < 34rem) {
+@media (width < 34rem) or (height < 32rem) {
   .page { gap: 0.4rem; padding: 0.4rem; }
   header { gap: 0; }
   main { gap: 0.4rem; }
   h1 { font-size: 1.1rem; }
   h1 span { display: block; }
   .purse { padding: 0.2rem 0.6rem; font-size: 0.9rem; }
+}
+
+/* On a sideways phone, the picture gets the full height, and the rest scrolls beside it. */
+@media (width >= 40rem) and (height < 32rem) {
+  .page { max-width: none; padding-left: calc(100% - 23rem); }
+  .picture { position: fixed; inset: 0.4rem 23.4rem 0.4rem 0.4rem; overflow: hidden; border-radius: 1rem; }
+  .bag-name { bottom: 0; }
 }

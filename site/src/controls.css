@@ -40,7 +40,7 @@ small {
   color: var(--ink);
 }
 
-@media (width < 34rem) {
+@media (width < 34rem) or (height < 32rem) {
   .controls { gap: 0.4rem; padding: 0.4rem 0.5rem 0.6rem; }
   .narration { min-height: 2.6em; font-size: 1rem; }
   button { height: 3.2rem; }

@@ -20,3 +20,7 @@ svg { width: 100%; }
 @media (width < 23rem) {
   .bead { scale: 1.3; }
 }
+
+@media (width >= 40rem) and (height < 32rem) {
+  .gauge { width: 11.4rem; }
+}

@@ -107,5 +107,6 @@ test "a phone that's held sideways shows every weight readably, beside the butto
     expect_choice_in_sight(tab, width, height)
     picture = tab.bounding_box(css(".scene"))
     expect tab.bounding_boxes(css("header, section")).all(box => box.x >= picture.x + picture.width)
+    expect not tab.overflows_horizontally(css("html, header, section, li, button, .leg"))
   }
 }

@@ -21,8 +21,8 @@ footer { display: grid; gap: 0.5rem; margin-top: auto; }
 .take-off small { flex-basis: 100%; color: inherit; }
 .take-off.ready { border-color: #105636; background: #17734a; color: white; }
 
-/* Below the picture, the stops may be past the fold. They scroll out from under the verdict. */
-@media (width < 56rem) {
+/* On a small screen, the stops may be past the fold. They scroll out from under the verdict. */
+@media (width < 56rem) or (height < 32rem) {
   footer:has(.verdict) {
     position: sticky;
     bottom: 0;

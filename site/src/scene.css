@@ -46,9 +46,17 @@
 .free-place circle { fill: #fff8e8b0; stroke-width: 2.5; stroke-dasharray: 5 8.35; }
 .free-place:hover circle { fill: var(--gold); }
 
-/* It leaves room for the top bar, the buttons, the verdict and Take off. */
 @media (width < 56rem) {
-  .scene { flex: none; max-height: clamp(13rem, 100dvh - 21rem, 58dvh); }
+  .scene { flex: none; max-height: 58dvh; }
+}
+
+/* It leaves room for the top bar, the buttons, the verdict and Take off. */
+@media (width < 34rem) {
+  .scene { max-height: clamp(13rem, 100dvh - 21rem, 58dvh); }
+}
+
+@media (width >= 40rem) and (height < 32rem) {
+  .scene { flex: 1; max-height: none; }
 }
 
 @keyframes appear { from { opacity: 0; } }

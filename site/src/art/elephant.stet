@@ -29,7 +29,7 @@ pub view Passenger(elephant: Elephant, faces_left: Bool, is_trumpeting: Bool) {
       <ellipse class="blush" cx="22" cy="21" rx="5" ry="10"/>
       <circle class="eye" cx="41" cy="19" r="2.6"/>
     </g>
-    <g transform="translate({if faces_left { 6 } else { -6 }})">
+    <g class="markings" transform="translate({if faces_left { 6 } else { -6 }})">
       <path class="blanket" d="M-17 7Q0 -1 17 7V46Q0 54 -17 46Z"/>
       <text y="29">"{elephant.weight}"</text>
       <g transform="translate(0 40) scale(0.7)"><Emblem island={elephant.destination}/></g>
