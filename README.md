@@ -23,12 +23,12 @@ The brief left these open, so they're this page's own rules:
 - You may take off despite the warning. If the bird tips, those still aboard swim back to the bag, and you keep the fares so far. The order can't be changed in the air.
 - A drawn elephant sits in the bag's mouth, and counts as in the bag until it's hung.
 - "Today's bag" is the same for everyone. Its next draw depends only on its date, how many draws have been made, and who is in the bag, even after a splash.
-- A day's bag takes the player's own date at its first draw, and keeps it from then on. A fresh bag has no date. The page shows which bag is in play.
+- A day's bag takes the player's own date at its first draw, and keeps it from then on. A fresh bag has no date. The bag in play is named under the picture, as "Today's bag" until it has its date.
 - A replay of today's bag counts, for the best score and the copied result.
 - The browser keeps your game and your best finished score, and its tabs share them. If a tab has missed another's moves, your next move there only brings it up to date, and it says so.
 - A game that an earlier version saved opens with every elephant where it was. Its coins and its further draws follow the rules above, and the best score from earlier games stays.
 - An unreadable save starts a new game, without the best score.
-- A muted page starts no sound.
+- A muted page starts no sound, and Mute cuts short a tune that's playing.
 
 ## The rules that it keeps
 
@@ -38,14 +38,16 @@ These are proved, for every game:
 - **Every elephant is in the bag, aboard or ashore,** and in just one of them.
 - **The takeoff warning is due exactly when no order of the stops stays balanced** in this flight's weather, while the bird is being loaded. A poor order doesn't raise it if there's a better one, and you're only told to look for a better one if it exists.
 - The warning is due to hold out hope exactly when the next elephant could give the load a balanced order.
-- **A flight goes as its plan said.** "Balanced all the way" is due exactly when nobody will swim back to the bag. Every flight ends, and pays just what was quoted.
+- **A flight goes as its plan said.** "Balanced all the way" is due exactly when nobody will swim back to the bag. Every flight ends, and pays just what was quoted, which is the tonnes that go ashore times the elephants that do. The purse never falls during a flight.
+- **Two players of one day's bag draw the same elephant next,** if they've made as many draws and have the same elephants in the bag.
+- A day's bag takes the date that its first draw is given, and that draw comes from the new date's shuffle. After it, only a new game changes the bag. A draw never changes a fresh bag's shuffle.
 - You can draw exactly when she's loading, nobody is waiting to be hung, the bag isn't empty and fewer than ten are aboard. The rolls go round the whole bag, so each elephant in it has its share of them, and a draw changes nothing else.
 - A drawn elephant joins the talon that you chose. The other talon, the coins and your order of stops stay as they were, and a new island goes last.
 - A stop moves to where you put it, and the others keep their order. None can be moved in the air.
 - The route has each passenger's island once and nothing else, so it has four stops at most.
-- The bird tips exactly when she flies with an unbalanced load. Otherwise she lands at the route's next stop, and just that island's passengers go ashore and pay.
+- The bird tips exactly when she flies with an unbalanced load. Otherwise she lands at the route's next stop, and just that island's passengers go ashore. They pay their tonnes times the number that the whole flight will deliver.
 - The plan has a stop down as missed exactly when she would tip before it.
-- The coins are each flight's tonnes delivered times its elephants at takeoff, and can't overflow.
+- Each finished flight counts for its tonnes delivered times its elephants delivered, and the coins can't overflow.
 - A game has four flights, with limits of 4, 3, 3 and 2 tonnes. It could only end sooner with the whole herd ashore, and until it ends there's always a move to make.
 - No list of moves, even one that was edited by hand, makes the rules panic as it's replayed. Working out the plan always ends, and can't panic unless the stack runs out.
 - A request that was made while looking at an older save changes nothing. No move erases an earlier one, and no move or new game lowers the best score.
@@ -59,13 +61,17 @@ These are only tested:
 - That the plan and the flight follow the order on the screen, however a stop is held or let go.
 - That the keyboard reaches every tooltip.
 - That the rolls are fair: over thousands of shuffles, each elephant in the bag is drawn about as often.
-- The daily shuffle, by the player's own date, and that each fresh bag is new.
-- Saving, reloading, a save from the first version, and a second tab. That includes each control telling the rules which save it was showing.
+- That a draw is given the player's own date, on either side of midnight, and that each fresh bag is new.
+- That a day's draws before a splash are those of the first version.
+- That a muted page starts no note, even in the middle of a tune, and an unmuted one plays each tune once. These tests listen through a fake speaker, and the compiler checks that only `announce` gives the speaker a note.
+- Saving, reloading, saves from earlier versions, and a second tab. That includes each control telling the rules which save it was showing.
 - Showing the best score, the ranks, and the fit at widths from 320 pixels up.
+- That the bird stays in the picture as she's loaded, with her wings at the top of their beat.
+- That phones from 360 × 640 up show the verdict and Take off with the buttons, and that every stop can be reached by scrolling or Tab. Held sideways, from 812 × 375 up, they show the weights of those drawn and aboard in type of about 14 pixels or more.
 
 These are checked as the page runs: that it connects to no other site, and each index and sum that isn't proved safe.
 
-No test checks how the animations look in motion, what the sounds are like, or that Mute silences them.
+No test checks how the animations look in motion, or what comes out of the browser's real speaker, in speaker.stet.
 
 ## The code
 
@@ -75,7 +81,7 @@ It's all in site/src, with each file's tests and styles beside it.
 |-|-|
 | The rules and their claims | herd, load, route, flight, game, plan, promises (a whole flight against its plan) |
 | Other plain functions | story (a game as saved moves), staging (where things stand), words |
-| State and input | session, keys, sound |
+| State and input | session, keys, sound (the tunes and Mute), speaker (the browser's audio) |
 | Panels | app, controls, planner, gauge, roster, logbook, results, help |
 | The picture | scene, world, finale, and the drawings in art/ |
 
