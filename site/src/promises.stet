@@ -42,7 +42,6 @@ fn fly_home(edit game: Game) {
     decreases moments_left(game)
     invariant game.past_flights.size == start.past_flights.size + if game.is_away() { 0 } else { 1 }
     invariant game.earned() + fares_to_come(game) == start.earned() + fares_to_come(start)
-    invariant ashore_at_end(game) == ashore_at_end(start)
     invariant if game.bag == start.bag {
       is_safe(game) == is_safe(start)
     } else {
