@@ -12,8 +12,9 @@ It's a web page of HTML and SVG, written in Stet. Stet's pages are experimental,
 ## How to play
 
 1. **Draw** an elephant (D), and hang it on the left (←) or the right (→). It weighs 1 to 6 tonnes, and wants one of four islands. It can't be put back.
-2. **Order the stops** by dragging them, or by pressing a handle, using the arrow keys and pressing it again. Each row shows the balance after that stop. A stop that you're holding counts where you hold it, even at takeoff, and Escape puts it back.
-3. **Take off** (T) when you dare.
+2. **Order the stops** by dragging them, or by pressing a handle, using the arrow keys and pressing it again. Each row shows the balance after that stop. A stop that you're holding counts where you hold it, even as you coax or take off, and Escape puts it back.
+3. **Coax** an elephant (C) to the other talon, if you need to and have the peanuts. Press Coax or the elephant itself. You see the price and both talons' weights before you pay, and can back out.
+4. **Take off** (T) when you dare.
 
 The brief left these open, so they're this page's own rules:
 
@@ -21,12 +22,17 @@ The brief left these open, so they're this page's own rules:
 - After ten draws a wave comes, and you must go. Otherwise you could draw your way out of any trouble.
 - A flight pays the tonnes delivered, times the number of elephants delivered, so swimmers add nothing. That number is known at takeoff. Each stop pays its tonnes times that number as she lands, and no coin is taken back.
 - You may take off despite the warning. If the bird tips, those still aboard swim back to the bag, and you keep the fares so far. The order can't be changed in the air.
+- Every game starts with 3 peanuts in the pouch. A flight that delivers everyone aboard gathers one for each of its ten draws that went unused, 3 at most, and they're added when she gets home. A flight that tips gathers none, and neither does the fourth. In the offer on Take off, a draw counts as used as soon as it's made.
+- A coax costs a peanut per tonne, each time, and is allowed exactly when Take off is. It changes only that elephant's talon and the pouch. If another tab makes a move while you're choosing whom to coax, the choice closes, and nothing is spent.
+- The warning is about the load as it hangs. While you may coax, it adds the fewest peanuts that would give the load a balanced order, if the pouch has that many. It doesn't say whom to coax, and what it says of the next elephant takes no account of peanuts.
+- At the end, each peanut left sells for 20 coins, and having all 32 ashore adds 100. The total with the fares counts for the purse, the rank, the best score and the copied result, which has a 🥜 for each coax. The pouch goes on showing how many were sold.
+- You're a Fledgling below 400 coins, then a Puddle Jumper, an Island Hopper from 700, a Jumbo Jet from 950 and a Roc Star from 1,100.
 - A drawn elephant sits in the bag's mouth, and counts as in the bag until it's hung.
 - "Today's bag" is the same for everyone. Its next draw depends only on its date, how many draws have been made, and who is in the bag, even after a splash.
 - A day's bag takes the player's own date at its first draw, and keeps it from then on. A fresh bag has no date. The bag in play is named under the picture, as "Today's bag" until it has its date.
 - A replay of today's bag counts, for the best score and the copied result.
 - The browser keeps your game and your best finished score, and its tabs share them. If a tab has missed another's moves, your next move there only brings it up to date, and it says so.
-- A game that an earlier version saved opens with every elephant where it was. Its coins and its further draws follow the rules above, and the best score from earlier games stays.
+- A game that an earlier version saved opens with every elephant where it was. Its coins, its peanuts and its further draws follow the rules above. If it's finished, its new total counts for the best score, and the best from earlier games stays.
 - An unreadable save starts a new game, without the best score.
 - A muted page starts no sound, and Mute cuts short a tune that's playing.
 
