@@ -26,7 +26,7 @@ h1 span {
   font-weight: 400;
 }
 
-.purse {
+.purse, .pouch {
   margin: 0 0.3rem 0 0;
   padding: 0.3rem 0.9rem;
   border-radius: 2rem;
@@ -35,6 +35,14 @@ h1 span {
   font-size: 1.1rem;
   font-weight: 700;
   white-space: nowrap;
+}
+
+.pouch {
+  display: flex;
+  flex: none;
+  align-items: center;
+  gap: 0.2em;
+  background: #f0d9b5;
 }
 
 main {
@@ -94,7 +102,12 @@ main {
   main { gap: 0.4rem; }
   h1 { font-size: 1.1rem; }
   h1 span { display: block; }
-  .purse { padding: 0.2rem 0.6rem; font-size: 0.9rem; }
+  .purse, .pouch { padding: 0.2rem 0.5rem; font-size: 0.9rem; }
+}
+
+@media (width < 23rem) {
+  h1 { font-size: 0.95rem; }
+  .purse, .pouch { margin-right: 0.15rem; padding-inline: 0.35rem; font-size: 0.8rem; }
 }
 
 /* On a sideways phone, the picture gets the full height, and the rest scrolls beside it. */

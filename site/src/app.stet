@@ -3,6 +3,7 @@ import icons { Icon }
 import widgets/shortcuts
 import widgets/toasts { ToastList }
 import widgets/tooltips { Tooltips }
+import ./art/peanut { Peanut }
 import ./controls { Controls }
 import ./help { Help }
 import ./keys
@@ -71,6 +72,9 @@ view TopBar() {
   <header>
     <h1>"Two Talons " <span>"of Elephants"</span></h1>
     <p class="purse">{words.coins(session.game.coins())}</p>
+    <p class="pouch" role="img" aria-label="{words.peanuts(session.game.pouch)} in the pouch">
+      <Peanut/>"{session.game.pouch}"
+    </p>
     <Tool label="How to play" on.click={@shows_help = true}><Icon name={icons.book_open}/></Tool>
     <Tool label={if sound.is_muted { "Unmute" } else { "Mute" }} on.click={sound.toggle()}>
       <Icon name={if sound.is_muted { icons.volume_x } else { icons.volume_2 }}/>

@@ -16,8 +16,9 @@ pub table Weather | title: Str | limit: Int {
 }
 
 // `load` is what took off, and `delivered` is the part of it that has been put ashore. `rate` is
-// what each tonne pays: a coin for each elephant that the whole flight delivers.
-pub data Flight { load: Load = Load {}, rate: Int = 0, delivered: List<Elephant> = [] }
+// what each tonne pays: a coin for each elephant that the whole flight delivers. `gathered` is the
+// peanuts that it brings home. Like the rate, that's known at takeoff.
+pub data Flight { load: Load = Load {}, rate: Int = 0, gathered: Int = 0, delivered: List<Elephant> = [] }
 
 // The islands that this flight has stopped at so far.
 pub fn Flight.visited(self) -> List<Island> {

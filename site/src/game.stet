@@ -7,6 +7,9 @@ import ./herd { Elephant, Island }
 import ./load { Load, Side, stop_splits_load, total_weight }
 import ./route { find_safe_route, is_route_for, is_safe_route, rest_is_a_route }
 
+pub const peanuts_at_start = 3
+pub const most_peanuts_gathered = 3
+
 pub type Phase =
   | loading
   | choosing(Elephant)  // This one has been drawn, and sits in the bag's mouth until it's hung.
@@ -23,6 +26,7 @@ pub type Game {
   pub readonly route: List<Island> = [],
   pub readonly flight: Flight = Flight {},  // It's empty until takeoff.
   pub readonly past_flights: List<Flight> = [],
+  pub readonly pouch: Int = peanuts_at_start,
 }
   // Every elephant is in the bag, aboard or ashore, and in only one of them.
   claim every one: Elephant {
@@ -136,6 +140,15 @@ pub fn Game.needs_warning(self) -> Bool {
   @is_boarding() and find_safe_route(@load, @limit()) is none
 }
 
+// The peanuts that she would bring home, if she flew the stops in this order.
+pub fn Game.would_gather(self) -> Int {
+  is_last_flight = @past_flights.size == flights_in_game - 1
+  if not @is_boarding() or @load.is_empty() or is_last_flight { return 0 }
+  if delivered_on(@load, @route, @limit()).size < @load.count() { return 0 }
+  draws = @load.count() + if @phase is :choosing(_) { 1 } else { 0 }
+  min(draws_before_wave - draws, most_peanuts_gathered)
+}
+
 // `roll` is a random number, which picks the elephant.
 pub fn Game.draw(edit self, roll: u32) {
   // Rolls go round the whole bag, so each elephant in it has its share of them.
@@ -221,7 +234,12 @@ pub fn Game.take_off(edit self) {
   claim @earned() == old @earned()
 
   if not @can_take_off() { return }
-  @flight = Flight { load: @load, rate: delivered_on(@load, @route, @limit()).size }
+  @flight = Flight {
+    load: @load,
+    rate: delivered_on(@load, @route, @limit()).size,
+    gathered: @would_gather(),
+  }
+
   @phase = :flying
 }
 
@@ -310,6 +328,7 @@ fn Game.tip(edit self) {
 fn Game.go_home(edit self) {
   proved require @is_away() and @load.is_empty()
 
+  @pouch += @flight.gathered
   @past_flights.push(replace(edit @flight, Flight {}))
   is_over = @past_flights.size == flights_in_game or @bag.is_empty()
   @phase = if is_over { :over } else { :loading }

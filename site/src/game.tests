@@ -92,6 +92,33 @@ test "the game is over after four flights, even if they all tip" {
   expect game.phase == :over and game.coins() == 0 and not game.can_draw()
 }
 
+test "a flight that delivers everyone gathers a peanut for each unused draw, 3 at most" {
+  (aboard, gathered) = each((1, 3), (6, 3), (7, 3), (8, 2), (9, 1), (10, 0))
+  queue = [Elephant.mimi, :milo, :coco, :chip, :fifi, :finn, :lola, :leo, :lottie, :lenny]
+  var game = Game()
+  expect game.would_gather() == 0
+  for at, elephant in queue[..aboard] { board(edit game, [elephant], Side.all[at % 2]) }
+  expect game.would_gather() == gathered and game.pouch == 3
+  fly(edit game)
+  expect game.pouch == 3 + gathered and game.past_flights[0].gathered == gathered
+}
+
+test "a draw is used as soon as it's made" {
+  var game = loaded([:mimi, :coco, :fifi, :lola], [:milo, :chip, :finn, :leo])
+  game.draw(0)
+  expect game.would_gather() == 1
+}
+
+test "the fourth flight gathers nothing" {
+  var game = Game()
+  for (elephant, offer, pouch) in [(Elephant.mo, 3, 6), (:cub, 3, 9), (:fig, 3, 12), (:lu, 0, 12)] {
+    board(edit game, [elephant], :left)
+    expect game.would_gather() == offer
+    fly(edit game)
+    expect game.pouch == pouch
+  }
+}
+
 test "every flight goes as its forecast said" (flights: List<List<(u32, Side)>>) {
   var game = Game()
   for draws in flights {

@@ -9,7 +9,7 @@
 li {
   display: grid;
   place-content: center;
-  min-height: 3.7rem;
+  min-height: 4.6rem;
   margin: 0;
   border-radius: 0.6rem;
   background: var(--muted);

@@ -25,6 +25,7 @@ pub view Logbook(game: Game) {
 view Outcome(flight: Flight) {
   <small>"{flight.delivered.size} of {flight.load.count()} safe"</small>
   <small>{words.coins(flight.fares())}</small>
+  <small>{words.peanuts(flight.gathered)}</small>
 }
 
 view WeatherIcon(weather: Weather) {

@@ -135,7 +135,7 @@ view TakeOff(game: Game, plan: Plan) {
     class="take-off"
     class.ready={game.can_take_off() and not @would_tip}
     aria-label="Take off"
-    aria-describedby="quote shortfall"
+    aria-describedby="quote shortfall gathering"
     aria-disabled={not game.can_take_off()}
     on.pointerdown={@is_press_refused = not session.prepare_takeoff()}
     on.click={if not replace(edit @is_press_refused, false) { session.take_off() }}
@@ -150,6 +150,9 @@ view TakeOff(game: Game, plan: Plan) {
     </span>
     <small id="shortfall">
       if game.is_boarding() and @would_tip { {words.shortfall(plan.delivered, game.load)} }
+    </small>
+    <small id="gathering">
+      if game.would_gather() > 0 { "and gather {words.peanuts(game.would_gather())}" }
     </small>
   </button>
 }

@@ -63,6 +63,7 @@ fn expect_stops_pay(tab: BrowserTab, stops: [(Island, Int)]) {
     expect text_of(tab, ".narration").ends_with("at {island.title}, for {fares} coins.")
     expect text_of(tab, ".receipt:has(.{island.name})") == "{island.title} paid {fares} coins"
     expect not tab.has_text(css(".take-off"), "would be delivered")
+    expect text_of(tab, ".pouch") == "3" and not tab.has_text(css(".take-off"), "peanut")
     wait(1s)
   }
 }
@@ -71,13 +72,15 @@ test "a flight that tips is quoted and paid for just those that it delivers" {
   tab = open_story(nine_aboard())
   expect text_of(tab, "#quote") == "for 147 of 252 coins"
   expect text_of(tab, "#shortfall") == "7 of 9 would be delivered: 21 t × 7"
+  expect not tab.has_text(css(".verdict, .take-off"), "peanut")
   expect_stops_pay(tab, [(:mango, 63), (:coral, 35), (:luna, 49)])
   wait(2s)
   expect tab.texts(css(".swimming .fern text")) == ["1", "6"]
   expect text_of(tab, ".purse") == "147 coins"
   wait(4s)
-  expect tab.texts(css(".flights li:first-child small")) == ["7 of 9 safe", "147 coins"]
-  expect text_of(tab, ".purse") == "147 coins"
+  expect tab.texts(css(".flights li:first-child small"))
+    == ["7 of 9 safe", "147 coins", "0 peanuts"]
+  expect text_of(tab, ".purse") == "147 coins" and text_of(tab, ".pouch") == "3"
 }
 
 test "the same load pays in full in an order that delivers everyone" {
@@ -86,10 +89,12 @@ test "the same load pays in full in an order that delivers everyone" {
   tab = open_story(story)
   expect text_of(tab, ".verdict") == "Balanced all the way."
   expect text_of(tab, "#quote") == "for 252 coins"
+  expect text_of(tab, "#gathering") == "and gather 1 peanut"
   expect not tab.has_text(css(".take-off"), "would be delivered")
   expect_stops_pay(tab, [(:luna, 63), (:fern, 63), (:mango, 81), (:coral, 45)])
   wait(1s)
-  expect tab.texts(css(".flights li:first-child small")) == ["9 of 9 safe", "252 coins"]
+  expect tab.texts(css(".flights li:first-child small")) == ["9 of 9 safe", "252 coins", "1 peanut"]
+  expect text_of(tab, ".pouch") == "4" and tab.name_of(css(".pouch")) == "4 peanuts in the pouch"
 }
 
 test "an elephant that boards only to swim adds nothing to the fares" {

@@ -44,6 +44,8 @@ fn splash(swimmers: Int) -> Text {
 
 pub fn coins(amount: Int) -> Text { amount.with_noun("coin", "coins") }
 
+pub fn peanuts(amount: Int) -> Text { amount.with_noun("peanut", "peanuts") }
+
 pub fn balance(load: Load, limit: Int) -> Text {
   if load.lean() == 0 { return "Level" }
   side = if load.lean() < 0 { "left" } else { "right" }
