@@ -17,8 +17,9 @@ pub table Weather | title: Str | limit: Int {
 
 // `load` is what took off, and `delivered` is the part of it that has been put ashore. `rate` is
 // what each tonne pays: a coin for each elephant that the whole flight delivers. `gathered` is the
-// peanuts that it brings home. Like the rate, that's known at takeoff.
-pub data Flight { load: Load = Load {}, rate: Int = 0, gathered: Int = 0, delivered: List<Elephant> = [] }
+// peanuts that it brings home. Like the rate, that's known at takeoff. `coaxed` has an entry for
+// each coax that was made as she was loaded.
+pub data Flight { load: Load = Load {}, rate: Int = 0, gathered: Int = 0, delivered: List<Elephant> = [], coaxed: List<Elephant> = [] }
 
 // The islands that this flight has stopped at so far.
 pub fn Flight.visited(self) -> List<Island> {

@@ -24,7 +24,7 @@ pub type Game {
   pub readonly load: Load = Load {},
   pub readonly ashore: List<Elephant> = [],
   pub readonly route: List<Island> = [],
-  pub readonly flight: Flight = Flight {},  // It's empty until takeoff.
+  pub readonly flight: Flight = Flight {},  // Until takeoff, it has only its coaxes.
   pub readonly past_flights: List<Flight> = [],
   pub readonly pouch: Int = peanuts_at_start,
 }
@@ -35,7 +35,9 @@ pub type Game {
   claim @bag.size + @load.count() + @ashore.size == 32
   claim if @phase is :choosing(drawn) { @bag.has(drawn) }
   // Only a flight that's under way has passengers on its list.
-  claim if @phase is :loading | :choosing(_) | :over { @flight == Flight {} }
+  claim if @phase is :loading | :choosing(_) | :over {
+    @flight == Flight { coaxed: @flight.coaxed }
+  }
   // The route has each passenger's island once, and no other stop.
   claim is_route_for(@load, @route)
   // The wave stops an eleventh elephant from boarding.
@@ -192,6 +194,17 @@ pub fn Game.hang(edit self, side: Side) {
   @phase = :loading
 }
 
+pub fn Game.can_coax(self, elephant: Elephant) -> Bool {
+  @can_take_off() and @load.has(elephant) and elephant.weight <= @pouch
+}
+
+pub fn Game.coax(edit self, elephant: Elephant) {
+  if not @can_coax(elephant) { return }
+  @load = @load.with_coaxed(elephant)
+  @pouch -= elephant.weight
+  @flight.coaxed.push(elephant)
+}
+
 pub fn Game.move_stop(edit self, island: Island, to: Int) {
   // The stop goes where it's put, the others keep their order, and nothing else changes.
   claim if old (@is_boarding() and @route.has(island) and 0 <= to < @route.size) {
@@ -235,6 +248,7 @@ pub fn Game.take_off(edit self) {
 
   if not @can_take_off() { return }
   @flight = Flight {
+    ..@flight,
     load: @load,
     rate: delivered_on(@load, @route, @limit()).size,
     gathered: @would_gather(),

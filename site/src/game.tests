@@ -119,6 +119,41 @@ test "the fourth flight gathers nothing" {
   }
 }
 
+test "a coax costs a peanut a tonne each way, and keeps the order of the stops" {
+  var game = loaded([:cub, :maximus], [:fifi])
+  game.move_stop(:fern, 0)
+  game.coax(:cub)
+  expect game.load == Load { left: [:maximus], right: [:fifi, :cub] } and game.pouch == 2
+  game.coax(:cub)
+  expect game.load == Load { left: [:maximus, :cub], right: [:fifi] } and game.pouch == 1
+  expect game.route == [:fern, :coral, :mango] and game.flight.coaxed == [:cub, :cub]
+}
+
+test "a coax can empty the pouch, even after the wave" {
+  var game = loaded(Elephant.all[..10], [])
+  game.coax(:mabel)
+  expect game.load.right == [:mabel] and game.pouch == 0
+}
+
+test "a coax changes nothing if it's too dear, or the elephant isn't aboard" {
+  var game = loaded([:marge, :mimi], [])
+  game.coax(each(Elephant.marge, Elephant.mo))
+  expect game == loaded([:marge, :mimi], [])
+}
+
+test "nobody can be coaxed while an elephant waits to be hung, or at any moment of a flight" {
+  var game = loaded([:mo, :lu], [])
+  game.draw(0)
+  while game.past_flights.is_empty() {
+    var tried = copy game
+    for elephant in Elephant.all { tried.coax(elephant) }
+    expect tried == game
+    game.fly_on()
+    game.hang(:right)
+    game.take_off()
+  }
+}
+
 test "every flight goes as its forecast said" (flights: List<List<(u32, Side)>>) {
   var game = Game()
   for draws in flights {

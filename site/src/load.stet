@@ -36,6 +36,8 @@ pub fn Load.is_balanced(self, limit: Int) -> Bool {
 
 pub fn Load.passengers(self) -> List<Elephant> { @left + @right }
 
+pub fn Load.has(self, elephant: Elephant) -> Bool { @left.has(elephant) or @right.has(elephant) }
+
 pub fn Load.count(self) -> Int {
   claim result == (@left + @right).size
 
@@ -78,6 +80,14 @@ pub fn Load.with_hung(self, elephant: Elephant, side: Side) -> Load {
   var heavier = self
   heavier.hang(elephant, side)
   heavier
+}
+
+// This elephant has crossed to the other talon, where it hangs last.
+pub fn Load.with_coaxed(self, elephant: Elephant) -> Load {
+  Load {
+    left: @left.filter(one => one != elephant) + @right.filter(one => one == elephant),
+    right: @right.filter(one => one != elephant) + @left.filter(one => one == elephant),
+  }
 }
 
 // What's left once everyone for this island has got off.

@@ -17,6 +17,7 @@ pub type Move =
   | move_stop(island: Island, to: Int)
   | take_off
   | fly_on
+  | coax(Elephant)
 
 pub Move is Json
 
@@ -37,6 +38,7 @@ fn apply(edit game: Game, move: Move) {
     :move_stop(island, to) => game.move_stop(island, to)
     :take_off => game.take_off()
     :fly_on => game.fly_on()
+    :coax(elephant) => game.coax(elephant)
   }
 }
 

@@ -49,6 +49,15 @@ test "a day's draws after a splash are the same, whichever talons the swimmers h
   expect draws_after_splash([:right, :right, :left, :right]) == draws
 }
 
+test "a coax changes no later draw, even after a splash" {
+  var story = Story { shuffle: daily("2027-01-08") }
+  expect draw_onto(edit story, [Side.left; 3]) == [:coco, :connie, :lu]
+  story.play(:coax(:coco))
+  expect story.replay().load.right == [:coco] and draw_onto(edit story, [:left]) == [:maximus]
+  fly(edit story)
+  expect draw_onto(edit story, [Side.left; 10]) == draws_after_splash([Side.left; 4])
+}
+
 // Boards these in turn, and tips at takeoff, since the first four outweigh any three others.
 fn after_tipping(seed: Int, others: [(Elephant, Side)]) -> Story {
   var story = Story { shuffle: :fresh(seed) }
@@ -153,6 +162,7 @@ test "a game that the first version saved is still the same game" {
   game = json.decode<Story>(first_version_save).replay()
   expect game.ashore == [:lu, :coco, :connie] and game.coins() == 21
   expect game.load.left == [:maximus, :leviathan] and game.load.right == [:cleo]
+  expect game.pouch == 6
 }
 
 // Coco hung on the right when she tipped, and the last roll gave Lu by the order of the swimmers.
@@ -204,5 +214,5 @@ const save_with_swimmer = """
 test "an old save's coins are recounted, and its best score stays" {
   story = json.decode<Story>(save_with_swimmer)
   expect story.replay().ashore == [:maximus] and story.replay().past_flights[0].load.count() == 2
-  expect story.replay().coins() == 6 and story.earlier_best == 987
+  expect story.replay().coins() == 6 and story.earlier_best == 987 and story.replay().pouch == 3
 }
