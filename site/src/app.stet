@@ -4,6 +4,7 @@ import widgets/shortcuts
 import widgets/toasts { ToastList }
 import widgets/tooltips { Tooltips }
 import ./art/peanut { Peanut }
+import ./coaxing { CoaxDialog }
 import ./controls { Controls }
 import ./help { Help }
 import ./keys
@@ -42,6 +43,7 @@ view Page() {
         <Logbook game={session.game}/>
       </div>
     </main>
+    if coaxing.is_open { <CoaxDialog game={session.game}/> }
     <ToastList/>
     <Tooltips/>
   </div>

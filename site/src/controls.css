@@ -5,8 +5,10 @@
   padding: 0.7rem 0.8rem 0.9rem;
 }
 
+.prompt { display: flex; grid-column: 1 / -1; align-items: center; gap: 0.4rem; }
+
 .narration {
-  grid-column: 1 / -1;
+  flex: 1;
   align-content: center;
   margin: 0;
   font: 1.15rem / 1.3 var(--font-heading);
@@ -34,6 +36,13 @@ small {
   font-size: 0.9rem;
 }
 
+.coax { flex: none; width: 6rem; height: 2.5rem; margin-block: -0.25rem; }
+
+/* This keeps the words over Draw, where there's room. */
+@media (width >= 68rem) and (height >= 32rem) {
+  .prompt:has(.coax) { padding-left: 6.4rem; }
+}
+
 .talon-button[aria-disabled="false"] {
   border-color: #c98d12;
   background: var(--gold);
@@ -44,6 +53,7 @@ small {
   .controls { gap: 0.4rem; padding: 0.4rem 0.5rem 0.6rem; }
   .narration { min-height: 2.6em; font-size: 1rem; }
   button { height: 3.2rem; }
+  .coax { width: 4.6rem; }
   strong { font-size: 0.9rem; }
   small { font-size: 0.8rem; }
 }

@@ -1,5 +1,7 @@
 // The buttons that load the bird.
 import icons { Icon }
+import ./art/peanut { Peanut }
+import ./coaxing
 import ./flight { draws_before_wave }
 import ./load { Side }
 import ./session
@@ -7,7 +9,10 @@ import ./words
 
 pub view Controls() {
   <section class="controls" aria-label="Loading">
-    <p class="narration" role="status">{words.narration(session.game)}</p>
+    <div class="prompt">
+      <p class="narration" role="status">{words.narration(session.game)}</p>
+      if session.game.phase != :over { <CoaxButton/> }
+    </div>
     if session.game.phase != :over {
       <TalonButton side={:left}/>
       <DrawButton/>
@@ -28,6 +33,18 @@ view DrawButton() {
   >
     <strong>"Draw"</strong>
     if session.game.can_draw() { <small class="draws-left">"up to {@draws_left} more"</small> }
+  </button>
+}
+
+view CoaxButton() {
+  <button
+    class="coax"
+    aria-haspopup="dialog"
+    aria-disabled={not session.game.can_take_off()}
+    on.pointerdown={_ = session.put_down_stop()}
+    on.click={coaxing.open(none)}
+  >
+    <strong><Peanut/>"Coax"</strong>
   </button>
 }
 

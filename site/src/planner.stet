@@ -137,7 +137,7 @@ view TakeOff(game: Game, plan: Plan) {
     aria-label="Take off"
     aria-describedby="quote shortfall gathering"
     aria-disabled={not game.can_take_off()}
-    on.pointerdown={@is_press_refused = not session.prepare_takeoff()}
+    on.pointerdown={@is_press_refused = not session.put_down_stop()}
     on.click={if not replace(edit @is_press_refused, false) { session.take_off() }}
   >
     <Icon name={icons.feather}/>

@@ -49,6 +49,17 @@ pub fn open_story(story: Story) -> BrowserTab {
   tab
 }
 
+// Opens the choice of whom to coax, and picks this one.
+pub fn pick(tab: BrowserTab, elephant: Elephant) {
+  tab.click("Coax")
+  tab.click("{elephant.title}, {elephant.weight} t, for {elephant.destination.title}")
+}
+
+pub fn coax(tab: BrowserTab, elephant: Elephant) {
+  pick(tab, elephant)
+  tab.click("Pay and coax")
+}
+
 pub fn fly(edit story: Story) {
   story.play(:take_off)
   while story.replay().is_away() { story.play(:fly_on) }

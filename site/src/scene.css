@@ -42,6 +42,9 @@
 .tag rect { fill: var(--ink); }
 .tag text { fill: var(--cream); font-size: 23px; }
 
+.pickable { cursor: pointer; }
+.pickable:hover { filter: brightness(1.1); }
+
 .free-place { cursor: pointer; stroke: var(--ink); stroke-width: 4; animation: appear 0.5s; }
 .free-place circle { fill: #fff8e8b0; stroke-width: 2.5; stroke-dasharray: 5 8.35; }
 .free-place:hover circle { fill: var(--gold); }

@@ -2,6 +2,7 @@
 import ./art/bird { Bird, Mood }
 import ./art/elephant { Passenger }
 import ./art/seascape { Backdrop, Foreground, Splash }
+import ./coaxing
 import ./finale { Finale }
 import ./flight { Weather }
 import ./game { Game }
@@ -55,7 +56,7 @@ view LoadedBird(game: Game) {
       <Bird mood={mood(game)}/>
     </g>
   </g>
-  for figure in @figures { <Actor figure={figure}/> }
+  for figure in @figures { <Actor figure={figure} can_pick={game.can_take_off()}/> }
 }
 
 view Markers(game: Game) {
@@ -89,8 +90,15 @@ view Rope(from: Point, to: Point) {
   />
 }
 
-view Actor(figure: Figure) {
-  <g class="actor {pose_class(figure.pose)}" style.translate="{figure.at.x}px {figure.at.y}px">
+view Actor(figure: Figure, can_pick: Bool) {
+  <g
+    class="actor {pose_class(figure.pose)}"
+    class.pickable={can_pick}
+    style.translate="{figure.at.x}px {figure.at.y}px"
+    role="presentation"
+    on.pointerdown={_ = session.put_down_stop()}
+    on.click={coaxing.open(figure.elephant)}
+  >
     // Each starts its swing at a different moment, so that they don't move in step.
     <g class="body" style.--offset="{Int(figure.elephant) * -370}ms">
       <Passenger

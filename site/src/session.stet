@@ -35,14 +35,14 @@ pub fn draw() { _ = ask(:draw(today())) }
 
 pub fn hold_stop(move: Move?) { @held_stop = move }
 
-// She flies the order that's on the screen, so a held stop is put down first. Returns false if
-// another tab has changed the game, and then she mustn't go.
-pub fn prepare_takeoff() -> Bool {
+// A takeoff or a coax keeps the order that's on the screen, so a held stop is put down first.
+// Returns false if another tab has changed the game, and then neither may go ahead.
+pub fn put_down_stop() -> Bool {
   if @game.can_take_off() and @held_stop is some(move) { ask(:play(move)) } else { true }
 }
 
 pub fn take_off() {
-  if prepare_takeoff() { play(:take_off) }
+  if put_down_stop() { play(:take_off) }
 }
 
 // Saves a request of the player's, or tells them why it came to nothing.

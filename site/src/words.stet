@@ -46,6 +46,12 @@ pub fn coins(amount: Int) -> Text { amount.with_noun("coin", "coins") }
 
 pub fn peanuts(amount: Int) -> Text { amount.with_noun("peanut", "peanuts") }
 
+pub fn price(elephant: Elephant, pouch: Int) -> Text {
+  wish = "{elephant.title} wants {peanuts(elephant.weight)}."
+  if elephant.weight <= pouch { return wish }
+  "{wish} You're {peanuts(elephant.weight - pouch)} short."
+}
+
 pub fn balance(load: Load, limit: Int) -> Text {
   if load.lean() == 0 { return "Level" }
   side = if load.lean() < 0 { "left" } else { "right" }

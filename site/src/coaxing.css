@@ -1,0 +1,51 @@
+/* Only the elephants scroll, so the price is always in sight with the button that pays it. */
+form { display: flex; flex-direction: column; gap: 0.6rem; max-height: calc(100dvh - 5.5rem); }
+header { display: flex; flex-wrap: wrap; align-items: baseline; justify-content: space-between; column-gap: 0.6rem; }
+h2, p, footer { margin: 0; }
+footer { justify-content: end; }
+
+.talons {
+  display: grid;
+  grid-template-columns: repeat(2, minmax(0, 1fr));
+  align-items: start;
+  gap: 0.4rem;
+  overflow-y: auto;
+}
+
+fieldset { display: grid; gap: 0.25rem; min-width: 0; margin: 0; padding: 0; border: 0; }
+legend { margin-bottom: 0.25rem; padding: 0; }
+
+label {
+  position: relative;
+  display: flex;
+  align-items: center;
+  gap: 0.3rem;
+  min-height: 2.5rem;
+  padding: 0 0.4rem;
+  border: 1px solid var(--border);
+  border-radius: var(--radius);
+  white-space: nowrap;
+}
+
+label > :global(svg) { flex: none; }
+label b { margin-left: auto; }
+label:has(:checked) { border-color: #c98d12; background: var(--gold); color: var(--ink); }
+label:has(:focus-visible) { outline: 2px solid var(--primary-text); outline-offset: -2px; }
+input { position: absolute; inset: 0; width: 100%; height: 100%; margin: 0; opacity: 0; cursor: pointer; }
+
+.offer { display: grid; flex: none; place-content: center; justify-items: center; min-height: 4.6rem; text-align: center; }
+.price { font-weight: 700; }
+
+@media (width < 23rem) {
+  label { gap: 0.15rem; padding: 0 0.2rem; font-size: 0.8rem; }
+  label > :global(svg) { width: 20px; }
+}
+
+/* A sideways phone has the width for two columns to a talon, and the price beside the buttons. */
+@media (width >= 40rem) and (height < 32rem) {
+  :global(dialog):has(.talons) { width: 42rem; }
+  form { display: grid; grid-template: auto minmax(0, 1fr) auto / 1fr auto; }
+  header, .talons { grid-column: 1 / -1; column-gap: 1.5rem; }
+  fieldset { grid-template-columns: repeat(2, minmax(0, 1fr)); }
+  footer { align-self: center; padding: 0; border: 0; }
+}

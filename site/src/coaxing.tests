@@ -1,0 +1,176 @@
+import json
+import test_tabs { BrowserTab, css, open_tab, role, wait }
+import time { Date }
+import ./playing { coax, loaded, open_story, pick, stops_shown, text_of }
+
+with test_tabs
+
+fn eight_to_nothing() -> Story { loaded([:maximus, :mimi], []) }
+
+fn expect_shown(tab: BrowserTab, left: Int, right: Int, pouch: Int) {
+  expect tab.count(role(:dialog)) == 0
+  expect tab.texts(css(".tag")) == ["{left} t", "{right} t"] and text_of(tab, ".pouch") == "{pouch}"
+}
+
+test "a coax that's too dear is refused, and the page says by how much" {
+  tab = open_story(eight_to_nothing())
+  pick(tab, :maximus)
+  expect text_of(tab, ".price") == "Maximus wants 6 peanuts. You're 3 peanuts short."
+  expect tab.is_disabled("Pay and coax")
+  tab.press("enter")
+  tab.click("Cancel")
+  expect tab.stored(:local, "two-talons") == json.encode(eight_to_nothing())
+}
+
+test "the price and the weights show before paying, and backing out changes nothing" {
+  tab = open_story(eight_to_nothing())
+  pick(tab, :mimi)
+  expect tab.texts(css(".offer p")) == ["Mimi wants 2 peanuts.", "Afterwards: 6 t left, 2 t right"]
+  if each(false, true) { tab.press("escape") } else { tab.click("Cancel") }
+  expect_shown(tab, 8, 0, 3)
+  expect tab.stored(:local, "two-talons") == json.encode(eight_to_nothing())
+}
+
+test "the bird, the gauges, the verdict and the quote follow a coax, and the flight pays it" {
+  tab = open_story(eight_to_nothing())
+  coax(tab, :mimi)
+  expect_shown(tab, 6, 2, 1)
+  expect tab.texts(css(".hanging.right text")) == ["2"] and tab.count(css(".bird.calm")) == 1
+  expect tab.texts(css(".tonnes")) == ["6", "2", "0", "0"]
+  expect text_of(tab, ".verdict") == "Balanced all the way."
+  pick(tab, :mimi)
+  expect text_of(tab, ".price") == "Mimi wants 2 peanuts. You're 1 peanut short."
+  expect tab.is_disabled("Pay and coax")
+  tab.click("Cancel")
+  expect tab.texts(css("#quote, #gathering")) == ["for 16 coins", "and gather 3 peanuts"]
+  tab.click("Take off")
+  wait(4s)
+  expect tab.texts(css(".purse, .pouch, .planner h2")) == ["16 coins", "4", "Flight 2 of 4"]
+}
+
+test "a tap on an elephant only picks it, and it takes another to pay" {
+  tab = open_story(eight_to_nothing())
+  tab.resize(375, 667)
+  tab.tap(css(".actor text", text: "2"))
+  expect text_of(tab, ".price") == "Mimi wants 2 peanuts."
+    and tab.is_focused("Mimi, 2 t, for Mango")
+  expect tab.stored(:local, "two-talons") == json.encode(eight_to_nothing())
+  tab.tap("Pay and coax")
+  expect_shown(tab, 6, 2, 1)
+}
+
+test "a double click doesn't pay, though the dialog opens with its button under the pointer" {
+  tab = open_story(loaded([], [:mo, :cub, :fig, :lu, :mimi, :mabel]))
+  tab.resize(1920, 1080)
+  pick(tab, :mabel)
+  button = tab.bounding_box("Pay and coax")
+  tab.press("escape")
+  mabel = css(".actor", text: "3")
+  box = tab.bounding_box(mabel)
+  tab.point_at(mabel, button.x + 10.0 - box.x, button.y + 10.0 - box.y)
+  tab.double_click(mabel)
+  expect text_of(tab, ".price") == "Mabel wants 3 peanuts." and text_of(tab, ".pouch") == "3"
+}
+
+test "a double click that pays doesn't also press what was under the dialog" {
+  tab = open_story(loaded(Elephant.all[..10], []))
+  tab.resize(375, 667)
+  pick(tab, :mo)
+  overlap = tab.bounding_box(css(".take-off")).y + 3.0 - tab.bounding_box("Pay and coax").y
+  tab.point_at("Pay and coax", 50.0, overlap)
+  tab.double_click("Pay and coax")
+  expect_shown(tab, 28, 1, 2)
+  expect not tab.is_disabled("Take off")
+}
+
+test "the keyboard alone can coax, from either talon" {
+  tab = open_story(loaded([:maximus, :mimi], [:lu]))
+  for key in ["c", "enter", "space", "down", "enter"] { tab.press(key) }
+  expect_shown(tab, 6, 3, 1)
+  tab.press_in("Coax", "enter")
+  for key in ["down", "tab", "tab", "space"] { tab.press(key) }
+  expect_shown(tab, 7, 2, 0)
+  expect tab.is_focused("Coax")
+}
+
+fn expect_no_coaxing(tab: BrowserTab) {
+  expect tab.is_disabled("Coax")
+  tab.press("c")
+  tab.click(css(".hanging .luna text"))
+  expect tab.count(role(:dialog)) == 0 and text_of(tab, ".pouch") == "1"
+}
+
+test "a coax outlasts a reload and isn't a draw, and there's none out of turn" {
+  var story = Story { shuffle: :daily(Date.parse("2027-01-08") else panic("that isn't a date")) }
+  for _ in 0..3 { story.moves += [story.next_draw(), :hang(:left)] }
+  tab = open_story(story)
+  tab.set_reduced_motion(true)
+  coax(tab, :coco)
+  tab.reload()
+  expect_shown(tab, 5, 2, 1)
+  expect text_of(tab, ".draws-left") == "up to 7 more"
+  tab.click("Draw")
+  expect text_of(tab, ".narration").starts_with("Maximus, ")
+  expect_no_coaxing(tab)
+  for label in ["Right talon", "Take off"] { tab.click(label) }
+  expect_no_coaxing(tab)
+}
+
+test "a tab that missed a coax is only brought up to date, and a new game has 3 peanuts" {
+  // The pouch could pay for Mo to go back again.
+  (elephant, pouch) = each((Elephant.mimi, 1), (:mo, 2))
+  var story = loaded([:maximus, elephant], [])
+  tab = open_story(story)
+  story.play(:coax(elephant))
+  tab.store(:local, "two-talons", json.encode(story), is_heard: false)
+  coax(tab, elephant)
+  expect_shown(tab, 6, elephant.weight, pouch)
+  expect tab.has_text(css("body"), "another tab")
+  expect tab.stored(:local, "two-talons") == json.encode(story)
+  for label in ["New game", "A fresh bag"] { tab.click(label) }
+  expect text_of(tab, ".pouch") == "3"
+}
+
+test "when two tabs pick the same elephant, the first to pay ends the other's choice for good" {
+  first = open_story(loaded([:maximus, :mo], []))
+  second = open_tab("/")
+  pick(second, :mo)
+  coax(first, :mo)
+  for tab in [first, second] { expect_shown(tab, 6, 1, 2) }
+  second.store(:local, "two-talons", json.encode(loaded([:maximus, :mo], [])))
+  expect_shown(second, 7, 0, 3)
+}
+
+type Opening = key | button | picture | key_in_drag
+
+test "a coax keeps the order on the screen, though a stop is being held" {
+  set_time_limit(120s)
+  opening = Opening.all[each(0..4)]
+  tab = open_story(loaded([:magnus, :cecil], [:fortuna, :lu]))
+  tab.set_frame_rate(10)
+  if opening == :key_in_drag {
+    tab.point_at(css(".place b", text: "Fern"), 5.0, 5.0)
+    tab.pointer_down()
+    tab.point_at(css(".place b", text: "Coral"), 5.0, 2.0)
+  } else {
+    tab.press_in("Move Fern", "space")
+    tab.press("up")
+  }
+
+  wait(500ms)
+  match opening {
+    :key | :key_in_drag => tab.press("c")
+    :button => tab.click("Coax")
+    :picture => tab.click(css(".hanging .luna text"))
+  }
+
+  if opening == :key_in_drag { tab.pointer_up() }
+  wait(500ms)
+  for label in ["Lu, 1 t, for Luna", "Pay and coax"] { tab.click(label) }
+  wait(500ms)
+  for _ in 0..2 {
+    expect_shown(tab, 9, 6, 2)
+    expect stops_shown(tab) == ["Mango", "Fern", "Coral", "Luna"]
+    tab.reload()
+  }
+}
