@@ -1,7 +1,7 @@
 import json
 import test_tabs { BrowserTab, css, open_tab, role, wait }
 import time { Date }
-import ./playing { coax, loaded, open_story, pick, stops_shown, text_of }
+import ./playing { after_flights, board, coax, loaded, open_story, pick, stops_shown, text_of }
 
 with test_tabs
 
@@ -139,6 +139,54 @@ test "when two tabs pick the same elephant, the first to pay ends the other's ch
   for tab in [first, second] { expect_shown(tab, 6, 1, 2) }
   second.store(:local, "two-talons", json.encode(loaded([:maximus, :mo], [])))
   expect_shown(second, 7, 0, 3)
+}
+
+const warning = "Takeoff warning: no order of stops stays balanced."
+const hopeful_warning = "{warning} Another elephant might fix it."
+
+test "the warning says that 2 peanuts could fix 8 t to nothing, until there's another draw" {
+  tab = open_story(eight_to_nothing())
+  expect text_of(tab, ".verdict") == "{hopeful_warning} 2 peanuts could fix it."
+  tab.click("Draw")
+  expect tab.has_text(css(".verdict"), warning) and not tab.has_text(css(".verdict"), "peanut")
+}
+
+test "the warning speaks of peanuts for as long as the pouch has enough" {
+  tab = open_story(loaded([:maximus, :mimi, :mo], []))
+  expect text_of(tab, ".verdict") == "{hopeful_warning} 3 peanuts could fix it."
+  coax(tab, :mo)
+  expect_shown(tab, 8, 1, 2)
+  expect text_of(tab, ".verdict") == "{hopeful_warning} 2 peanuts could fix it."
+  coax(tab, :mo)
+  expect_shown(tab, 9, 0, 1)
+  expect text_of(tab, ".verdict") == hopeful_warning
+}
+
+test "after the wave, a coax can make a balanced order, which the player still has to find" {
+  story = loaded([:cub, :fortuna, :finn, :monty, :felix], [:lola, :connie, :mabel, :marge, :leo])
+  tab = open_story(story)
+  expect_shown(tab, 15, 15, 3)
+  expect text_of(tab, "#quote") == "for 80 of 300 coins"
+  expect text_of(tab, ".verdict") == "{warning} 2 peanuts could fix it."
+  coax(tab, :finn)
+  expect_shown(tab, 13, 17, 1)
+  expect stops_shown(tab) == ["Coral", "Fern", "Mango", "Luna"]
+  expect text_of(tab, "#quote") == "for 80 of 300 coins"
+  expect text_of(tab, ".verdict") == "A different order stays balanced. Drag the stops to find it."
+  tab.drag(css(".place b", text: "Mango"), css(".place b", text: "Fern"))
+  expect text_of(tab, "#quote") == "for 300 coins" and not tab.has_text(css(".take-off"), "peanut")
+  tab.click("Take off")
+  wait(13s)
+  expect tab.texts(css(".purse, .pouch, .planner h2")) == ["300 coins", "1", "Flight 2 of 4"]
+}
+
+test "a full pouch is only mentioned if a coax would help" {
+  (second, offer) = each((Elephant.colossa, ""), (:magnus, " 5 peanuts could fix it."))
+  var story = after_flights(3)
+  board(edit story, [:maximus, second], [])
+  tab = open_story(story)
+  expect text_of(tab, ".pouch") == "12"
+  expect text_of(tab, ".verdict") == "{warning} The next elephant won't be enough to fix it.{offer}"
 }
 
 type Opening = key | button | picture | key_in_drag

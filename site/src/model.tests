@@ -30,3 +30,22 @@ pub fn lean_of(hung: [(Elephant, Side)], ahead: [Island]) -> Int {
 
   lean
 }
+
+// Tries every way to hang them, and counts the tonnes that would have changed talons.
+pub fn fewest_tonnes_to_move(hung: [(Elephant, Side)], limit: Int) -> Int? {
+  var costs = List<Int>()
+  for code in 0..1 << hung.size {
+    var rehung = List<(Elephant, Side)>(), tonnes = 0
+    for at, (elephant, side) in hung {
+      new_side = Side.all[(code >> at) & 1]
+      rehung.push((elephant, new_side))
+      if new_side != side { tonnes += elephant.weight }
+    }
+
+    if costs.all(cost => tonnes < cost) and some_order_is_balanced(rehung, limit) {
+      costs.push(tonnes)
+    }
+  }
+
+  costs.min()
+}

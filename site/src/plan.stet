@@ -3,7 +3,8 @@
 import ./flight { delivered_on, fares_for, full_fares, number_delivered, tonnes_delivered }
 import ./game { Game }
 import ./herd { Elephant, Island }
-import ./load { Side }
+import ./load { Side, total_weight }
+import ./rescue { cheapest_rescue }
 import ./route { Stop, find_safe_route, forecast, is_safe_route }
 
 pub type Verdict = balanced | poor_order | warning
@@ -57,6 +58,12 @@ fn verdict_on(game: Game, stops: [Stop]) -> Verdict? {
   if not game.is_boarding() or stops.is_empty() { return none }
   if game.needs_warning() { return :warning }
   if stops.all(stop => stop.is_reached) { :balanced } else { :poor_order }
+}
+
+// The fewest peanuts that would lift the warning, if the player may coax and has that many.
+pub fn peanuts_to_fix(game: Game) -> Int? {
+  if not (game.can_take_off() and game.needs_warning()) { return none }
+  total_weight(try cheapest_rescue(game.load, game.load.passengers(), game.limit(), game.pouch))
 }
 
 // Whether the next elephant to board could leave the load with a balanced order.

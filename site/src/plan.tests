@@ -1,4 +1,5 @@
-import ./playing { after_flights, board, loaded }
+import ./model { fewest_tonnes_to_move }
+import ./playing { after_flights, board, draw, loaded }
 import ./words
 
 test "the same load gets a worse verdict as the weather worsens" {
@@ -34,7 +35,8 @@ fn some_draw_lifts_warning(game: Game) -> Bool {
 
 fn expect_honest_remedy(game: Game) {
   if not game.needs_warning() { return }
-  expect (words.remedy(game) == "Another elephant might fix it.") == some_draw_lifts_warning(game)
+  expect words.remedy(game).starts_with("Another elephant might fix it.")
+    == some_draw_lifts_warning(game)
 }
 
 test "the warning holds out hope just when the next elephant could lift it" (
@@ -46,5 +48,23 @@ test "the warning holds out hope just when the next elephant could lift it" (
     expect_honest_remedy(game)
     game.hang(side)
     expect_honest_remedy(game)
+  }
+}
+
+test "the warning names the fewest peanuts, just when a plain model says that the pouch has enough" (
+  draws: [(Elephant, Side); 10],
+) {
+  set_time_limit(120s)
+  (flights, limit, pouch) = each((0, 4, 3), (1, 3, 6), (3, 2, 12))
+  var story = after_flights(flights), hung = List<(Elephant, Side)>()
+  for (elephant, side) in draws {
+    if not story.replay().bag.has(elephant) { continue }
+    draw(edit story, elephant)
+    expect peanuts_to_fix(story.replay()) is none
+    story.play(:hang(side))
+    hung.push((elephant, side))
+    fewest = fewest_tonnes_to_move(hung, limit)
+    is_due = fewest is some(tonnes) and 0 < tonnes <= pouch
+    expect peanuts_to_fix(story.replay()) == if is_due { fewest } else { none }
   }
 }

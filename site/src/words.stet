@@ -3,7 +3,7 @@ import ./flight { draws_before_wave }
 import ./game { Game }
 import ./herd { Elephant, Island }
 import ./load { Load, total_weight }
-import ./plan { next_elephant_might_fix }
+import ./plan { next_elephant_might_fix, peanuts_to_fix }
 import ./story { Shuffle, Story }
 
 pub fn describe(elephant: Elephant) -> Text {
@@ -65,12 +65,16 @@ pub fn shortfall(delivered: [Elephant], load: Load) -> Text {
 }
 
 // What can still be done about the takeoff warning.
-pub fn remedy(game: Game) -> Str {
-  if next_elephant_might_fix(game) { return "Another elephant might fix it." }
-  if game.can_draw() or game.phase is :choosing(_) {
-    return "The next elephant won't be enough to fix it."
+pub fn remedy(game: Game) -> Text {
+  var sentences = List<Text>()
+  if next_elephant_might_fix(game) {
+    sentences.push("Another elephant might fix it.")
+  } else if game.can_draw() or game.phase is :choosing(_) {
+    sentences.push("The next elephant won't be enough to fix it.")
   }
 
+  if peanuts_to_fix(game) is some(fewest) { sentences.push("{peanuts(fewest)} could fix it.") }
+  if not sentences.is_empty() { return sentences.join(" ") }
   if game.load.is_balanced(game.limit()) {
     "Deliver as many as you can."
   } else {
