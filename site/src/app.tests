@@ -184,8 +184,8 @@ test "a whole game adds up each talon, and pays what the takeoff button promised
   set_time_limit(180s)
   tab = open_tab("/")
   tab.set_reduced_motion(true)
-  var coins = 0
-  for _ in 0..4 {
+  var coins = 0, peanuts = 3
+  for flight in 0..4 {
     var left = 0, right = 0
     for _ in 0..5 {
       tab.click("Draw")
@@ -196,12 +196,14 @@ test "a whole game adds up each talon, and pays what the takeoff button promised
     }
 
     coins += text_of(tab, "#quote").split(' ').list()[1].to_int() else panic("there's no quote")
+    if tab.has_text(css(".take-off"), "and gather 3 peanuts") { peanuts += 3 }
+    if flight == 3 { coins += 20 * peanuts }
     tab.click("Take off")
     wait(15s)
-    expect text_of(tab, ".purse") == "{coins} coins"
+    expect text_of(tab, ".purse") == "{coins} coins" and text_of(tab, ".pouch") == "{peanuts}"
   }
 
-  expect coins > 0 and text_of(tab, ".total") == "{coins} coins"
+  expect coins > 20 * peanuts and text_of(tab, ".total") == "{coins} coins"
 }
 
 test "the last flight can empty the bag" {

@@ -9,6 +9,8 @@ import ./route { find_safe_route, is_route_for, is_safe_route, rest_is_a_route }
 
 pub const peanuts_at_start = 3
 pub const most_peanuts_gathered = 3
+pub const coins_per_peanut = 20
+pub const coins_for_herd = 100
 
 pub type Phase =
   | loading
@@ -91,7 +93,7 @@ pub fn Game.new() -> Game {
 
 pub spec fn Game.earned(self) -> Int { @past_flights.sum(past => past.earned()) + @flight.earned() }
 
-pub fn Game.coins(self) -> Int {
+pub fn Game.fares(self) -> Int {
   claim result == @earned()
   claim never panics
 
@@ -100,6 +102,17 @@ pub fn Game.coins(self) -> Int {
   proof fares_are_small(@flight)
   @past_flights.sum(past => past.fares()) + @flight.fares()
 }
+
+// The sale and the bonus are worked out and never stored, so neither can be paid twice.
+pub fn Game.peanut_sale(self) -> Int {
+  if @phase == :over { @pouch * coins_per_peanut } else { 0 }
+}
+
+pub fn Game.herd_bonus(self) -> Int {
+  if @phase == :over and @bag.is_empty() { coins_for_herd } else { 0 }
+}
+
+pub fn Game.coins(self) -> Int { @fares() + @peanut_sale() + @herd_bonus() }
 
 fn weather_after(flights: Size) -> Weather { Weather.all[min(flights, flights_in_game - 1)] }
 

@@ -89,7 +89,7 @@ test "the game is over after four flights, even if they all tip" {
     expect fly(edit game) == [:flying, :tipped]
   }
 
-  expect game.phase == :over and game.coins() == 0 and not game.can_draw()
+  expect game.phase == :over and game.fares() == 0 and game.coins() == 60 and not game.can_draw()
 }
 
 test "a flight that delivers everyone gathers a peanut for each unused draw, 3 at most" {
@@ -165,10 +165,10 @@ test "every flight goes as its forecast said" (flights: List<List<(u32, Side)>>)
     reached = game.route[..stops_reached(game.load, game.route, game.limit())]
     arriving = reached.flat_map(island => game.load.bound_for(island))
     ashore = game.ashore + arriving
-    coins = game.coins() + arriving.sum(elephant => elephant.weight * arriving.size)
-    expect game.coins() + fares_for(delivered_on(game.load, game.route, game.limit())) == coins
+    fares = game.fares() + arriving.sum(elephant => elephant.weight * arriving.size)
+    expect game.fares() + fares_for(delivered_on(game.load, game.route, game.limit())) == fares
     fly(edit game)
-    expect game.ashore == ashore and game.coins() == coins
+    expect game.ashore == ashore and game.fares() == fares
     expect game.phase == :over or game.can_draw()
   }
 }

@@ -12,10 +12,10 @@ pub fn after_flight(start: Game) -> Game {
   claim result.phase is :loading | :over and result.past_flights.size == start.past_flights.size + 1
 
   // The takeoff button's quote is what the player gets.
-  claim result.coins() == start.coins() + Plan(start).fares
+  claim result.fares() == start.fares() + Plan(start).fares
 
   // That's the tonnes that have really gone ashore, times the elephants that have.
-  claim result.coins() - start.coins()
+  claim result.fares() - start.fares()
     == (tonnes_ashore(result) - tonnes_ashore(start)) * (result.ashore.size - start.ashore.size)
 
   // "Balanced all the way" is said exactly when nobody will have to swim back to the bag.

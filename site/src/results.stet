@@ -12,12 +12,13 @@ pub view Results(game: Game, story: Story) {
     <small class="shuffle">{words.shuffle_name(story.shuffle)}</small>
     <h2>{words.rank(game.coins())}</h2>
     <p class="total">{words.coins(game.coins())}</p>
+    <Takings game={game}/>
     if story.earlier_best > 0 {
       <p class="record">
         if game.coins() > story.earlier_best {
-          "That beats your best of {story.earlier_best}!"
+          "That beats your best of {story.earlier_best.with_commas()}!"
         } else {
-          "Your best is {story.earlier_best}."
+          "Your best is {story.earlier_best.with_commas()}."
         }
       </p>
     }
@@ -30,6 +31,16 @@ pub view Results(game: Game, story: Story) {
       </button>
     </div>
   </section>
+}
+
+view Takings(game: Game) {
+  <dl class="takings">
+    <div><dt>"Fares"</dt><dd>{game.fares().with_commas()}</dd></div>
+    <div><dt>"{words.peanuts(game.pouch)} sold"</dt><dd>"{game.peanut_sale()}"</dd></div>
+    if game.herd_bonus() > 0 {
+      <div><dt>"The whole herd"</dt><dd>"{game.herd_bonus()}"</dd></div>
+    }
+  </dl>
 }
 
 action share(summary: Text) {

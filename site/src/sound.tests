@@ -51,7 +51,7 @@ test "every moment of a game plays its own tune once, unless the page is muted"
   tab.reload()
   for label in ["Right talon", "Take off"] { tab.click(label) }
   wait(10s)
-  expect text_of(tab, ".total") == "10 coins"
+  expect text_of(tab, ".total") == "250 coins"  // That's 10 in fares, and 12 peanuts.
   moments = [Phase.loading, :flying, :landed(:mango), :flying, :tipped, :over]
   expect moments.all(moment => not tune(moment).is_empty())
   expect notes_started() == if mutes { [] } else { moments.flat_map(tune) }

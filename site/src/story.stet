@@ -140,7 +140,7 @@ pub fn Story.start_over(edit self, shuffle: Shuffle) {
   claim @shuffle == shuffle and @moves.is_empty()
   claim @earlier_best
     == old (if @replay().phase == :over {
-      max(@earlier_best, @replay().earned())
+      max(@earlier_best, @replay().coins())
     } else {
       @earlier_best
     })

@@ -132,7 +132,8 @@ test "any list of moves can be saved, read and replayed" (moves: List<Move>) {
 
 test "only a finished game that beats the record replaces it" {
   // Mo, Mimi and Milo fly alone, for 1 + 2 + 2 coins, and then Mabel tips the bird in the storm.
-  (flights, before, after) = each((3, 0, 0), (4, 0, 5), (4, 50, 50))
+  // The 12 peanuts sell for 240.
+  (flights, before, after) = each((3, 0, 0), (4, 0, 245), (4, 50, 245), (4, 250, 250))
   var story = Story { shuffle: :fresh(1), earlier_best: before }
   for _ in 0..flights {
     story.moves += [:draw(0), :hang(:left), :take_off, :fly_on, :fly_on]

@@ -87,12 +87,12 @@ fn ending(left_behind: Int) -> Text {
   "The island is gone. {left_behind.with_noun("elephant sails", "elephants sail")} off in the bag, free of charge."
 }
 
-pub table rank(fares: Int) -> Str {
-  0..=299   => "Fledgling"
-  300..=599 => "Puddle Jumper"
-  600..=799 => "Island Hopper"
-  800..=949 => "Jumbo Jet"
-  else      => "Roc Star"
+pub table rank(total: Int) -> Str {
+  0..=399    => "Fledgling"
+  400..=699  => "Puddle Jumper"
+  700..=949  => "Island Hopper"
+  950..=1099 => "Jumbo Jet"
+  else       => "Roc Star"
 }
 
 pub fn shuffle_name(shuffle: Shuffle) -> Text {
@@ -108,7 +108,7 @@ pub fn bag_in_play(story: Story) -> Text {
 pub fn summary(game: Game, shuffle: Shuffle) -> Text {
   flights = game.past_flights.map(flight => {
     safe = flight.delivered.size
-    "🐘".repeat(safe) + "💦".repeat(flight.load.count() - safe)
+    "🐘".repeat(safe) + "💦".repeat(flight.load.count() - safe) + "🥜".repeat(flight.coaxed.size)
   })
 
   """

@@ -17,13 +17,13 @@ test "the narration counts down to the wave" {
 }
 
 test rank {
-  0   => "Fledgling"
-  299 => "Fledgling"
-  300 => "Puddle Jumper"
-  599 => "Puddle Jumper"
-  600 => "Island Hopper"
-  799 => "Island Hopper"
-  800 => "Jumbo Jet"
-  949 => "Jumbo Jet"
-  950 => "Roc Star"
+  0    => "Fledgling"
+  399  => "Fledgling"
+  400  => "Puddle Jumper"
+  699  => "Puddle Jumper"
+  700  => "Island Hopper"
+  949  => "Island Hopper"
+  950  => "Jumbo Jet"
+  1099 => "Jumbo Jet"
+  1100 => "Roc Star"
 }
