@@ -8,9 +8,10 @@
   --ink: #2b2440;
   --gold: #ffcf56;
   --cream: #fff8e8;
+  --paper: light-dark(#f8f0df, #14181d);
 }
 
-body { background: light-dark(#f8f0df, #14181d); }
+body { background: var(--paper); }
 
 .mango { --island: #ffb43c; }
 .coral { --island: #ff8b94; }
@@ -40,9 +41,9 @@ body { background: light-dark(#f8f0df, #14181d); }
   white-space: nowrap;
 }
 
-/* Whatever takes the focus scrolls clear of the flight plan's footer. */
+/* Whatever takes the focus scrolls clear of the top bar and the flight plan's footer. */
 @media (width < 56rem) or (height < 32rem) {
-  html { scroll-padding-bottom: 9rem; }
+  html { scroll-padding-block: 3.3rem 9rem; }
 }
 
 @media (prefers-reduced-motion: reduce) {

@@ -94,18 +94,30 @@ main {
 
 @media (width < 56rem) or (height < 32rem) {
   main { grid-template-columns: minmax(0, 1fr); align-content: start; }
+
+  /* The purse and the pouch stay in sight, though takeoff and Show stops scroll the page. */
+  header {
+    position: sticky;
+    top: 0;
+    z-index: 2;
+    margin-block: -0.25rem;
+    padding-block: 0.25rem;
+    background: var(--paper);
+  }
 }
 
 @media (width < 34rem) or (height < 32rem) {
   .page { gap: 0.4rem; padding: 0.4rem; }
   header { gap: 0; }
   main { gap: 0.4rem; }
-  h1 { font-size: 1.1rem; }
+  header button { width: 2.25rem; min-width: 0; }
+  h1 { font-size: 1.1rem; white-space: nowrap; }
   h1 span { display: block; }
   .purse, .pouch { padding: 0.2rem 0.5rem; font-size: 0.9rem; }
 }
 
 @media (width < 23rem) {
+  header button { width: 2rem; }
   h1 { font-size: 0.95rem; }
   .purse, .pouch { margin-right: 0.15rem; padding-inline: 0.35rem; font-size: 0.8rem; }
 }

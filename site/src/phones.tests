@@ -1,8 +1,10 @@
 // What a player can see on a small screen.
 import json
-import test_tabs { BoundingBox, BrowserTab, css, wait }
+import test_tabs { BoundingBox, BrowserTab, css, open_blank_tab, wait }
 import ./herd { Elephant }
-import ./playing { draw, is_inside, loaded, open_story, stops_shown }
+import ./playing {
+  after_flights, board, draw, is_inside, loaded, open_story, stops_shown, with_islands_served,
+}
 import ./story { Story }
 
 with test_tabs
@@ -11,10 +13,10 @@ fn screen_of(width: Int, height: Int) -> BoundingBox {
   BoundingBox { x: 0.0, y: 0.0, width: F64(width), height: F64(height) }
 }
 
-// The buttons, the verdict and Take off are all on the screen, each one clear of the next.
+// The pouch, the buttons, the verdict and Take off are all on the screen, each clear of the next.
 fn expect_choice_in_sight(tab: BrowserTab, width: Int, height: Int) {
   var top = 0.0
-  for part in [".controls", ".verdict", ".take-off"] {
+  for part in [".pouch", ".controls", ".verdict", ".take-off"] {
     box = tab.bounding_box(css(part))
     expect is_inside(box, screen_of(width, height)) and box.y >= top
     top = box.y + box.height
@@ -32,6 +34,8 @@ test "at 375 × 667, the warning and Take off show with the buttons, though ther
 fn sample_loads() -> List<Story> {
   var choosing = loaded([:maximus, :colossa, :fortuna], [:lu])
   draw(edit choosing, :leviathan)
+  var fixable = after_flights(3)
+  board(edit fixable, [:maximus, :magnus, :colossa, :cedric], [])
   [
     loaded([:mo], []),
     loaded([:maximus], [:colossa]),
@@ -39,6 +43,7 @@ fn sample_loads() -> List<Story> {
     loaded([:mo, :cub], [:fig, :lu]),
     loaded([:magnus, :cecil, :leviathan, :mo, :fig], [:fortuna, :lu, :coco, :mabel, :cub]),
     choosing,
+    fixable,
   ]
 }
 
@@ -54,7 +59,8 @@ test "whatever the load, a phone shows the verdict and Take off with the buttons
 }
 
 fn is_uncovered(tab: BrowserTab, box: BoundingBox) -> Bool {
-  0.0 <= box.y <= tab.bounding_box(css(".planner footer")).y - box.height
+  top_bar = tab.bounding_box(css(".page > header"))
+  top_bar.y + top_bar.height <= box.y <= tab.bounding_box(css(".planner footer")).y - box.height
 }
 
 test "on a phone, scrolling shows all four stops, and the last can be dragged to the top" {
@@ -67,6 +73,62 @@ test "on a phone, scrolling shows all four stops, and the last can be dragged to
   tab.drag(css(".place b", text: "Luna"), css(".place b", text: "Mango"))
   wait(1s)
   expect stops_shown(tab) == ["Luna", "Mango", "Coral", "Fern"]
+}
+
+fn open_on_phone(story: Story, width: Int, height: Int) -> BrowserTab {
+  tab = open_blank_tab()
+  tab.add_touch_screen()
+  tab.resize(width, height)
+  tab.store(:local, "two-talons", json.encode(story))
+  tab.visit("/")
+  tab
+}
+
+test "when a phone says to drag the stops, one tap brings all four into view" {
+  set_time_limit(120s)
+  (width, height) = each((375, 667), (360, 640), (812, 375))
+  tab = open_on_phone(loaded([:magnus, :cecil], [:fortuna, :lu]), width, height)
+  expect not tab.bounding_boxes(css(".planner li")).any(row => is_uncovered(tab, row))
+  tab.tap("Show stops")
+  wait(1s)
+  expect tab.bounding_boxes(css(".planner li")).count(row => is_uncovered(tab, row)) == 4
+  if height > width { expect_choice_in_sight(tab, width, height) }
+}
+
+test "a touch screen's larger buttons leave room for the longest warning" {
+  set_time_limit(120s)
+  (width, height) = each((375, 667), (360, 640), (812, 375))
+  tab = open_on_phone(sample_loads()[6], width, height)
+  expect tab.has_text(css(".verdict"), "won't be enough to fix it. 10 peanuts could fix it.")
+  expect_choice_in_sight(tab, width, height)
+}
+
+test "a phone shows the price with the button that pays it, even with ten on one talon" {
+  set_time_limit(120s)
+  (width, height) = each((320, 568), (375, 667), (812, 375))
+  tab = open_on_phone(loaded(Elephant.all[22..], []), width, height)
+  for label in ["Coax", "Leviathan, 6 t, for Luna"] { tab.tap(label) }
+  wait(1s)
+  dialog = tab.bounding_box(css("dialog"))
+  expect is_inside(dialog, screen_of(width, height))
+  expect tab.bounding_boxes(css(".offer, dialog button")).all(box => is_inside(box, dialog))
+  expect not tab.overflows_horizontally(css("dialog, dialog label"))
+}
+
+test "the top bar has room for a full purse and the pouch, on a touch screen" {
+  tab = open_on_phone(with_islands_served(4), 320, 568)
+  for (width, height) in [(320, 568), (368, 667), (544, 800), (812, 375)] {
+    tab.resize(width, height)
+    expect not tab.overflows_horizontally(css("html, header"))
+  }
+}
+
+test "the pouch is still in sight on a phone, after takeoff has scrolled back to the bird" {
+  tab = open_on_phone(loaded([:cleo], [:magnus]), 375, 667)
+  for label in ["Show stops", "Take off"] { tab.tap(label) }
+  wait(9s)
+  for label in ["Draw", "Left talon"] { tab.tap(label) }
+  expect_choice_in_sight(tab, 375, 667)
 }
 
 test "on a phone, Tab brings each stop into sight" {

@@ -17,6 +17,7 @@
 
 footer { display: grid; gap: 0.5rem; margin-top: auto; }
 .verdict { margin: 0; padding: 0.45rem 0.7rem; line-height: 1.3; }
+.show-stops { display: none; }
 .take-off { flex-wrap: wrap; align-content: center; row-gap: 0; height: 3rem; padding-inline: 0.3rem; font-size: 1.05rem; line-height: 1.2; }
 .take-off small { flex-basis: 100%; color: inherit; }
 .take-off.ready { border-color: #105636; background: #17734a; color: white; }
@@ -35,5 +36,8 @@ footer { display: grid; gap: 0.5rem; margin-top: auto; }
     box-shadow: 0 -0.4rem 0.4rem -0.4rem #0006;
   }
 
-  .verdict { padding-block: 0.3rem; }
+  .verdict { padding-block: 0.3rem; font-size: 0.875rem; }
+  .verdict:has(.show-stops) { display: flex; align-items: center; padding-right: 0.3rem; }
+  .verdict:has(.show-stops) > :global(svg) { display: none; }
+  .show-stops { display: inline-flex; flex: none; margin-left: auto; padding-inline: 0.5rem; background: var(--card); font-size: inherit; }
 }

@@ -28,8 +28,10 @@ pub view Planner(game: Game) {
       }
       <StartRow game={game}/>
       if not @plan.stops.is_empty() {
-        // The key makes the list let go of a held stop at takeoff.
-        <Stops key={game.is_away()} game={game} stops={@plan.stops}/>
+        <div id="stops">
+          // The key makes the list let go of a held stop at takeoff.
+          <Stops key={game.is_away()} game={game} stops={@plan.stops}/>
+        </div>
       } else if game.is_boarding() {
         <QuickRules/>
       }
@@ -120,7 +122,8 @@ view Advice(game: Game, verdict: Verdict) {
       if @is_safe {
         "Balanced all the way."
       } else {
-        "A different order stays balanced. Drag the stops to find it."
+        <span>"A different order stays balanced. Drag the stops to find it."</span>
+        <button class="show-stops" on.click={Window.scroll_into_view("stops")}>"Show stops"</button>
       }
     </p>
   }
