@@ -189,6 +189,21 @@ test "a full pouch is only mentioned if a coax would help" {
   expect text_of(tab, ".verdict") == "{warning} The next elephant won't be enough to fix it.{offer}"
 }
 
+test "the rules explain peanuts, and list the key" {
+  tab = open_tab("/")
+  tab.click("How to play")
+  for phrase in [
+    "one per tonne",
+    "You start with 3.",
+    "3 at most",
+    "sells for 20 coins",
+    "adds 100.",
+    "Coax an elephant across",
+  ] {
+    expect tab.has_text(role(:dialog), phrase)
+  }
+}
+
 type Opening = key | button | picture | key_in_drag
 
 test "a coax keeps the order on the screen, though a stop is being held" {

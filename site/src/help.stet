@@ -2,12 +2,14 @@
 import widgets/dialog { Dialog }
 import widgets/shortcuts
 import ./flight { draws_before_wave }
+import ./game { coins_for_herd, coins_per_peanut, most_peanuts_gathered, peanuts_at_start }
 import ./keys
 
 pub view QuickRules() {
   <ol class="quick-rules">
     <li><b>"Draw "</b> "elephants, and hang each from a talon. Bigger loads pay more."</li>
     <li><b>"Order the stops "</b> "so that the bird stays in the green as passengers get off."</li>
+    <li><b>"Coax "</b> "an elephant across if you're stuck, for a peanut per tonne."</li>
     <li>
       <b>"Take off "</b> "when you dare. If she tips, the rest swim home for free."
     </li>
@@ -37,6 +39,18 @@ pub view Help(on.close) {
       <li>
         <b>"If the bird tips, "</b>
         "everyone still aboard swims back to the bag. Swimmers don't pay, or raise the fares. You keep what you've earned, but you only get four flights."
+      </li>
+      <li>
+        <b>"Peanuts coax an elephant to the other talon, "</b>
+        "at one per tonne, whenever you could take off. Press Coax or the elephant, to see the price before you pay. If you have enough to fix a warning, it says how few would do."
+      </li>
+      <li>
+        <b>"Leave early to gather peanuts. "</b>
+        "You start with {peanuts_at_start}. A flight that delivers everyone brings home one for each unused draw, {most_peanuts_gathered} at most. The fourth flight gathers none."
+      </li>
+      <li>
+        <b>"At the end, "</b>
+        "each peanut left sells for {coins_per_peanut} coins, and having all 32 elephants ashore adds {coins_for_herd}."
       </li>
     </ul>
     <p>
