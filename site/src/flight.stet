@@ -19,7 +19,13 @@ pub table Weather | title: Str | limit: Int {
 // what each tonne pays: a coin for each elephant that the whole flight delivers. `gathered` is the
 // peanuts that it brings home. Like the rate, that's known at takeoff. `coaxed` has an entry for
 // each coax that was made as she was loaded.
-pub data Flight { load: Load = Load {}, rate: Int = 0, gathered: Int = 0, delivered: List<Elephant> = [], coaxed: List<Elephant> = [] }
+pub data Flight {
+  load: Load = Load {},
+  rate: Int = 0,
+  gathered: Int = 0,
+  delivered: List<Elephant> = [],
+  coaxed: List<Elephant> = [],
+}
 
 // The islands that this flight has stopped at so far.
 pub fn Flight.visited(self) -> List<Island> {
@@ -32,6 +38,8 @@ pub fn Flight.visited(self) -> List<Island> {
 }
 
 pub spec fn Flight.earned(self) -> Int { @delivered.sum(elephant => elephant.weight) * @rate }
+
+pub spec fn Flight.tonnes_coaxed(self) -> Int { @coaxed.sum(elephant => elephant.weight) }
 
 // It's inline so that a caller who knows the size of the load can prove that it doesn't overflow.
 pub inline fn Flight.fares(self) -> Int {

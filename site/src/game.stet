@@ -57,6 +57,10 @@ pub type Game {
       and @flight.rate <= 10
   }
   claim every past in @past_flights { past.rate == past.delivered.size }
+  // The pouch is 3, plus the peanuts gathered, less the tonnes coaxed, and is never overdrawn.
+  claim @pouch
+    == 3 + @past_flights.sum(past => past.gathered - past.tonnes_coaxed()) - @flight.tonnes_coaxed()
+  claim 0 <= @pouch <= 3 + 3 * @past_flights.size and 0 <= @flight.gathered <= 3
   // The game ends after its fourth flight, or sooner if the whole herd is ashore.
   claim if @phase == :over {
     @load.is_empty() and (@past_flights.size == 4 or (@past_flights.size < 4 and @bag.is_empty()))
@@ -85,7 +89,7 @@ proof fn size_by_island(route: [Island]) {
 }
 
 pub fn Game.new() -> Game {
-  claim result.phase == :loading and result.past_flights.is_empty()
+  claim result.phase == :loading and result.past_flights.is_empty() and result.pouch == 3
   claim every one: Elephant { result.bag.has(one) }
 
   Game { bag: Elephant.all }
@@ -112,7 +116,13 @@ pub fn Game.herd_bonus(self) -> Int {
   if @phase == :over and @bag.is_empty() { coins_for_herd } else { 0 }
 }
 
-pub fn Game.coins(self) -> Int { @fares() + @peanut_sale() + @herd_bonus() }
+pub fn Game.coins(self) -> Int {
+  spec bonus = if @ashore.size == 32 { 100 } else { 0 }
+  claim result == @earned() + if @phase == :over { 20 * @pouch + bonus } else { 0 }
+  claim never panics
+
+  @fares() + @peanut_sale() + @herd_bonus()
+}
 
 fn weather_after(flights: Size) -> Weather { Weather.all[min(flights, flights_in_game - 1)] }
 
@@ -157,6 +167,8 @@ pub fn Game.needs_warning(self) -> Bool {
 
 // The peanuts that she would bring home, if she flew the stops in this order.
 pub fn Game.would_gather(self) -> Int {
+  claim 0 <= result <= 3
+
   is_last_flight = @past_flights.size == flights_in_game - 1
   if not @is_boarding() or @load.is_empty() or is_last_flight { return 0 }
   if delivered_on(@load, @route, @limit()).size < @load.count() { return 0 }
@@ -208,10 +220,27 @@ pub fn Game.hang(edit self, side: Side) {
 }
 
 pub fn Game.can_coax(self, elephant: Elephant) -> Bool {
+  claim result == (@can_take_off() and @load.count_of(elephant) == 1 and @pouch >= elephant.weight)
+
   @can_take_off() and @load.has(elephant) and elephant.weight <= @pouch
 }
 
 pub fn Game.coax(edit self, elephant: Elephant) {
+  // It changes only that elephant's talon and the pouch, and is noted on the flight's list.
+  spec is_allowed = old @can_coax(elephant)
+  claim if not is_allowed { identical(self, old self) }
+  claim if is_allowed { @load == old @load.with_coaxed(elephant) }
+  claim if is_allowed {
+    @pouch == old @pouch - elephant.weight and @flight.coaxed == old @flight.coaxed + [elephant]
+  }
+
+  claim @phase == old @phase and @bag == old @bag and @route == old @route
+  claim @ashore == old @ashore and @past_flights == old @past_flights
+
+  // It never costs the player a draw, a coin or the chance to take off.
+  claim @load.count() == old @load.count() and @earned() == old @earned()
+  claim @can_draw() == old @can_draw() and @can_take_off() == old @can_take_off()
+
   if not @can_coax(elephant) { return }
   @load = @load.with_coaxed(elephant)
   @pouch -= elephant.weight
@@ -252,12 +281,13 @@ pub fn Game.take_off(edit self) {
       and @load == old @load
       and @route == old @route
       and @limit() == old @limit()
+      and @flight.gathered == old @would_gather()
   } else {
     identical(self, old self)
   }
 
   claim @bag == old @bag and @ashore == old @ashore and @past_flights == old @past_flights
-  claim @earned() == old @earned()
+  claim @earned() == old @earned() and @pouch == old @pouch
 
   if not @can_take_off() { return }
   @flight = Flight {
@@ -294,6 +324,7 @@ pub fn Game.fly_on(edit self) {
       and @past_flights == old @past_flights
       and @flight.load == old @flight.load
       and @flight.rate == old @flight.rate
+      and @flight.gathered == old @flight.gathered
   }
 
   // Nobody changes talons in the air, the stops keep their order, and only a tip fills the bag.
@@ -316,6 +347,9 @@ pub fn Game.fly_on(edit self) {
   } else {
     @earned() == old @earned()
   }
+
+  // The peanuts are only added as she gets home.
+  claim @pouch == old (@pouch + if @is_away() and @load.is_empty() { @flight.gathered } else { 0 })
 
   // The purse never falls during a flight.
   claim @earned() >= old @earned()

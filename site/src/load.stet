@@ -84,10 +84,31 @@ pub fn Load.with_hung(self, elephant: Elephant, side: Side) -> Load {
 
 // This elephant has crossed to the other talon, where it hangs last.
 pub fn Load.with_coaxed(self, elephant: Elephant) -> Load {
+  claim every one: Elephant {
+    if one == elephant {
+      result.left.count_of(one) == @right.count_of(one)
+        and result.right.count_of(one) == @left.count_of(one)
+    } else {
+      result.left.count_of(one) == @left.count_of(one)
+        and result.right.count_of(one) == @right.count_of(one)
+    }
+  }
+
+  claim result.count() == @count()
+
+  proof coax_splits_talon(@left, elephant)
+  proof coax_splits_talon(@right, elephant)
   Load {
     left: @left.filter(one => one != elephant) + @right.filter(one => one == elephant),
     right: @right.filter(one => one != elephant) + @left.filter(one => one == elephant),
   }
+}
+
+proof fn coax_splits_talon(talon: [Elephant], elephant: Elephant) {
+  claim talon.size
+    == talon.filter(one => one == elephant).size + talon.filter(one => one != elephant).size
+
+  if talon.size > 0 { coax_splits_talon(talon[..talon.size - 1], elephant) }
 }
 
 // What's left once everyone for this island has got off.

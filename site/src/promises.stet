@@ -21,6 +21,16 @@ pub fn after_flight(start: Game) -> Game {
   // "Balanced all the way" is said exactly when nobody will have to swim back to the bag.
   claim (Plan(start).verdict == :balanced) == (result.bag == start.bag)
 
+  // She brings home the peanuts that the button offered. That's one for each unused draw, up to 3,
+  // unless anyone has had to swim or it's the fourth flight.
+  claim result.pouch == start.pouch + start.would_gather()
+  claim start.would_gather()
+    == if result.bag == start.bag and start.past_flights.size < 3 {
+      min(10 - start.load.count(), 3)
+    } else {
+      0
+    }
+
   var game = start
   game.take_off()
   fly_home(edit game)
@@ -36,12 +46,14 @@ fn fly_home(edit game: Game) {
   claim game.earned() == old (game.earned() + fares_to_come(game))
   claim ashore_at_end(game) == old ashore_at_end(game) and game.route.is_empty()
   claim (game.bag == old game.bag) == old is_safe(game)
+  claim game.pouch == old (game.pouch + game.flight.gathered)
 
   spec start = game
   while game.is_away() {
     decreases moments_left(game)
     invariant game.past_flights.size == start.past_flights.size + if game.is_away() { 0 } else { 1 }
     invariant game.earned() + fares_to_come(game) == start.earned() + fares_to_come(start)
+    invariant game.pouch + game.flight.gathered == start.pouch + start.flight.gathered
     invariant if game.bag == start.bag {
       is_safe(game) == is_safe(start)
     } else {
