@@ -84,6 +84,8 @@ pub fn Load.with_hung(self, elephant: Elephant, side: Side) -> Load {
 
 // This elephant has crossed to the other talon, where it hangs last.
 pub fn Load.with_coaxed(self, elephant: Elephant) -> Load {
+  require @count() <= Elephant.all.size
+  claim never panics
   claim every one: Elephant {
     if one == elephant {
       result.left.count_of(one) == @right.count_of(one)

@@ -4,7 +4,7 @@ import ./flight { delivered_on, fares_for, full_fares, number_delivered, tonnes_
 import ./game { Game }
 import ./herd { Elephant, Island }
 import ./load { Side, total_weight }
-import ./rescue { cheapest_rescue }
+import ./rescue { cheapest_rescue, is_rescue, price }
 import ./route { Stop, find_safe_route, forecast, is_safe_route }
 
 pub type Verdict = balanced | poor_order | warning
@@ -62,8 +62,31 @@ fn verdict_on(game: Game, stops: [Stop]) -> Verdict? {
 
 // The fewest peanuts that would lift the warning, if the player may coax and has that many.
 pub fn peanuts_to_fix(game: Game) -> Int? {
+  claim terminates
+  claim never panics except ["deep recursion"]
+  claim (result is not none)
+    == (game.can_take_off()
+      and game.needs_warning()
+      and any coaxes: List<Elephant> { would_rescue(game, coaxes) })
+  claim if result is some(fewest) {
+    any coaxes: List<Elephant> { would_rescue(game, coaxes) and price(coaxes) == fewest }
+  }
+
+  claim if result is some(fewest) {
+    every coaxes: List<Elephant> {
+      if would_rescue(game, coaxes) { price(coaxes) >= fewest }
+    }
+  }
+
+  // The player is never offered a fix that's free, or that they can't pay for.
+  claim if result is some(fewest) { 1 <= fewest <= game.pouch }
+
   if not (game.can_take_off() and game.needs_warning()) { return none }
   total_weight(try cheapest_rescue(game.load, game.load.passengers(), game.limit(), game.pouch))
+}
+
+spec fn would_rescue(game: Game, coaxes: [Elephant]) -> Bool {
+  is_rescue(coaxes, game.load, game.load.passengers(), game.limit(), game.pouch)
 }
 
 // Whether the next elephant to board could leave the load with a balanced order.
