@@ -85,7 +85,7 @@ pub fn peanuts_to_fix(game: Game) -> Int? {
   total_weight(try cheapest_rescue(game.load, game.load.passengers(), game.limit(), game.pouch))
 }
 
-spec fn would_rescue(game: Game, coaxes: [Elephant]) -> Bool {
+pub spec fn would_rescue(game: Game, coaxes: [Elephant]) -> Bool {
   is_rescue(coaxes, game.load, game.load.passengers(), game.limit(), game.pouch)
 }
 

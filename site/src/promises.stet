@@ -1,8 +1,11 @@
-// A proof that a whole flight goes as its plan said. It compares the plan with the game's moves.
+// Proofs that a whole flight, and a rescue by peanuts, go as the plan said. They compare the plan
+// with the game's moves.
 import ./flight { number_delivered, tonnes_delivered }
 import ./game { Game }
+import ./herd { Elephant }
 import ./load { total_weight }
-import ./plan { Plan }
+import ./plan { Plan, would_rescue }
+import ./rescue { after_coaxes, price }
 import ./route { is_safe_route }
 
 // The page doesn't call this. It makes the same moves, with a pause after each.
@@ -37,6 +40,35 @@ pub fn after_flight(start: Game) -> Game {
   prove tonnes_ashore(game) - tonnes_ashore(start) == tonnes_to_come(start)
   prove game.ashore.size - start.ashore.size == number_to_come(start)
   game
+}
+
+// The page doesn't call this either. The game accepts each coax of a rescue that the warning
+// counts.
+pub fn after_rescue(start: Game, coaxes: [Elephant]) -> Game {
+  proved require start.can_take_off() and would_rescue(start, coaxes)
+  claim result.can_take_off() and not result.needs_warning()
+  claim result.pouch == start.pouch - price(coaxes)
+
+  prove every one in coaxes { start.load.count_of(one) == 1 } by { is_aboard_once(start, one) }
+  var game = start
+  coax_each(edit game, coaxes)
+  game
+}
+
+proof fn is_aboard_once(game: Game, elephant: Elephant) {
+  claim if game.load.passengers().has(elephant) { game.load.count_of(elephant) == 1 }
+}
+
+fn coax_each(edit game: Game, coaxes: [Elephant]) {
+  proved require game.can_take_off() and price(coaxes) <= game.pouch
+  proved require every one in coaxes { game.load.count_of(one) == 1 }
+  claim game.load == after_coaxes(old game.load, coaxes)
+  claim game.pouch == old game.pouch - price(coaxes)
+  claim game.can_take_off() and game.limit() == old game.limit()
+
+  first = coaxes.first() else return
+  game.coax(first)
+  coax_each(edit game, coaxes[1..])
 }
 
 fn fly_home(edit game: Game) {

@@ -25,7 +25,7 @@ spec fn has_safe_route(load: Load, limit: Int) -> Bool {
   any route: List<Island> { is_safe_route(load, route, limit) }
 }
 
-spec fn after_coaxes(load: Load, coaxes: [Elephant]) -> Load {
+pub spec fn after_coaxes(load: Load, coaxes: [Elephant]) -> Load {
   require load.count() <= Elephant.all.size
 
   first = coaxes.first() else return load

@@ -42,20 +42,36 @@ fn apply(edit game: Game, move: Move) {
   }
 }
 
+fn after_move(take game: Game, move: Move) -> Game {
+  claim terminates
+  claim never panics
+
+  var next = game
+  apply(edit next, move)
+  next
+}
+
+spec fn replayed(moves: [Move]) -> Game {
+  last = moves.last() else return Game()
+  after_move(replayed(moves[..moves.size - 1]), last)
+}
+
 pub fn Story.replay(self) -> Game {
   // The page is drawn from this, so a panic here would blank it on every visit.
   claim never panics
+  claim identical(result, replayed(@moves))
 
   var game = Game()
-  for move in @moves { apply(edit game, move) }
+  for at, move in @moves {
+    invariant identical(game, replayed(@moves[..at]))
+
+    game = after_move(game, move)
+  }
+
   game
 }
 
-fn Story.game_after(self, move: Move) -> Game {
-  var game = @replay()
-  apply(edit game, move)
-  game
-}
+fn Story.game_after(self, move: Move) -> Game { after_move(@replay(), move) }
 
 // A move that the rules refuse isn't recorded, so it can't use up a roll.
 pub fn Story.play(edit self, move: Move) {
@@ -111,6 +127,21 @@ pub proof fn friends_draw_alike(mine: Story, theirs: Story) {
   claim mine.game_after(mine.next_draw()).phase == theirs.game_after(theirs.next_draw()).phase
 
   same_herd_order(mine.replay().bag, theirs.replay().bag)
+}
+
+// A coax never changes who is drawn next.
+pub proof fn coax_keeps_next_draw(before: Story, after: Story, elephant: Elephant) {
+  require after.shuffle == before.shuffle and after.moves == before.moves + [:coax(elephant)]
+  require before.replay().can_draw()
+  require after_move(before.replay(), :coax(elephant)) returns _  // Only memory could run out.
+  claim after.game_after(after.next_draw()).phase == before.game_after(before.next_draw()).phase
+
+  prove after.moves[..after.moves.size - 1] == before.moves
+  prove identical(after.replay(), after_move(before.replay(), :coax(elephant)))
+
+  prove after.replay().bag == before.replay().bag and after.replay().can_draw()
+
+  friends_draw_alike(before, after)
 }
 
 proof fn same_herd_order(mine: [Elephant], theirs: [Elephant]) {
