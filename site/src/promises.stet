@@ -2,11 +2,11 @@
 // with the game's moves.
 import ./flight { number_delivered, tonnes_delivered }
 import ./game { Game }
-import ./herd { Elephant }
-import ./load { total_weight }
+import ./herd { Elephant, Island }
+import ./load { Load, stop_splits_load, total_weight }
 import ./plan { Plan, would_rescue }
 import ./rescue { after_coaxes, price }
-import ./route { is_safe_route }
+import ./route { is_route_for, is_safe_route, rest_is_a_route }
 
 // The page doesn't call this. It makes the same moves, with a pause after each.
 pub fn after_flight(start: Game) -> Game {
@@ -34,12 +34,34 @@ pub fn after_flight(start: Game) -> Game {
       0
     }
 
+  proof gathers_only_if_safe(start)
   var game = start
   game.take_off()
+  prove game.flight.rate == number_to_come(start) and tonnes_to_come(game) == tonnes_to_come(start)
   fly_home(edit game)
+  prove game.earned() == start.earned() + tonnes_to_come(start) * number_to_come(start)
   prove tonnes_ashore(game) - tonnes_ashore(start) == tonnes_to_come(start)
   prove game.ashore.size - start.ashore.size == number_to_come(start)
   game
+}
+
+proof fn gathers_only_if_safe(game: Game) {
+  require game.can_take_off()
+  claim game.would_gather()
+    == if is_safe(game) and game.past_flights.size < 3 { min(10 - game.load.count(), 3) } else { 0 }
+
+  safe_route_delivers_all(game.load, game.route, game.limit())
+}
+
+proof fn safe_route_delivers_all(load: Load, route: [Island], limit: Int) {
+  require is_route_for(load, route) and limit >= 0 and load.count() <= 10
+  claim is_safe_route(load, route, limit) == (number_delivered(load, route, limit) >= load.count())
+
+  if route.size > 0 {
+    rest_is_a_route(load, route)
+    stop_splits_load(load, route[0])
+    safe_route_delivers_all(load.after_stop(route[0]), route[1..], limit)
+  }
 }
 
 // The page doesn't call this either. The game accepts each coax of a rescue that the warning

@@ -62,12 +62,7 @@ pub fn Story.replay(self) -> Game {
   claim identical(result, replayed(@moves))
 
   var game = Game()
-  for at, move in @moves {
-    invariant identical(game, replayed(@moves[..at]))
-
-    game = after_move(game, move)
-  }
-
+  for move in @moves { game = after_move(game, move) }
   game
 }
 
@@ -138,8 +133,6 @@ pub proof fn coax_keeps_next_draw(before: Story, after: Story, elephant: Elephan
 
   prove after.moves[..after.moves.size - 1] == before.moves
   prove identical(after.replay(), after_move(before.replay(), :coax(elephant)))
-
-  prove after.replay().bag == before.replay().bag and after.replay().can_draw()
 
   friends_draw_alike(before, after)
 }
