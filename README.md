@@ -44,8 +44,14 @@ These are proved, for every game:
 - **Every elephant is in the bag, aboard or ashore,** and in just one of them.
 - **The takeoff warning is due exactly when no order of the stops stays balanced** in this flight's weather, while the bird is being loaded. A poor order doesn't raise it if there's a better one, and you're only told to look for a better one if it exists.
 - The warning is due to hold out hope exactly when the next elephant could give the load a balanced order.
-- **A flight goes as its plan said.** "Balanced all the way" is due exactly when nobody will swim back to the bag. Every flight ends, and pays just what was quoted, which is the tonnes that go ashore times the elephants that do. The purse never falls during a flight.
+- **A flight goes as its plan said.** "Balanced all the way" is due exactly when nobody will swim back to the bag. Every flight ends, and its fares are just what was quoted, which is the tonnes that go ashore times the elephants that do. The purse never falls during a flight.
 - **Two players of one day's bag draw the same elephant next,** if they've made as many draws and have the same elephants in the bag.
+- **The pouch is always 3, plus the peanuts gathered, less the tonnes coaxed,** and is never below zero.
+- A flight brings home the peanuts that were offered at takeoff, and they're added only as she gets home. That's one for each unused draw, up to 3, or none if anyone swims or it's the fourth flight.
+- **What's left is sold just once.** The coins are the fares until the game is over. Then they're the fares, plus 20 for each peanut, plus 100 if all 32 are ashore.
+- A coax is accepted exactly when you could take off, that elephant is aboard and the pouch can pay. It moves that elephant alone to the other talon, for a peanut per tonne. The bag, the order of the stops, the fares and the draws left stay as they were, and a refused coax changes nothing.
+- **A coax never changes who is drawn next.**
+- **"Peanuts could fix it" is due exactly when** the warning is due, you may coax, and some coaxes that the pouch can pay for would give the load a balanced order. Its number is the price of such coaxes, and none cost less, in any order and with any repeats. The game accepts those coaxes, and the warning is then gone.
 - A day's bag takes the date that its first draw is given, and that draw comes from the new date's shuffle. After it, only a new game changes the bag. A draw never changes a fresh bag's shuffle.
 - You can draw exactly when she's loading, nobody is waiting to be hung, the bag isn't empty and fewer than ten are aboard. The rolls go round the whole bag, so each elephant in it has its share of them, and a draw changes nothing else.
 - A drawn elephant joins the talon that you chose. The other talon, the coins and your order of stops stay as they were, and a new island goes last.
@@ -63,17 +69,18 @@ The proofs stop at the values that the page is given. The one about a whole flig
 These are only tested:
 
 - All that the page shows. The verdict, the gauges and the quote are read back at the very limit of each flight's weather. The verdict, the stops and their balance are also compared with a plain model, through three whole games.
+- That a coax shows its price and both weights before it's paid for, by mouse, touch or keyboard, and that a tap, a double click or backing out spends nothing.
 - That each button, key and drag makes the move that it should, and that the timer flies the bird home.
-- That the plan and the flight follow the order on the screen, however a stop is held or let go.
+- That the plan and the flight follow the order on the screen, however a stop is held or let go, and that a coax keeps a held stop where it is.
 - That the keyboard reaches every tooltip.
 - That the rolls are fair: over thousands of shuffles, each elephant in the bag is drawn about as often.
 - That a draw is given the player's own date, on either side of midnight, and that each fresh bag is new.
 - That a day's draws before a splash are those of the first version.
 - That a muted page starts no note, even in the middle of a tune, and an unmuted one plays each tune once. These tests listen through a fake speaker, and the compiler checks that only `announce` gives the speaker a note.
 - Saving, reloading, saves from earlier versions, and a second tab. That includes each control telling the rules which save it was showing.
-- Showing the best score, the ranks, and the fit at widths from 320 pixels up.
+- Showing the best score, the ranks, the copied result with its 🥜s, and the fit at widths from 320 pixels up.
 - That the bird stays in the picture as she's loaded, with her wings at the top of their beat.
-- That four phones, from 360 × 640 up, show the verdict and Take off with the buttons, and that every stop can be reached by scrolling or Tab. Three sideways ones, from 812 × 375 up, show the weights of those drawn and aboard in type of about 14 pixels or more.
+- That four phones, from 360 × 640 up, show the pouch, the verdict and Take off with the buttons, and that every stop can be reached by scrolling, Tab or one tap on Show stops. Three sideways ones, from 812 × 375 up, show the weights of those drawn and aboard in type of about 14 pixels or more.
 
 These are checked as the page runs: that it connects to no other site, and each index and sum that isn't proved safe.
 
@@ -85,10 +92,10 @@ It's all in site/src, with each file's tests and styles beside it.
 
 | Part | Files |
 |-|-|
-| The rules and their claims | herd, load, route, flight, game, plan, promises (a whole flight against its plan) |
+| The rules and their claims | herd, load, route, flight, game, plan, rescue (the cheapest coaxes), promises (a whole flight or rescue against its plan) |
 | Other plain functions | story (a game as saved moves), staging (where things stand), words |
 | State and input | session, keys, sound (the tunes and Mute), speaker (the browser's audio) |
-| Panels | app, controls, planner, gauge, roster, logbook, results, help |
+| Panels | app, controls, coaxing, planner, gauge, roster, logbook, results, help |
 | The picture | scene, world, finale, and the drawings in art/ |
 
 The page uses Stet's look, icons, sortable, dialog, toasts, tooltips and shortcuts. It leaves out extra/data_table, since the herd is a board of tokens and the flights are four cards, with no columns to sort or search.
