@@ -170,7 +170,8 @@ test "on every flight, a route that leans by just the limit is called balanced, 
   expect text_of(tab, ".ready #quote") == "for {fares} coins"
   tab.click("Take off")
   wait(7s)
-  expect text_of(tab, ".purse") == "{edge.purse + fares} coins"
+  sale = if edge == :fourth { 240 } else { 0 }  // The game ends with 12 peanuts.
+  expect text_of(tab, ".purse") == "{edge.purse + fares + sale} coins"
 }
 
 test "on every flight, an order that leans a tonne too far tips, but gets no warning" {
