@@ -80,7 +80,7 @@ These are only tested:
 - Saving, reloading, saves from earlier versions, and a second tab. That includes each control telling the rules which save it was showing.
 - Showing the best score, the ranks, the copied result with its 🥜s, and the fit at widths from 320 pixels up.
 - That the bird stays in the picture as she's loaded, with her wings at the top of their beat.
-- That four phones, from 360 × 640 up, show the pouch, the verdict and Take off with the buttons, and that every stop can be reached by scrolling, Tab or one tap on Show stops. Three sideways ones, from 812 × 375 up, show the weights of those drawn and aboard in type of about 14 pixels or more.
+- That four phones, from 360 × 640 up, show the pouch, the verdict and Take off with the buttons, and that every stop can be reached by scrolling or Tab. On three touch screens, one tap on Show stops brings them all into view. Three sideways phones, from 812 × 375 up, show the weights of those drawn and aboard in type of about 14 pixels or more.
 
 These are checked as the page runs: that it connects to no other site, and each index and sum that isn't proved safe.
 
