@@ -14,7 +14,7 @@ It's a web page of HTML and SVG, written in Stet. Stet's pages are experimental,
 1. **Draw** an elephant (D), and hang it on the left (←) or the right (→). It weighs 1 to 6 tonnes, and wants one of four islands. It can't be put back.
 2. **Order the stops** by dragging them, or by pressing a handle, using the arrow keys and pressing it again. Each row shows the balance after that stop. A stop that you're holding counts where you hold it, even as you coax or take off, and Escape puts it back.
 3. **Coax** an elephant (C) to the other talon, if you need to and have the peanuts. Press Coax or the elephant itself. You see the price and both talons' weights before you pay, and can back out.
-4. **Take off** (T) when you dare.
+4. **Take off** (T) when you dare. If the flight on the screen would tip, a box asks first, and you choose Stay or Take off anyway.
 
 The brief left these open, so they're this page's own rules:
 
@@ -22,6 +22,9 @@ The brief left these open, so they're this page's own rules:
 - After ten draws a wave comes, and you must go. Otherwise you could draw your way out of any trouble.
 - A flight pays the tonnes delivered, times the number of elephants delivered, so swimmers add nothing. That number is known at takeoff. Each stop pays its tonnes times that number as she lands, and no coin is taken back.
 - You may take off despite the warning. If the bird tips, those still aboard swim back to the bag, and you keep the fares so far. The order can't be changed in the air.
+- She never sets out on a flight that will tip unless you chose Take off anyway for that very load and order of stops. The box asks every time, even after the wave, and a flight that's balanced all the way leaves at one press. It says how many would swim, what the flight would pay out of its full fares, and what the flight plan says could fix it.
+- The box is headed "Takeoff warning" only when no order of the stops stays balanced, since the brief allows the warning at no other time. If a different order would do, it still asks, but is headed "This order would tip her".
+- The box opens with the focus on Stay, and Escape stays too. Asking and staying cost nothing, and a stop that you were holding is put down where you held it. A double click, a double tap, a second T or a click outside doesn't answer it. It isn't saved, so a reload closes it, and so does a move in another tab.
 - Every game starts with 3 peanuts in the pouch. A flight that delivers everyone aboard gathers one for each of its ten draws that went unused, 3 at most, and they're added when she gets home. A flight that tips gathers none, and neither does the fourth. In the offer on Take off, a draw counts as used as soon as it's made.
 - A coax costs a peanut per tonne, each time, and is allowed exactly when Take off is. It changes only that elephant's talon and the pouch. If another tab makes a move while you're choosing whom to coax, the choice closes, and nothing is spent.
 - The warning is about the load as it hangs. While you may coax, it adds the fewest peanuts that would give the load a balanced order, if the pouch has that many. It doesn't say whom to coax, and what it says of the next elephant takes no account of peanuts.
