@@ -165,13 +165,16 @@ pub fn Game.needs_warning(self) -> Bool {
   @is_boarding() and find_safe_route(@load, @limit()) is none
 }
 
+// How many would end up in the sea, if she flew the stops in this order.
+pub fn Game.would_swim(self) -> Int { @load.count() - delivered_on(@load, @route, @limit()).size }
+
 // The peanuts that she would bring home, if she flew the stops in this order.
 pub fn Game.would_gather(self) -> Int {
   claim 0 <= result <= 3
 
   is_last_flight = @past_flights.size == flights_in_game - 1
   if not @is_boarding() or @load.is_empty() or is_last_flight { return 0 }
-  if delivered_on(@load, @route, @limit()).size < @load.count() { return 0 }
+  if @would_swim() > 0 { return 0 }
   draws = @load.count() + if @phase is :choosing(_) { 1 } else { 0 }
   min(draws_before_wave - draws, most_peanuts_gathered)
 }
