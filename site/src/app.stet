@@ -16,6 +16,7 @@ import ./scene { Scene }
 import ./session
 import ./sound
 import ./speaker { BrowserSpeaker, Speaker }
+import ./takeoff { TakeoffDialog }
 import ./words
 
 with Speaker = BrowserSpeaker {}
@@ -44,6 +45,7 @@ view Page() {
       </div>
     </main>
     if coaxing.is_open { <CoaxDialog game={session.game}/> }
+    if takeoff.is_asking { <TakeoffDialog game={session.game}/> }
     <ToastList/>
     <Tooltips/>
   </div>

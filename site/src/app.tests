@@ -1,7 +1,10 @@
 import json
 import test_tabs { BrowserTab, becomes_true, css, open_blank_tab, open_tab, wait }
 import ./herd { Elephant }
-import ./playing { board, draw, fly, loaded, open_story, text_of, with_islands_served }
+import ./playing {
+  confirm_if_short, take_off_anyway, board, draw, fly, loaded, open_story, text_of,
+  with_islands_served,
+}
 import ./story { Story }
 
 with test_tabs
@@ -15,7 +18,7 @@ test "the buttons only offer the moves that are allowed" {
   expect tab.is_disabled("Draw") and tab.is_disabled("Take off")
   tab.click("Right talon")
   expect tab.is_disabled("Left talon") and text_of(tab, ".draws-left") == "up to 9 more"
-  tab.click("Take off")
+  take_off_anyway(tab)
   expect tab.is_disabled("Draw") and tab.is_disabled("Take off")
   wait(5s)
   expect not tab.is_disabled("Draw") and text_of(tab, ".draws-left") == "up to 10 more"
@@ -51,7 +54,7 @@ test "the button, the key and the bag all draw whoever the shuffle has next" {
 
 test "a flight collects fares at each stop, until the bird tips" {
   tab = open_story(loaded([:mo, :marge, :cecil], [:fortuna]))
-  tab.click("Take off")
+  take_off_anyway(tab)
   wait(100ms)
   for (narration, purse) in [
     ("Flying to Mango…", "0 coins"),
@@ -139,7 +142,7 @@ test "the page fits a small phone, and takeoff brings the bird back into view" {
   expect not tab.overflows_horizontally(css("html"))
   tab.focus("Take off")
   expect tab.bounding_box(css(".scene")).y < -100.0
-  tab.click("Take off")
+  take_off_anyway(tab)
   expect becomes_true(2s, () => tab.bounding_box(css(".scene")).y > -1.0)
 }
 
@@ -195,10 +198,12 @@ test "a whole game adds up each talon, and pays what the takeoff button promised
       expect tab.texts(css(".tag")) == ["{left} t", "{right} t"]
     }
 
-    coins += text_of(tab, "#quote").split(' ').list()[1].to_int() else panic("there's no quote")
+    quote = text_of(tab, "#quote")
+    coins += quote.split(' ').list()[1].to_int() else panic("there's no quote")
     if tab.has_text(css(".take-off"), "and gather 3 peanuts") { peanuts += 3 }
     if flight == 3 { coins += 20 * peanuts }
     tab.click("Take off")
+    confirm_if_short(tab, quote)
     wait(15s)
     expect text_of(tab, ".purse") == "{coins} coins" and text_of(tab, ".pouch") == "{peanuts}"
   }

@@ -112,7 +112,7 @@ test "a coax outlasts a reload and isn't a draw, and there's none out of turn" {
   tab.click("Draw")
   expect text_of(tab, ".narration").starts_with("Maximus, ")
   expect_no_coaxing(tab)
-  for label in ["Right talon", "Take off"] { tab.click(label) }
+  for label in ["Right talon", "Take off", "Take off anyway"] { tab.click(label) }
   expect_no_coaxing(tab)
 }
 

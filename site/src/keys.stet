@@ -3,6 +3,7 @@ import widgets/shortcuts { Command }
 import ./coaxing
 import ./load { Side }
 import ./session
+import ./takeoff
 
 pub type Shortcut = draw | hang(Side) | coax | take_off
 
@@ -19,6 +20,6 @@ pub fn run(shortcut: Shortcut) {
     :draw => session.draw()
     :hang(side) => session.play(:hang(side))
     :coax => coaxing.open(none)
-    :take_off => session.take_off()
+    :take_off => takeoff.press()
   }
 }

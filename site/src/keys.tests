@@ -10,7 +10,7 @@ test "the keys load the bird and take off, and do nothing out of turn" {
   }
 
   expect tab.count(css(".hanging.left")) == 1 and tab.count(css(".hanging.right")) == 2
-  tab.press("t")
+  for key in ["t", "tab", "enter"] { tab.press(key) }  // This load would tip, so she asks first.
   expect text_of(tab, ".narration").starts_with("Flying to")
 }
 
@@ -61,6 +61,7 @@ test "taking off in the middle of a drag flies the route that the plan shows" {
   tab.point_at(css(".place b", text: "Coral"), 5.0, 25.0)
   tab.press("t")
   tab.pointer_up()
+  tab.click("Take off anyway")
   expect stops_shown(tab) == ["Coral", "Mango"]
   expect text_of(tab, ".narration") == "Flying to Coral…"
 }

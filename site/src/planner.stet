@@ -12,6 +12,7 @@ import ./plan { Plan, Verdict }
 import ./route { Stop }
 import ./session
 import ./story { Move }
+import ./takeoff
 import ./words
 
 pub view Planner(game: Game) {
@@ -122,7 +123,7 @@ view Advice(game: Game, verdict: Verdict) {
       if @is_safe {
         "Balanced all the way."
       } else {
-        <span>"A different order stays balanced. Drag the stops to find it."</span>
+        <span>{words.better_order}</span>
         <button class="show-stops" on.click={Window.scroll_into_view("stops")}>"Show stops"</button>
       }
     </p>
@@ -141,7 +142,7 @@ view TakeOff(game: Game, plan: Plan) {
     aria-describedby="quote shortfall gathering"
     aria-disabled={not game.can_take_off()}
     on.pointerdown={@is_press_refused = not session.put_down_stop()}
-    on.click={if not replace(edit @is_press_refused, false) { session.take_off() }}
+    on.click={if not replace(edit @is_press_refused, false) { takeoff.press() }}
   >
     <Icon name={icons.feather}/>
     <strong>"Take off"</strong>

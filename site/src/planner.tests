@@ -3,7 +3,10 @@ import test_tabs { BrowserTab, css, wait }
 import ./herd { Elephant, Island }
 import ./load { Side }
 import ./model { lean_of, order_is_balanced, some_order_is_balanced }
-import ./playing { after_flights, board, draw, fly, loaded, open_story, stops_shown, text_of }
+import ./playing {
+  confirm_if_short, take_off_anyway, after_flights, board, draw, fly, loaded, open_story,
+  stops_shown, text_of,
+}
 import ./story { Story }
 
 with test_tabs
@@ -50,9 +53,8 @@ fn nine_aboard() -> Story {
   loaded([:magnus, :cecil, :leviathan, :mo, :fig], [:fortuna, :lu, :coco, :mabel])
 }
 
-// Takes off, and checks all that's shown of each stop's pay as she lands there.
+// Follows a flight from takeoff, and checks all that's shown of each stop's pay as she lands there.
 fn expect_stops_pay(tab: BrowserTab, stops: [(Island, Int)]) {
-  tab.click("Take off")
   var purse = 0
   for (island, fares) in stops {
     wait(1s)
@@ -73,6 +75,7 @@ test "a flight that tips is quoted and paid for just those that it delivers" {
   expect text_of(tab, "#quote") == "for 147 of 252 coins"
   expect text_of(tab, "#shortfall") == "7 of 9 would be delivered: 21 t × 7"
   expect not tab.has_text(css(".verdict, .take-off"), "peanut")
+  take_off_anyway(tab)
   expect_stops_pay(tab, [(:mango, 63), (:coral, 35), (:luna, 49)])
   wait(2s)
   expect tab.texts(css(".swimming .fern text")) == ["1", "6"]
@@ -91,6 +94,7 @@ test "the same load pays in full in an order that delivers everyone" {
   expect text_of(tab, "#quote") == "for 252 coins"
   expect text_of(tab, "#gathering") == "and gather 1 peanut"
   expect not tab.has_text(css(".take-off"), "would be delivered")
+  tab.click("Take off")
   expect_stops_pay(tab, [(:luna, 63), (:fern, 63), (:mango, 81), (:coral, 45)])
   wait(1s)
   expect tab.texts(css(".flights li:first-child small")) == ["9 of 9 safe", "252 coins", "1 peanut"]
@@ -105,6 +109,7 @@ test "an elephant that boards only to swim adds nothing to the fares" {
   tab.click("Right talon")
   expect text_of(tab, "#quote") == "for 72 of 115 coins"
   expect text_of(tab, "#shortfall") == "4 of 5 would be delivered: 18 t × 4"
+  take_off_anyway(tab)
   expect_stops_pay(tab, [(:mango, 72)])
   wait(2s)
   expect tab.texts(css(".swimming .fern text")) == ["5"]
@@ -139,7 +144,7 @@ test "a hopeless load can still take off, once the wave has stopped the draws" {
   tab = open_story(loaded([:mo, :mimi, :milo, :cub, :coco, :chip, :fig, :fifi, :finn, :lu], []))
   expect text_of(tab, ".verdict") == "{warning} Luckily, elephants can swim."
   expect tab.is_disabled("Draw") and text_of(tab, "#quote") == "for 0 of 160 coins"
-  tab.click("Take off")
+  take_off_anyway(tab)
   expect tab.count(css(".verdict")) == 0 and tab.count(css(".planner ul[inert]")) == 1
 }
 
@@ -184,7 +189,7 @@ test "on every flight, an order that leans a tonne too far tips, but gets no war
   expect text_of(tab, ".over .bead") == "{edge.limit + 1}" and tab.count(css(".bird.calm")) == 1
   expect tab.count(css(".verdict.success, .take-off.ready")) == 0
   expect text_of(tab, "#quote") == "for {fares} of {2 * (2 * edge.limit + 1)} coins"
-  tab.click("Take off")
+  take_off_anyway(tab)
   wait(5s)
   expect text_of(tab, ".narration") == "Splash! 1 elephant swims back to the bag."
   expect text_of(tab, ".purse") == "{edge.purse + fares} coins"
@@ -253,6 +258,7 @@ fn expect_flight_fits_rows(tab: BrowserTab, take_off: fn()) {
   order = stops_shown(tab)
   quote = text_of(tab, "#quote")
   take_off()
+  confirm_if_short(tab, quote)
   wait(500ms)
   for at, name in order {
     expect text_of(tab, ".narration") == "Flying to {name}…" and stops_shown(tab) == order[at..]

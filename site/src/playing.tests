@@ -60,6 +60,15 @@ pub fn coax(tab: BrowserTab, elephant: Elephant) {
   tab.click("Pay and coax")
 }
 
+pub fn take_off_anyway(tab: BrowserTab) {
+  for label in ["Take off", "Take off anyway"] { tab.click(label) }
+}
+
+// For a load that the test didn't choose. A flight that would tip is quoted "for 24 of 56 coins".
+pub fn confirm_if_short(tab: BrowserTab, quote: Str) {
+  if quote.contains(" of ") { tab.press_in("Take off anyway", "enter") }
+}
+
 pub fn fly(edit story: Story) {
   story.play(:take_off)
   while story.replay().is_away() { story.play(:fly_on) }

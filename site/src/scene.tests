@@ -1,7 +1,7 @@
 import json
 import test_tabs { BrowserTab, css, wait }
 import ./herd { Elephant }
-import ./playing { draw, is_inside, loaded, open_story }
+import ./playing { take_off_anyway, draw, is_inside, loaded, open_story }
 
 with test_tabs
 
@@ -27,7 +27,7 @@ test "clicking a free place hangs the drawn elephant there" {
 
 test "an elephant is shown ashore or swimming once it has left the bird" {
   tab = open_story(loaded([:maximus], [:cedric]))
-  tab.click("Take off")
+  take_off_anyway(tab)
   wait(2s)
   expect tab.texts(css(".actor.ashore text")) == ["6"] and tab.count(css(".bird.alarmed")) == 1
   wait(3s)

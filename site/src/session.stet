@@ -3,7 +3,7 @@ import locale
 import storage
 import time { Date }
 import widgets/toasts
-import ./game { Phase }
+import ./game { Game, Phase }
 import ./sound
 import ./story { Move, Request, Shuffle, Story }
 
@@ -41,9 +41,10 @@ pub fn put_down_stop() -> Bool {
   if @game.can_take_off() and @held_stop is some(move) { ask(:play(move)) } else { true }
 }
 
-pub fn take_off() {
-  if put_down_stop() { play(:take_off) }
-}
+// She stays on the ground if she would tip. Returns false if another tab has changed the game.
+pub fn take_off() -> Bool { put_down_stop() and ask(:play(:take_off)) }
+
+pub fn take_off_anyway(accepted: Game) { _ = ask(:take_off_anyway(accepted)) }
 
 // Saves a request of the player's, or tells them why it came to nothing.
 fn ask(request: Request) -> Bool {

@@ -32,7 +32,7 @@ fn notes_started() -> List<Note> { Speaker.start.calls.map(call => call.args.not
 test "a muted page starts no note, and an elephant trumpets once it's unmuted"
     with test_tabs, Speaker = FakeSpeaker {} {
   tab = open_tab("/")
-  for label in ["Mute", "Draw", "Left talon", "Take off"] { tab.click(label) }
+  for label in ["Mute", "Draw", "Left talon", "Take off", "Take off anyway"] { tab.click(label) }
   wait(5s)
   expect text_of(tab, ".planner h2") == "Flight 2 of 4" and notes_started() == []
   for label in ["Unmute", "Draw"] { tab.click(label) }
@@ -49,7 +49,7 @@ test "every moment of a game plays its own tune once, unless the page is muted"
   mutes = each(false, true)
   if mutes { tab.click("Mute") }
   tab.reload()
-  for label in ["Right talon", "Take off"] { tab.click(label) }
+  for label in ["Right talon", "Take off", "Take off anyway"] { tab.click(label) }
   wait(10s)
   expect text_of(tab, ".total") == "250 coins"  // That's 10 in fares, and 12 peanuts.
   moments = [Phase.loading, :flying, :landed(:mango), :flying, :tipped, :over]

@@ -175,7 +175,17 @@ pub fn Story.start_over(edit self, shuffle: Shuffle) {
   @moves = []
 }
 
-pub type Request = draw(today: Date) | play(Move) | start_over(Shuffle)
+// A takeoff that would tip is refused, unless `accepted` is the very game that she'd set out from.
+fn Story.take_off(edit self, accepted: read Game?) {
+  game = @replay()
+  if game.would_swim() == 0 or accepted == game { @play(:take_off) }
+}
+
+pub type Request =
+  | draw(today: Date)
+  | play(Move)
+  | take_off_anyway(accepted: Game)
+  | start_over(Shuffle)
 
 // `seen` is what the page was showing, and another tab may have moved the story on since then.
 // Returns whether the request was taken up.
@@ -193,7 +203,9 @@ pub fn Story.answer(edit self, request: Request, seen: Story) -> Bool {
   if self != seen { return false }
   match request {
     :draw(today) => @draw(today)
+    :play(:take_off) => @take_off(none)
     :play(move) => @play(move)
+    :take_off_anyway(accepted) => @take_off(accepted)
     :start_over(shuffle) => @start_over(shuffle)
   }
 

@@ -217,3 +217,17 @@ test "an old save's coins are recounted, and its best score stays" {
   expect story.replay().ashore == [:maximus] and story.replay().past_flights[0].load.count() == 2
   expect story.replay().coins() == 6 and story.earlier_best == 987 and story.replay().pouch == 3
 }
+
+test "a takeoff that would tip needs a yes for that very load and order" {
+  seen = playing.loaded([:mo, :marge, :cecil], [:fortuna])
+  reordered = seen.with_move(:move_stop(:fern, 0))
+  (request, leaves) = each(
+    (Request.play(:take_off), false),
+    (Request.take_off_anyway(reordered.replay()), false),
+    (Request.take_off_anyway(seen.with_move(:coax(:mo)).replay()), false),
+    (Request.take_off_anyway(seen.replay()), true),
+  )
+  var story = copy seen
+  expect story.answer(request, seen)
+  expect story == if leaves { seen.with_move(:take_off) } else { seen }
+}

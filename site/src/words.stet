@@ -3,7 +3,7 @@ import ./flight { draws_before_wave }
 import ./game { Game }
 import ./herd { Elephant, Island }
 import ./load { Load, total_weight }
-import ./plan { next_elephant_might_fix, peanuts_to_fix }
+import ./plan { Plan, next_elephant_might_fix, peanuts_to_fix }
 import ./story { Shuffle, Story }
 
 pub fn describe(elephant: Elephant) -> Text {
@@ -62,6 +62,14 @@ pub fn balance(load: Load, limit: Int) -> Text {
 // Why the quote is lower when she would tip.
 pub fn shortfall(delivered: [Elephant], load: Load) -> Text {
   "{delivered.size} of {load.count()} would be delivered: {total_weight(delivered)} t × {delivered.size}"
+}
+
+pub const better_order = "A different order stays balanced. Drag the stops to find it."
+
+// What a takeoff that tips would come to.
+pub fn losses(game: Game) -> Text {
+  plan = Plan(game)
+  "{game.would_swim()} would swim, and the flight would pay {plan.fares} of {coins(plan.most)}."
 }
 
 // What can still be done about the takeoff warning.

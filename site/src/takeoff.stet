@@ -1,0 +1,51 @@
+// Taking off, and asking first if the flight would end in the sea.
+import widgets/dialog { AlertDialog }
+import ./game { Game }
+import ./session
+import ./story { Story }
+import ./words
+
+var asked_on: Story? = none
+pub live is_asking = @asked_on == session.story
+
+pub fn press() {
+  // If she's still ready to go, the rules have held her back.
+  if session.take_off() and session.game.can_take_off() { @asked_on = session.story }
+}
+
+fn close() { @asked_on = none }
+
+// Any move ends the question for good, so an answer is always about the flight that was asked of.
+task close_after_move {
+  run while @asked_on is not none and not @is_asking
+
+  close()
+}
+
+// A click outside doesn't close an AlertDialog, so the second half of a double click can't.
+pub view TakeoffDialog(game: Game) {
+  // "Takeoff warning" always means that no order works, so a poor order has its own heading.
+  live is_warning = game.needs_warning()
+
+  <AlertDialog
+    aria-labelledby="takeoff-heading"
+    aria-describedby="losses advice"
+    on.close={close()}
+  >
+    <h2 id="takeoff-heading">
+      if @is_warning { "Takeoff warning" } else { "This order would tip her" }
+    </h2>
+    <p id="losses" class="alert danger">{words.losses(game)}</p>
+    <p id="advice">
+      if @is_warning {
+        "No order of stops stays balanced. {words.remedy(game)}"
+      } else {
+        {words.better_order}
+      }
+    </p>
+    <footer class="row">
+      <button class="primary" autofocus on.click={close()}>"Stay"</button>
+      <button on.click={session.take_off_anyway(game)}>"Take off anyway"</button>
+    </footer>
+  </AlertDialog>
+}

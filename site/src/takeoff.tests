@@ -1,0 +1,161 @@
+import json
+import test_tabs { BrowserTab, css, open_tab, role, wait }
+import ./herd { Elephant }
+import ./playing { board, coax, loaded, open_story, stops_shown, take_off_anyway, text_of }
+
+with test_tabs
+
+fn eight_to_nothing() -> Story { loaded([:maximus, :mimi], []) }
+
+fn after_the_wave() -> Story {
+  loaded([:cub, :fortuna, :finn, :monty, :felix], [:lola, :connie, :mabel, :marge, :leo])
+}
+
+// In the order Mango, Coral, Fern she would tip before Fern, but another order works.
+fn poor_order() -> Story { loaded([:mo, :marge, :cecil], [:fortuna]) }
+
+// The heading and the sentences, or nothing if the box is closed.
+fn question(tab: BrowserTab) -> List<Text> { tab.texts(css("dialog h2, dialog p")) }
+
+fn expect_untouched(tab: BrowserTab, story: Story) {
+  expect tab.stored(:local, "two-talons") == json.encode(story)
+}
+
+const no_order = "No order of stops stays balanced."
+
+test "T asks before a flight that would tip, staying costs nothing, and it asks again" {
+  tab = open_story(eight_to_nothing())
+  for stays_by_key in [false, true] {
+    tab.press("t")
+    expect question(tab) == [
+      "Takeoff warning",
+      "2 would swim, and the flight would pay 0 of 16 coins.",
+      "{no_order} Another elephant might fix it. 2 peanuts could fix it.",
+    ]
+    expect tab.name_of(role(:dialog)) == "Takeoff warning"
+    expect tab.texts(css("dialog button")) == ["Stay", "Take off anyway"] and tab.is_focused("Stay")
+    if stays_by_key { tab.press("escape") } else { tab.click("Stay") }
+    wait(5s)
+    expect question(tab) == []
+    expect tab.texts(css(".tag")) == ["8 t", "0 t"]
+    expect tab.texts(css(".pouch, .draws-left")) == ["3", "up to 8 more"]
+    expect_untouched(tab, eight_to_nothing())
+  }
+}
+
+test "after staying and coaxing, she leaves at one press" {
+  tab = open_story(eight_to_nothing())
+  tab.press("t")
+  tab.click("Stay")
+  coax(tab, :mimi)
+  tab.click("Take off")
+  expect question(tab) == [] and text_of(tab, ".narration") == "Flying to Mango…"
+  wait(4s)
+  expect tab.texts(css(".purse, .pouch, .planner h2")) == ["16 coins", "4", "Flight 2 of 4"]
+}
+
+test "it asks after the wave too, and the flight gives what the box named" {
+  tab = open_story(after_the_wave())
+  expect stops_shown(tab) == ["Coral", "Fern", "Mango", "Luna"]
+  tab.click("Take off")
+  expect question(tab) == [
+    "Takeoff warning",
+    "5 would swim, and the flight would pay 80 of 300 coins.",
+    "{no_order} 2 peanuts could fix it.",
+  ]
+  tab.click("Take off anyway")
+  expect question(tab) == []
+  wait(8s)
+  expect text_of(tab, ".narration") == "Splash! 5 elephants swim back to the bag."
+  wait(3s)
+  expect tab.texts(css(".purse, .pouch, .bag-count, .planner h2"))
+    == ["80 coins", "3", "27", "Flight 2 of 4"]
+}
+
+test "three balanced flights leave at one press, and a fourth that tips asks and ends the game" {
+  var story = loaded([], [])
+  tab = open_story(story)
+  for elephant in [Elephant.lu, :lola, :leo] {
+    board(edit story, [elephant], [])
+    tab.store(:local, "two-talons", json.encode(story))
+    tab.click("Take off")
+    wait(4s)
+    playing.fly(edit story)
+    expect_untouched(tab, story)
+  }
+
+  board(edit story, [:maximus, :colossa], [])
+  tab.store(:local, "two-talons", json.encode(story))
+  tab.click("Take off")
+  expect question(tab) == [
+    "Takeoff warning",
+    "2 would swim, and the flight would pay 0 of 24 coins.",
+    "{no_order} The next elephant won't be enough to fix it.",
+  ]
+  tab.click("Take off anyway")
+  wait(5s)
+  expect tab.texts(css(".takings dt, .takings dd")) == ["Fares", "5", "12 peanuts sold", "240"]
+  expect text_of(tab, ".total") == "245 coins"
+}
+
+test "a poor order is asked about, but never called a takeoff warning" {
+  tab = open_story(poor_order())
+  tab.press("t")
+  expect question(tab) == [
+    "This order would tip her",
+    "1 would swim, and the flight would pay 24 of 56 coins.",
+    "A different order stays balanced. Drag the stops to find it.",
+  ]
+  expect not tab.has_text(css("body"), "Takeoff warning")
+  expect tab.name_of(role(:dialog)) == "This order would tip her"
+}
+
+test "one yes doesn't cover the next flight, though it has the very same load" {
+  tab = open_story(eight_to_nothing())
+  take_off_anyway(tab)
+  wait(5s)
+  var story = eight_to_nothing()
+  playing.fly(edit story)
+  expect_untouched(tab, story)
+  board(edit story, [:maximus, :mimi], [])
+  tab.store(:local, "two-talons", json.encode(story))
+  expect question(tab) == []
+  tab.press("t")
+  expect tab.is_focused("Stay")
+  expect_untouched(tab, story)
+}
+
+test "a move in another tab closes the box for good" {
+  first = open_story(eight_to_nothing())
+  second = open_tab("/")
+  first.press("t")
+  expect first.is_visible("Stay") and question(second) == []
+  coax(second, :mimi)
+  wait(5s)
+  expect question(first) == [] and first.texts(css(".tag")) == ["6 t", "2 t"]
+  expect first.texts(css(".pouch, .draws-left")) == ["1", "up to 8 more"]
+  first.store(:local, "two-talons", json.encode(eight_to_nothing()))
+  expect question(first) == [] and first.texts(css(".tag")) == ["8 t", "0 t"]
+}
+
+test "when two tabs are asking, one's yes flies her once and closes both boxes" {
+  first = open_story(poor_order())
+  second = open_tab("/")
+  for tab in [first, second] { tab.press("t") }
+  expect first.is_visible("Stay")
+  second.click("Take off anyway")
+  expect question(first) == [] and question(second) == []
+  wait(15s)
+  expect first.texts(css(".purse, .planner h2")) == ["24 coins", "Flight 2 of 4"]
+}
+
+test "a tab that's behind is only brought up to date, whether it's asking or being answered" {
+  tab = open_story(eight_to_nothing())
+  is_answering = each(false, true)
+  if is_answering { tab.press("t") }
+  newer = loaded([:maximus, :mimi, :colossa], [])
+  tab.store(:local, "two-talons", json.encode(newer), is_heard: false)
+  tab.click(if is_answering { "Take off anyway" } else { "Take off" })
+  expect question(tab) == [] and tab.has_text(css("body"), "another tab")
+  expect_untouched(tab, newer)
+}
