@@ -29,9 +29,10 @@ pub view Planner(game: Game) {
       }
       <StartRow game={game}/>
       if not @plan.stops.is_empty() {
-        <div id="stops">
-          // The key makes the list let go of a held stop at takeoff.
-          <Stops key={game.is_away()} game={game} stops={@plan.stops}/>
+        <div id="stops" tabindex="-1">
+          // The key makes the list let go of a held stop at takeoff, or it would take the Escape
+          // that's meant for the question. The tabindex then keeps the focus here.
+          <Stops key={game.is_away() or takeoff.is_asking} game={game} stops={@plan.stops}/>
         </div>
       } else if game.is_boarding() {
         <QuickRules/>

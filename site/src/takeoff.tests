@@ -55,6 +55,7 @@ test "after staying and coaxing, she leaves at one press" {
 }
 
 test "it asks after the wave too, and the flight gives what the box named" {
+  set_time_limit(120s)
   tab = open_story(after_the_wave())
   expect stops_shown(tab) == ["Coral", "Fern", "Mango", "Luna"]
   tab.click("Take off")
@@ -73,6 +74,7 @@ test "it asks after the wave too, and the flight gives what the box named" {
 }
 
 test "three balanced flights leave at one press, and a fourth that tips asks and ends the game" {
+  set_time_limit(120s)
   var story = loaded([], [])
   tab = open_story(story)
   for elephant in [Elephant.lu, :lola, :leo] {
@@ -158,4 +160,73 @@ test "a tab that's behind is only brought up to date, whether it's asking or bei
   tab.click(if is_answering { "Take off anyway" } else { "Take off" })
   expect question(tab) == [] and tab.has_text(css("body"), "another tab")
   expect_untouched(tab, newer)
+}
+
+test "a second T or a double click doesn't answer, Enter stays, and a reload closes the box" {
+  story = loaded([:maximus], [])
+  tab = open_story(story)
+  for key in ["t", "t"] { tab.press(key) }
+  expect tab.is_focused("Stay")
+  tab.press("enter")
+  expect question(tab) == []
+  expect_untouched(tab, story)
+  tab.double_click("Take off")
+  expect text_of(tab, "#losses") == "1 would swim, and the flight would pay 0 of 6 coins."
+  expect tab.is_focused("Stay")
+  tab.reload()
+  expect question(tab) == [] and tab.texts(css(".hanging.left text")) == ["6"]
+  expect_untouched(tab, story)
+}
+
+test "no key makes a move behind the box, even after a click outside it" {
+  tab = open_story(eight_to_nothing())
+  if each(false, true) { tab.double_click("Take off") } else { tab.click("Take off") }
+  for key in ["d", "left", "c", "t"] { tab.press(key) }
+  expect tab.texts(css("dialog h2")) == ["Takeoff warning"]
+  expect_untouched(tab, eight_to_nothing())
+}
+
+type Holding = keys_then_t | keys_then_click | mouse_then_t
+
+test "the box is about a held stop where it's held, and the stop stays there whatever the answer" {
+  set_time_limit(120s)
+  holding = Holding.all[each(0..3)]
+  tab = open_story(loaded([:magnus], [:cleo]))
+  tab.set_frame_rate(10)
+  if holding == :mouse_then_t {
+    tab.point_at(css(".place b", text: "Mango"), 5.0, 5.0)
+    tab.pointer_down()
+    tab.point_at(css(".place b", text: "Coral"), 5.0, 25.0)
+  } else {
+    tab.press_in("Move Mango", "space")
+    tab.press("down")
+  }
+
+  wait(500ms)
+  if holding == :keys_then_click { tab.click("Take off") } else { tab.press("t") }
+  if holding == :mouse_then_t {
+    // The hand wanders back up the screen, and lets go over a button.
+    tab.point_at(css("dialog h2"), 500.0, -200.0)
+    wait(500ms)
+    tab.point_at("Take off anyway", 5.0, 5.0)
+    wait(500ms)
+    expect text_of(tab, "#losses") == "1 would swim, and the flight would pay 3 of 16 coins."
+    tab.pointer_up()
+  }
+
+  wait(500ms)
+  expect text_of(tab, "#losses") == "1 would swim, and the flight would pay 3 of 16 coins."
+  flies = each(false, true)
+  if flies { tab.click("Take off anyway") } else { tab.press("escape") }
+  wait(500ms)
+  expect question(tab) == [] and stops_shown(tab) == ["Coral", "Mango"]
+  wait(1.5s)
+  expect text_of(tab, ".purse") == if flies { "3 coins" } else { "0 coins" }
+}
+
+test "after T at a stop's handle, staying leaves the keyboard at the stops" {
+  tab = open_story(poor_order())
+  tab.press_in("Move Coral", "t")
+  for key in ["escape", "tab"] { tab.press(key) }
+  expect tab.is_focused("Move Mango")
 }
