@@ -172,3 +172,73 @@ test "a phone that's held sideways shows every weight readably, beside the butto
     expect not tab.overflows_horizontally(css("html, header, section, li, button, .leg"))
   }
 }
+
+test "a phone shows the whole question before a takeoff, with both its buttons" {
+  set_time_limit(120s)
+  (width, height) = each((375, 667), (812, 375), (320, 568), (568, 320))
+  after_the_wave =
+    loaded([:cub, :fortuna, :finn, :monty, :felix], [:lola, :connie, :mabel, :marge, :leo])
+  tab = open_on_phone(loaded([], []), width, height)
+  for story in [after_the_wave, sample_loads()[2], sample_loads()[6]] {
+    tab.store(:local, "two-talons", json.encode(story))
+    tab.tap("Take off")
+    wait(1s)
+    dialog = tab.bounding_box(css("dialog"))
+    expect is_inside(dialog, screen_of(width, height))
+    parts = tab.bounding_boxes(css("dialog h2, dialog p, dialog button"))
+    expect parts.size == 5 and parts.all(part => is_inside(part, dialog))
+    expect not tab.overflows_horizontally(css("dialog"))
+  }
+}
+
+// Touches the target at this point of the screen.
+fn tap_at(tab: BrowserTab, target: Str, x: F64, y: F64) {
+  box = tab.bounding_box(target)
+  tab.finger_down(target, x - box.x, y - box.y)
+  tab.finger_up()
+}
+
+test "a double tap or click doesn't answer, though the box opens with a button under it" {
+  set_time_limit(120s)
+  (answer, slip) = (each("Stay", "Take off anyway"), each(none, some(0.0), some(15.0)))
+  story = loaded([:maximus, :mimi], [])
+  tab = open_on_phone(story, 375, 667)
+  tab.set_reduced_motion(true)
+  tab.press("t")
+  button = tab.bounding_box(answer)
+  (x, y) = (button.x + 20.0, button.y + 20.0)
+  tab.press("escape")
+  for _ in 0..2 {  // At first Take off sticks to the foot of the screen.
+    tab.scroll_by("Take off", 0.0, tab.bounding_box("Take off").y - button.y)
+    wait(1s)
+  }
+
+  if slip is some(pixels) {
+    tap_at(tab, "Take off", x, y)
+    wait(200ms)
+    tap_at(tab, answer, x + pixels, y)
+  } else {
+    take_off = tab.bounding_box("Take off")
+    tab.point_at("Take off", x - take_off.x, y - take_off.y)
+    tab.double_click("Take off")
+  }
+
+  wait(1s)
+  expect tab.is_visible("Stay") and tab.stored(:local, "two-talons") == json.encode(story)
+  tap_at(tab, answer, x, y)
+  expect not tab.is_visible("Stay")
+}
+
+test "a double tap on Stay doesn't draw, though Draw is under it" {
+  story = loaded([:maximus, :mimi], [])
+  tab = open_on_phone(story, 375, 667)
+  tab.set_reduced_motion(true)
+  tab.press("t")
+  stay = tab.bounding_box("Stay")
+  wait(1s)
+  (x, y) = (stay.x + 35.0, stay.y + stay.height - 5.0)
+  tap_at(tab, "Stay", x, y)
+  expect is_inside(BoundingBox { x, y, width: 0.0, height: 0.0 }, tab.bounding_box("Draw"))
+  tap_at(tab, "Draw", x, y)
+  expect not tab.is_visible("Stay") and tab.stored(:local, "two-talons") == json.encode(story)
+}
