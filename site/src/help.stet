@@ -41,6 +41,10 @@ pub view Help(on.close) {
         "everyone still aboard swims back to the bag. Swimmers don't pay, or raise the fares. You keep what you've earned, but you only get four flights."
       </li>
       <li>
+        <b>"She asks before a flight that would tip. "</b>
+        "A box says how many would swim and what you'd be paid. Stay costs nothing, and only Take off anyway sends her."
+      </li>
+      <li>
         <b>"Peanuts coax an elephant to the other talon, "</b>
         "at one per tonne, whenever you could take off. Press Coax or the elephant, to see the price before you pay. If you have enough to fix a warning, it says how few would do."
       </li>

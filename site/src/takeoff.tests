@@ -230,3 +230,11 @@ test "after T at a stop's handle, staying leaves the keyboard at the stops" {
   for key in ["escape", "tab"] { tab.press(key) }
   expect tab.is_focused("Move Mango")
 }
+
+test "the rules mention the question" {
+  tab = open_tab("/")
+  tab.click("How to play")
+  for phrase in ["She asks before a flight that would tip.", "Stay", "Take off anyway"] {
+    expect tab.has_text(css(".rules"), phrase)
+  }
+}
