@@ -24,6 +24,9 @@ with Speaker = BrowserSpeaker {}
 // Only `announce`, which minds Mute, gives the speaker a note.
 claim never uses Speaker.start except [sound.announce]
 
+// Only the box that asks can send her on a flight that would tip.
+claim never uses session.take_off_anyway except [TakeoffDialog]
+
 view Page() {
   var listener = shortcuts.Listener()
 

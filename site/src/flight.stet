@@ -1,6 +1,7 @@
 // The four flights of a game, and what each one earns.
 import ./herd { Elephant, Island }
 import ./load { Load, stop_splits_load, total_weight }
+import ./route { is_route_for, is_safe_route, rest_is_a_route }
 
 pub const flights_in_game = 4
 
@@ -109,4 +110,15 @@ pub fn delivered_on(load: Load, route: [Island], limit: Int) -> List<Elephant> {
   }
 
   delivered
+}
+
+pub proof fn safe_route_delivers_all(load: Load, route: [Island], limit: Int) {
+  require is_route_for(load, route) and limit >= 0 and load.count() <= 10
+  claim is_safe_route(load, route, limit) == (number_delivered(load, route, limit) >= load.count())
+
+  if route.size > 0 {
+    rest_is_a_route(load, route)
+    stop_splits_load(load, route[0])
+    safe_route_delivers_all(load.after_stop(route[0]), route[1..], limit)
+  }
 }

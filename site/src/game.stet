@@ -1,7 +1,7 @@
 // A whole game, and its moves. A move that isn't allowed just now changes nothing.
 import ./flight {
   Flight, Weather, delivered_on, draws_before_wave, fares_are_small, flights_in_game,
-  number_delivered,
+  number_delivered, safe_route_delivers_all,
 }
 import ./herd { Elephant, Island }
 import ./load { Load, Side, stop_splits_load, total_weight }
@@ -166,7 +166,13 @@ pub fn Game.needs_warning(self) -> Bool {
 }
 
 // How many would end up in the sea, if she flew the stops in this order.
-pub fn Game.would_swim(self) -> Int { @load.count() - delivered_on(@load, @route, @limit()).size }
+pub fn Game.would_swim(self) -> Int {
+  claim result >= 0 and result == @load.count() - number_delivered(@load, @route, @limit())
+  claim (result == 0) == is_safe_route(@load, @route, @limit())
+
+  proof safe_route_delivers_all(@load, @route, @limit())
+  @load.count() - delivered_on(@load, @route, @limit()).size
+}
 
 // The peanuts that she would bring home, if she flew the stops in this order.
 pub fn Game.would_gather(self) -> Int {

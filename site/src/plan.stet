@@ -9,11 +9,13 @@ import ./route { Stop, find_safe_route, forecast, is_safe_route }
 
 pub type Verdict = balanced | poor_order | warning
 
-// This order of stops would put `delivered` ashore, for `fares`. Delivering everyone pays `most`.
+// This order of stops would put `delivered` ashore, for `fares`, and leave `swimmers` in the sea.
+// Delivering everyone pays `most`.
 pub data Plan {
   stops: List<Stop>,
   verdict: Verdict?,
   delivered: List<Elephant>,
+  swimmers: Int,
   fares: Int,
   most: Int,
 }
@@ -25,6 +27,7 @@ pub fn Plan.new(game: Game) -> Plan {
   spec tonnes = tonnes_delivered(game.load, game.route, game.limit())
   spec number = number_delivered(game.load, game.route, game.limit())
   claim result.delivered.sum(one => one.weight) == tonnes and result.delivered.size == number
+  claim result.swimmers == game.load.count() - number
   claim result.fares == tonnes * number
   claim result.most == full_fares(game.load)
   claim (result.verdict is not none) == (game.is_boarding() and not game.load.is_empty())
@@ -49,6 +52,7 @@ pub fn Plan.new(game: Game) -> Plan {
     stops,
     fares: fares_for(delivered),
     delivered,
+    swimmers: game.would_swim(),
     most: full_fares(game.load),
   }
 }

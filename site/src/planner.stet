@@ -134,7 +134,7 @@ view Advice(game: Game, verdict: Verdict) {
 // It starts work as it's pressed, since the list has put a held stop back by the time of the click.
 view TakeOff(game: Game, plan: Plan) {
   var is_press_refused = false
-  live would_tip = game.would_swim() > 0
+  live would_tip = plan.swimmers > 0
 
   <button
     class="take-off"

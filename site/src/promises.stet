@@ -2,11 +2,11 @@
 // with the game's moves.
 import ./flight { number_delivered, tonnes_delivered }
 import ./game { Game }
-import ./herd { Elephant, Island }
-import ./load { Load, stop_splits_load, total_weight }
+import ./herd { Elephant }
+import ./load { total_weight }
 import ./plan { Plan, would_rescue }
 import ./rescue { after_coaxes, price }
-import ./route { is_route_for, is_safe_route, rest_is_a_route }
+import ./route { is_safe_route }
 
 // The page doesn't call this. It makes the same moves, with a pause after each.
 pub fn after_flight(start: Game) -> Game {
@@ -23,6 +23,9 @@ pub fn after_flight(start: Game) -> Game {
 
   // "Balanced all the way" is said exactly when nobody will have to swim back to the bag.
   claim (Plan(start).verdict == :balanced) == (result.bag == start.bag)
+
+  // As many swim back to the bag as the question before takeoff says.
+  claim result.bag.size - start.bag.size == Plan(start).swimmers
 
   // She brings home the peanuts that the button offered. That's one for each unused draw, up to 3,
   // unless anyone has had to swim or it's the fourth flight.
@@ -42,6 +45,8 @@ pub fn after_flight(start: Game) -> Game {
   prove game.earned() == start.earned() + tonnes_to_come(start) * number_to_come(start)
   prove tonnes_ashore(game) - tonnes_ashore(start) == tonnes_to_come(start)
   prove game.ashore.size - start.ashore.size == number_to_come(start)
+  proof no_stops_means_nobody_aboard(game)
+  prove game.bag.size + game.ashore.size == 32
   game
 }
 
@@ -49,19 +54,6 @@ proof fn gathers_only_if_safe(game: Game) {
   require game.can_take_off()
   claim game.would_gather()
     == if is_safe(game) and game.past_flights.size < 3 { min(10 - game.load.count(), 3) } else { 0 }
-
-  safe_route_delivers_all(game.load, game.route, game.limit())
-}
-
-proof fn safe_route_delivers_all(load: Load, route: [Island], limit: Int) {
-  require is_route_for(load, route) and limit >= 0 and load.count() <= 10
-  claim is_safe_route(load, route, limit) == (number_delivered(load, route, limit) >= load.count())
-
-  if route.size > 0 {
-    rest_is_a_route(load, route)
-    stop_splits_load(load, route[0])
-    safe_route_delivers_all(load.after_stop(route[0]), route[1..], limit)
-  }
 }
 
 // The page doesn't call this either. The game accepts each coax of a rescue that the warning

@@ -6,6 +6,7 @@ import time { Date }
 import ./game { Game }
 import ./herd { Elephant, Island }
 import ./load { Side }
+import ./route { is_safe_route }
 
 // Everyone who plays a day's bag gets the same shuffle.
 pub type Shuffle = daily(Date) | fresh(seed: Int)
@@ -74,7 +75,14 @@ pub fn Story.play(edit self, move: Move) {
   claim @moves == old @moves or @moves == old @moves + [move]
   claim @shuffle == old @shuffle and @earlier_best == old @earlier_best
 
-  if @game_after(move) != @replay() { @moves.push(move) }
+  // Whether or not it's recorded, the game is now what that move makes it.
+  claim identical(replayed(@moves), old @game_after(move))
+
+  spec earlier = @moves
+  if @game_after(move) != @replay() {
+    @moves.push(move)
+    prove @moves[..@moves.size - 1] == earlier
+  }
 }
 
 pub fn Story.with_move(self, pending: Move?) -> Story {
@@ -199,6 +207,24 @@ pub fn Story.answer(edit self, request: Request, seen: Story) -> Bool {
 
   // Once there has been a draw, only a new game changes the bag.
   claim if old @draws_made() > 0 and request is not :start_over(_) { @shuffle == old @shuffle }
+
+  // She never sets out on a flight that will tip, unless that very load and order were accepted.
+  spec before = old @replay()
+  spec is_safe = is_safe_route(before.load, before.route, before.limit())
+  claim if replayed(@moves).is_away() and not before.is_away() {
+    identical(replayed(@moves), after_move(before, :take_off))
+      and (is_safe or request == :take_off_anyway(before))
+  }
+
+  // A plain takeoff goes at once if it's safe, and otherwise changes nothing at all.
+  spec is_ready = old self == seen and before.can_take_off()
+  claim if request == :play(:take_off) and not is_safe { identical(self, old self) }
+  claim if is_ready and request == :play(:take_off) and is_safe {
+    @moves == old @moves + [:take_off]
+  }
+
+  // Taking off anyway is the same move as any other takeoff.
+  claim if is_ready and request == :take_off_anyway(before) { @moves == old @moves + [:take_off] }
 
   if self != seen { return false }
   match request {

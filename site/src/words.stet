@@ -69,7 +69,7 @@ pub const better_order = "A different order stays balanced. Drag the stops to fi
 // What a takeoff that tips would come to.
 pub fn losses(game: Game) -> Text {
   plan = Plan(game)
-  "{game.would_swim()} would swim, and the flight would pay {plan.fares} of {coins(plan.most)}."
+  "{plan.swimmers} would swim, and the flight would pay {plan.fares} of {coins(plan.most)}."
 }
 
 // What can still be done about the takeoff warning.
