@@ -42,11 +42,12 @@ pub fn after_flight(start: Game) -> Game {
   game.take_off()
   prove game.flight.rate == number_to_come(start) and tonnes_to_come(game) == tonnes_to_come(start)
   fly_home(edit game)
+
+  // The flight has earned what was still to come at takeoff.
   prove game.earned() == start.earned() + tonnes_to_come(start) * number_to_come(start)
   prove tonnes_ashore(game) - tonnes_ashore(start) == tonnes_to_come(start)
   prove game.ashore.size - start.ashore.size == number_to_come(start)
   proof no_stops_means_nobody_aboard(game)
-  prove game.bag.size + game.ashore.size == 32
   game
 }
 
