@@ -39,6 +39,8 @@ The brief left these open, so they're this page's own rules:
 - An unreadable save starts a new game, without the best score.
 - A muted page starts no sound, and Mute cuts short a tune that's playing.
 
+An open question for the owner: should the box be headed "Takeoff warning" for a poor order too? That would mean changing the brief's rule about the warning, so for now it isn't.
+
 ## The rules that it keeps
 
 These are proved, for every game:
@@ -48,6 +50,8 @@ These are proved, for every game:
 - **The takeoff warning is due exactly when no order of the stops stays balanced** in this flight's weather, while the bird is being loaded. A poor order doesn't raise it if there's a better one, and you're only told to look for a better one if it exists.
 - The warning is due to hold out hope exactly when the next elephant could give the load a balanced order.
 - **A flight goes as its plan said.** "Balanced all the way" is due exactly when nobody will swim back to the bag. Every flight ends, and its fares are just what was quoted, which is the tonnes that go ashore times the elephants that do. The purse never falls during a flight.
+- **No request sends her on a flight that will tip,** except a Take off anyway that names that very load and order of stops. That makes the same move as any other takeoff. A plain Take off leaves at once if the order is balanced all the way, and otherwise changes nothing.
+- **The swimmers and the coins that the box is given are just what the flight then gives.**
 - **Two players of one day's bag draw the same elephant next,** if they've made as many draws and have the same elephants in the bag.
 - **The pouch is always 3, plus the peanuts gathered, less the tonnes coaxed,** and is never below zero.
 - A flight brings home the peanuts that were offered at takeoff, and they're added only as she gets home. That's one for each unused draw, up to 3, or none if anyone swims or it's the fourth flight.
@@ -73,6 +77,8 @@ These are only tested:
 
 - All that the page shows. The verdict, the gauges and the quote are read back at the very limit of each flight's weather. The verdict, the stops and their balance are also compared with a plain model, through three whole games.
 - That a coax shows its price and both weights before it's paid for, by mouse, touch or keyboard, and that a tap, a double click or backing out spends nothing.
+- That the box opens when a takeoff is held back, with the right heading and words, and that only its Take off anyway button answers yes. The compiler checks that nothing outside the box calls `take_off_anyway`. Staying, stray keys, a double click or tap, a reload and a second tab are each tried.
+- That the whole box, with both buttons, is in sight on four touch screens, upright and sideways, down to 320 × 568 and 568 × 320.
 - That each button, key and drag makes the move that it should, and that the timer flies the bird home.
 - That the plan and the flight follow the order on the screen, however a stop is held or let go, and that a coax keeps a held stop where it is.
 - That the keyboard reaches every tooltip.
@@ -98,7 +104,7 @@ It's all in site/src, with each file's tests and styles beside it.
 | The rules and their claims | herd, load, route, flight, game, plan, rescue (the cheapest coaxes), promises (a whole flight or rescue against its plan) |
 | Other plain functions | story (a game as saved moves), staging (where things stand), words |
 | State and input | session, keys, sound (the tunes and Mute), speaker (the browser's audio) |
-| Panels | app, controls, coaxing, planner, gauge, roster, logbook, results, help |
+| Panels | app, controls, coaxing, takeoff (the box that asks first), planner, gauge, roster, logbook, results, help |
 | The picture | scene, world, finale, and the drawings in art/ |
 
 The page uses Stet's look, icons, sortable, dialog, toasts, tooltips and shortcuts. It leaves out extra/data_table, since the herd is a board of tokens and the flights are four cards, with no columns to sort or search.
