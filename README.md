@@ -43,35 +43,54 @@ An open question for the owner: should the box be headed "Takeoff warning" for a
 
 ## The rules that it keeps
 
-These are proved, for every game:
+These are proved, for every game. The proofs cover the rules, and the figures and verdicts that the rules work out. They leave three gaps:
+
+- Showing those answers on the page is only tested.
+- So is passing each click or key to the right rule, and the timer that plays a flight.
+- They take one move at a time. If two tabs save in the same instant, one tab's move can be lost.
+
+The load and the stops:
 
 - **Each talon's load is the exact sum** of its elephants' whole-number weights.
 - **Every elephant is in the bag, aboard or ashore,** and in just one of them.
-- **The takeoff warning is due exactly when no order of the stops stays balanced** in this flight's weather, while the bird is being loaded. A poor order doesn't raise it if there's a better one, and you're only told to look for a better one if it exists.
-- The warning is due to hold out hope exactly when the next elephant could give the load a balanced order.
-- **A flight goes as its plan said.** "Balanced all the way" is due exactly when nobody will swim back to the bag. Every flight ends, and its fares are just what was quoted, which is the tonnes that go ashore times the elephants that do. The purse never falls during a flight.
-- **No request sends her on a flight that will tip,** except a Take off anyway that names that very load and order of stops. That makes the same move as any other takeoff. A plain Take off leaves at once if the order is balanced all the way, and otherwise changes nothing.
-- **The swimmers and the coins that the box is given are just what the flight then gives.**
-- **Two players of one day's bag draw the same elephant next,** if they've made as many draws and have the same elephants in the bag.
+- A drawn elephant joins the talon that you chose. The other talon, the coins and your order of stops stay as they were, and a new island goes last.
+- The route has each passenger's island once and nothing else, so it has four stops at most.
+- A stop moves to where you put it, and the others keep their order. None can be moved in the air.
+
+The warning and the takeoff:
+
+- **You get the takeoff warning exactly when no order of the stops stays balanced** in this flight's weather, while the bird is being loaded. You're only told to look for a better order if there is one.
+- The warning says "Another elephant might fix it" exactly when the next elephant could give the load a balanced order.
+- **She never sets out on a flight that will tip without a Take off anyway** for that very load and order of stops. She then flies as after any other takeoff. That only the box's button gives this answer is tested, and not proved.
+- Take off leaves at once if the order is balanced all the way. Otherwise it changes nothing, though the page first puts down any stop that you're holding.
+- **The box's count of swimmers and its coins are just what the flight then gives.**
+
+The flight:
+
+- **A flight goes as its plan said.** The plan says "Balanced all the way" exactly when nobody will swim, and marks a stop as missed exactly when she would tip before it.
+- The bird tips exactly when she flies with an unbalanced load. Otherwise she lands at the next stop, and just that island's passengers go ashore.
+- **Every flight ends, and pays what was quoted:** the tonnes delivered times the elephants delivered. Each stop pays for its own tonnes. The purse never falls during a flight, and can't overflow.
+- A game has four flights, with limits of 4, 3, 3 and 2 tonnes. It could only end sooner with the whole herd ashore, and until it ends there's always a move to make.
+
+Peanuts:
+
 - **The pouch is always 3, plus the peanuts gathered, less the tonnes coaxed,** and is never below zero.
 - A flight brings home the peanuts that were offered at takeoff, and they're added only as she gets home. That's one for each unused draw, up to 3, or none if anyone swims or it's the fourth flight.
 - **What's left is sold just once.** The coins are the fares until the game is over. Then they're the fares, plus 20 for each peanut, plus 100 if all 32 are ashore.
-- A coax is accepted exactly when you could take off, that elephant is aboard and the pouch can pay. It moves that elephant alone to the other talon, for a peanut per tonne. The bag, the order of the stops, the fares and the draws left stay as they were, and a refused coax changes nothing.
-- **A coax never changes who is drawn next.**
-- **"Peanuts could fix it" is due exactly when** the warning is due, you may coax, and some coaxes that the pouch can pay for would give the load a balanced order. Its number is the price of such coaxes, and none cost less, in any order and with any repeats. The game accepts those coaxes, and the warning is then gone.
-- A day's bag takes the date that its first draw is given, and that draw comes from the new date's shuffle. After it, only a new game changes the bag. A draw never changes a fresh bag's shuffle.
-- You can draw exactly when she's loading, nobody is waiting to be hung, the bag isn't empty and fewer than ten are aboard. The rolls go round the whole bag, so each elephant in it has its share of them, and a draw changes nothing else.
-- A drawn elephant joins the talon that you chose. The other talon, the coins and your order of stops stay as they were, and a new island goes last.
-- A stop moves to where you put it, and the others keep their order. None can be moved in the air.
-- The route has each passenger's island once and nothing else, so it has four stops at most.
-- The bird tips exactly when she flies with an unbalanced load. Otherwise she lands at the route's next stop, and just that island's passengers go ashore. They pay their tonnes times the number that the whole flight will deliver.
-- The plan has a stop down as missed exactly when she would tip before it.
-- Each finished flight counts for its tonnes delivered times its elephants delivered, and the coins can't overflow.
-- A game has four flights, with limits of 4, 3, 3 and 2 tonnes. It could only end sooner with the whole herd ashore, and until it ends there's always a move to make.
-- No list of moves, even one that was edited by hand, makes the rules panic as it's replayed. Working out the plan always ends, and can't panic unless the stack runs out.
-- A request that was made while looking at an older save changes nothing. No move erases an earlier one, and no move or new game lowers the best score.
+- You can coax exactly when you could take off, that elephant is aboard and the pouch can pay. It alone moves to the other talon, for a peanut per tonne. The bag, the order of the stops, the fares and the draws left stay as they were, and a refused coax changes nothing.
+- **The warning says that peanuts could fix it exactly when they could:** you may coax, and can pay for coaxes that would give the load a balanced order. It names the lowest price that would do, and making those coaxes lifts the warning.
 
-The proofs stop at the values that the page is given. The one about a whole flight takes its moments one after another, and leaves out the timer that plays them.
+The bag:
+
+- You can draw exactly when she's loading, nobody is waiting to be hung, the bag isn't empty and fewer than ten are aboard. A draw picks an elephant from the bag, and changes nothing else. That each is as likely as the others is only tested.
+- **Two players of one day's bag draw the same elephant next,** if they've made as many draws and have the same elephants in the bag.
+- **A coax never changes who is drawn next.**
+- A day's bag takes its date at its first draw, and that draw comes from that date's shuffle. Once you've drawn, only a new game changes the shuffle, and a draw never changes a fresh bag's.
+
+Saved games:
+
+- A move in a tab that's showing an older save changes nothing in the game. No move erases an earlier one, and no move or new game lowers the best score.
+- No list of saved moves, even one that was edited by hand, crashes the rules as it's replayed. Working out the plan always ends, and can't crash unless the stack runs out.
 
 These are only tested:
 
