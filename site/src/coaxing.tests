@@ -237,3 +237,39 @@ test "a coax keeps the order on the screen, though a stop is being held" {
     tab.reload()
   }
 }
+
+test "after C with a stop held, the keys pick and pay for Cub as they do with none held" {
+  tab = open_story(loaded([:mimi, :cub], [:flora]))
+  tab.click("Move Mango")
+  for key in ["c", "down", "space", "enter"] { tab.press(key) }
+  expect_shown(tab, 2, 4, 2)
+  expect stops_shown(tab) == ["Mango", "Coral", "Fern"]
+}
+
+test "after C with a stop held, one Escape closes the dialog, and the stop stays where it was held" {
+  tab = open_story(loaded([:magnus], [:cleo]))
+  tab.press_in("Move Mango", "space")
+  for key in ["down", "c", "escape"] { tab.press(key) }
+  expect_shown(tab, 5, 3, 3)
+  expect stops_shown(tab) == ["Coral", "Mango"]
+}
+
+test "after C in a drag, the mouse neither moves the stop nor closes the dialog" {
+  tab = open_story(loaded([:magnus, :cecil], [:fortuna, :lu]))
+  tab.set_frame_rate(10)
+  tab.point_at(css(".place b", text: "Fern"), 5.0, 5.0)
+  tab.pointer_down()
+  tab.point_at(css(".place b", text: "Coral"), 5.0, 2.0)
+  wait(500ms)
+  last_row = tab.bounding_box(css(".place b", text: "Luna"))
+  tab.press("c")
+  dialog = tab.bounding_box(css("dialog"))
+  tab.point_at(css("dialog"), last_row.x - dialog.x, last_row.y + 25.0 - dialog.y)
+  wait(500ms)
+  tab.pointer_up()
+  wait(500ms)
+  expect tab.count(role(:dialog)) == 1
+  tab.click("Cancel")
+  expect stops_shown(tab) == ["Mango", "Fern", "Coral", "Luna"]
+  expect text_of(tab, "#quote") == "for 60 coins"
+}
