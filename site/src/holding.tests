@@ -1,0 +1,126 @@
+// What becomes of a stop that's in the player's hand, when they turn to something else.
+import json
+import test_tabs { BrowserTab, css, role, wait }
+import ./herd { Elephant, Island }
+import ./playing { loaded, open_story, stops_shown, text_of }
+import ./story { Story }
+
+with test_tabs
+
+// The order is Mango, Coral, Fern, Luna.
+fn four_stops() -> Story { loaded([:magnus, :cecil], [:fortuna, :lu]) }
+
+// `press` is a mouse that's down on a row and hasn't moved, so its drag is yet to begin.
+type Grip = keys | mouse | finger | press
+
+fn row(island: Island) -> Text { css(".place b", text: island.title) }
+
+// Shows the story afresh, and holds one stop in the place of the stop above it.
+// Returns the story with that stop put down.
+fn hold(tab: BrowserTab, story: Story, grip: Grip, at: Int) -> Story {
+  tab.store(:local, "two-talons", json.encode(story))
+  wait(1s)
+  route = story.replay().route
+  (stop, above) = (route[at], route[at - 1])
+  match grip {
+    :keys => for key in ["space", "up"] { tab.press_in("Move {stop.title}", key) }
+    :mouse | :press => {
+      tab.point_at(row(stop), 5.0, 5.0)
+      tab.pointer_down()
+      if grip == :press { return story }
+      tab.point_at(row(above), 5.0, 2.0)
+    }
+    :finger => {
+      tab.finger_down(row(stop), 5.0, 5.0)
+      wait(1s)
+      tab.finger_move(row(above), 5.0, 2.0)
+    }
+  }
+
+  wait(500ms)
+  story.with_move(:move_stop(stop, at - 1))
+}
+
+// The hand that held the stop goes to the top of the screen, and lets go there.
+fn wander_off(tab: BrowserTab, grip: Grip, landmark: Str) {
+  if grip == :keys { return }
+  box = tab.bounding_box(landmark)
+  (x, y) = (1000.0 - box.x, 130.0 - box.y)
+  if grip == :finger { tab.finger_move(landmark, x, y) } else { tab.point_at(landmark, x, y) }
+  wait(500ms)
+  if grip == :finger { tab.finger_up() } else { tab.pointer_up() }
+  wait(500ms)
+}
+
+fn expect_shown_and_saved(tab: BrowserTab, story: Story) {
+  expect stops_shown(tab) == story.replay().route.map(island => copy island.title)
+  expect tab.stored(:local, "two-talons") == json.encode(story)
+}
+
+// Presses a control with whichever pointer is free.
+fn poke(tab: BrowserTab, grip: Grip, target: Str) {
+  if grip is :mouse | :press { tab.tap(target) } else { tab.click(target) }
+}
+
+table Opener | heading: Str {
+  c_key      | "Coax an elephant"
+  coax       | "Coax an elephant"
+  elephant   | "Coax an elephant"
+  t_key      | "This order would tip her"
+  take_off   | "This order would tip her"
+  help       | "The rules"
+  new_game   | "Start a new game"
+}
+
+fn open_dialog(tab: BrowserTab, grip: Grip, opener: Opener) {
+  match opener {
+    :c_key => tab.press("c")
+    :coax => poke(tab, grip, "Coax")
+    :elephant => poke(tab, grip, css(".hanging .luna text"))
+    :t_key => tab.press("t")
+    :take_off => poke(tab, grip, "Take off")
+    :help => poke(tab, grip, "How to play")
+    :new_game => poke(tab, grip, "New game")
+  }
+}
+
+test "no stop moves behind any dialog, however it was held, and one Escape closes the dialog" {
+  set_time_limit(240s)
+  grip = Grip.all[each(0..Grip.all.size)]
+  tab = open_story(four_stops())
+  tab.set_reduced_motion(true)
+  tab.set_frame_rate(10)
+  for opener in Opener.all {
+    if grip == :keys and opener is :help | :new_game { continue }  // These put the stop back.
+    put_down = hold(tab, four_stops(), grip, 3)
+    open_dialog(tab, grip, opener)
+    for key in ["up", "home"] { tab.press(key) }
+    wander_off(tab, grip, css("dialog"))
+    expect text_of(tab, "dialog h2") == opener.heading
+    expect_shown_and_saved(tab, put_down)
+    tab.press("escape")
+    expect tab.count(role(:dialog)) == 0
+    expect_shown_and_saved(tab, put_down)
+  }
+}
+
+test "however a stop was held, the keys pay for the elephant that's shown as picked, at its price" {
+  set_time_limit(240s)
+  grip = Grip.all[each(0..Grip.all.size)]
+  story = loaded([:mimi, :cub], [:flora])
+  tab = open_story(story)
+  tab.set_reduced_motion(true)
+  tab.set_frame_rate(10)
+  for downs, elephant in [Elephant.mimi, :cub, :flora] {
+    put_down = hold(tab, story, grip, 1)
+    tab.press("c")
+    for _ in 0..downs { tab.press("down") }
+    tab.press("space")
+    expect text_of(tab, "label:has(:checked) span") == elephant.title
+    expect text_of(tab, ".price").starts_with("{elephant.title} wants {elephant.weight} peanut")
+    tab.press("enter")
+    wander_off(tab, grip, css("h1"))
+    expect text_of(tab, ".pouch") == "{3 - elephant.weight}"
+    expect_shown_and_saved(tab, put_down.with_move(:coax(elephant)))
+  }
+}
