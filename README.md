@@ -26,6 +26,7 @@ The brief left these open, so they're this page's own rules:
 - The box is headed "Takeoff warning" only when no order of the stops stays balanced, since the brief allows the warning at no other time. If a different order would do, it still asks, but is headed "This order would tip her".
 - The box opens with the focus on Stay, and Escape stays too. Asking and staying cost nothing, and a stop that you were holding is put down where you held it. A double click, a double tap, a second T or a click outside doesn't answer it. It isn't saved, so a reload closes it, and so does a move in another tab.
 - Every game starts with 3 peanuts in the pouch. A flight that delivers everyone aboard gathers one for each of its ten draws that went unused, 3 at most, and they're added when she gets home. A flight that tips gathers none, and neither does the fourth. In the offer on Take off, a draw counts as used as soon as it's made.
+- Opening a dialog puts a held stop down where you held it. Your keys and pointer then work only the dialog, and no stop moves behind it.
 - A coax costs a peanut per tonne, each time, and is allowed exactly when Take off is. It changes only that elephant's talon and the pouch. If another tab makes a move while you're choosing whom to coax, the choice closes, and nothing is spent.
 - The warning is about the load as it hangs. While you may coax, it adds the fewest peanuts that would give the load a balanced order, if the pouch has that many. It doesn't say whom to coax, and what it says of the next elephant takes no account of peanuts.
 - At the end, each peanut left sells for 20 coins, and having all 32 ashore adds 100. The total with the fares counts for the purse, the rank, the best score and the copied result, which has a 🥜 for each coax. The pouch goes on showing how many were sold.
@@ -100,6 +101,7 @@ These are only tested:
 - That the whole box, with both buttons, is in sight on four touch screens, upright and sideways, down to 320 × 568 and 568 × 320.
 - That each button, key and drag makes the move that it should, and that the timer flies the bird home.
 - That the plan and the flight follow the order on the screen, however a stop is held or let go, and that a coax keeps a held stop where it is.
+- That no stop moves behind any of the four dialogs, whether it was held by the keys, the mouse or a finger, and that the keys then pay for the elephant that's shown as picked, at the price that's shown.
 - That the keyboard reaches every tooltip.
 - That the rolls are fair: over thousands of shuffles, each elephant in the bag is drawn about as often.
 - That a draw is given the player's own date, on either side of midnight, and that each fresh bag is new.

@@ -30,9 +30,9 @@ pub view Planner(game: Game) {
       <StartRow game={game}/>
       if not @plan.stops.is_empty() {
         <div id="stops" tabindex="-1">
-          // The key makes the list let go of a held stop at takeoff, or it would take the Escape
-          // that's meant for the question. The tabindex then keeps the focus here.
-          <Stops key={game.is_away() or takeoff.is_asking} game={game} stops={@plan.stops}/>
+          // A new key makes the list let go of a held stop, or it would take the keys and the
+          // pointer that are meant for a dialog. The tabindex then keeps the focus here.
+          <Stops key={(session.times_let_go, game.is_away() or takeoff.is_asking)} game={game} stops={@plan.stops}/>
         </div>
       } else if game.is_boarding() {
         <QuickRules/>
@@ -75,9 +75,9 @@ view Stops(game: Game, stops: [Stop]) {
   )
 
   task show_held_stop {
-    restart on @list.planned
+    restart on @list.planned, @list.is_pressed
 
-    session.hold_stop(@list.planned.map(stop_move))
+    session.hold_stop(@list.planned.map(stop_move), @list.is_pressed)
   }
 
   <sortable.Column board={@list} index={0} label="Stops" inert={game.is_away()}>

@@ -13,6 +13,12 @@ live saved = storage.slot("two-talons", @first_story)
 // The move that a stop in the player's hand would make, if it were put down where it is now.
 var held_stop: Move? = none
 
+// A press on a stop may yet become a drag.
+var is_stop_pressed = false
+
+// The list of stops is drawn afresh whenever this changes, which is how it's made to let go.
+pub var times_let_go = 0
+
 pub live story = @saved.value
 pub live saved_route = @story.replay().route
 
@@ -33,16 +39,24 @@ pub fn play(move: Move) { _ = ask(:play(move)) }
 
 pub fn draw() { _ = ask(:draw(today())) }
 
-pub fn hold_stop(move: Move?) { @held_stop = move }
+pub fn hold_stop(move: Move?, is_pressed: Bool) {
+  @held_stop = move
+  @is_stop_pressed = is_pressed
+}
 
-// A takeoff or a coax keeps the order that's on the screen, so a held stop is put down first.
-// Returns false if another tab has changed the game, and then neither may go ahead.
+// Saves the order that's on the screen, and frees the keys and the pointer from the list of stops.
+// Returns false if another tab has changed the game, and then no other move may go ahead.
 pub fn put_down_stop() -> Bool {
-  if @game.can_take_off() and @held_stop is some(move) { ask(:play(move)) } else { true }
+  if @is_stop_pressed or @held_stop is not none { @times_let_go += 1 }
+  move = @held_stop.take() else return true
+  ask(:play(move))
 }
 
 // She stays on the ground if she would tip. Returns false if another tab has changed the game.
-pub fn take_off() -> Bool { put_down_stop() and ask(:play(:take_off)) }
+pub fn take_off() -> Bool {
+  if @game.can_take_off() and not put_down_stop() { return false }
+  ask(:play(:take_off))
+}
 
 pub fn take_off_anyway(accepted: Game) { _ = ask(:take_off_anyway(accepted)) }
 
