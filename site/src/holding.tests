@@ -2,7 +2,7 @@
 import json
 import test_tabs { BrowserTab, css, role, wait }
 import ./herd { Elephant, Island }
-import ./playing { loaded, open_story, stops_shown, text_of }
+import ./playing { draw, loaded, open_story, stops_shown, text_of }
 import ./story { Story }
 
 with test_tabs
@@ -123,4 +123,54 @@ test "however a stop was held, the keys pay for the elephant that's shown as pic
     expect text_of(tab, ".pouch") == "{3 - elephant.weight}"
     expect_shown_and_saved(tab, put_down.with_move(:coax(elephant)))
   }
+}
+
+const fern_second: List<Text> = ["Mango", "Fern", "Coral", "Luna"]
+
+fn lift_fern(tab: BrowserTab) {
+  tab.click("Move Fern")
+  tab.press("up")
+}
+
+test "a click on Draw or the bag draws one elephant, and the held stop stays after a reload" {
+  tab = open_story(four_stops())
+  lift_fern(tab)
+  tab.click(each("Draw", css(".bag-count")))
+  for _ in 0..2 {
+    expect tab.count(css(".drawn")) == 1 and tab.texts(css(".place b")) == fern_second
+    tab.reload()
+  }
+}
+
+test "How to play and Mute do their jobs, and put a held stop down" {
+  (label, sign) = each(("How to play", "The rules"), ("Mute", "Unmute"))
+  tab = open_story(four_stops())
+  lift_fern(tab)
+  tab.click(label)
+  expect tab.is_visible(sign)
+  tab.reload()
+  expect stops_shown(tab) == fern_second
+}
+
+test "Tab puts a held stop down and goes to the next, but Escape puts it back" {
+  (key, order, focus) = each(
+    ("tab", fern_second, "Move Coral"),
+    ("shift+tab", fern_second, "Move Mango"),
+    ("escape", ["Mango", "Coral", "Fern", "Luna"], "Move Fern"),
+  )
+  tab = open_story(four_stops())
+  lift_fern(tab)
+  tab.press(key)
+  expect stops_shown(tab) == order and tab.is_focused(focus)
+  tab.reload()
+  expect stops_shown(tab) == order
+}
+
+test "a click on a talon's button hangs the drawn elephant, and puts a held stop down" {
+  var story = four_stops()
+  draw(edit story, :mo)
+  tab = open_story(story)
+  lift_fern(tab)
+  tab.click("Left talon")
+  expect tab.texts(css(".tag")) == ["9 t", "7 t"] and stops_shown(tab) == fern_second
 }
