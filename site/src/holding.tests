@@ -1,6 +1,6 @@
 // What becomes of a stop that's in the player's hand, when they turn to something else.
 import json
-import test_tabs { BrowserTab, css, role, wait }
+import test_tabs { BrowserTab, css, open_blank_tab, role, wait }
 import ./herd { Elephant, Island }
 import ./playing { draw, loaded, open_story, stops_shown, text_of }
 import ./story { Story }
@@ -91,7 +91,6 @@ test "no stop moves behind any dialog, however it was held, and one Escape close
   tab.set_reduced_motion(true)
   tab.set_frame_rate(10)
   for opener in Opener.all {
-    if grip == :keys and opener is :help | :new_game { continue }  // These put the stop back.
     put_down = hold(tab, four_stops(), grip, 3)
     open_dialog(tab, grip, opener)
     for key in ["up", "home"] { tab.press(key) }
@@ -173,4 +172,52 @@ test "a click on a talon's button hangs the drawn elephant, and puts a held stop
   lift_fern(tab)
   tab.click("Left talon")
   expect tab.texts(css(".tag")) == ["9 t", "7 t"] and stops_shown(tab) == fern_second
+}
+
+// Every button outside the list, each part of the picture that can be clicked, and some that can't.
+fn places_elsewhere(is_choosing: Bool) -> List<Text> {
+  var places: List<Text> = ["How to play", "Mute", "New game", css("h1"), css(".cargo b")]
+  places += [css(".bag-count"), css(".hanging .luna text"), css(".family.luna .aboard")]
+  if is_choosing {
+    places + ["Left talon", "Right talon", css(".free-place.left")]
+  } else {
+    places + ["Coax", "Draw", "Take off"]
+  }
+}
+
+test "a click or tap anywhere else does just what it would if the held stop had been put down" {
+  set_time_limit(240s)
+  (is_choosing, is_touch) = (each(false, true), each(false, true))
+  var story = four_stops()
+  if is_choosing { draw(edit story, :mo) }
+  (holder, twin) = (open_story(story), open_blank_tab(browser: "twin"))
+  twin.visit("/")
+  for tab in [holder, twin] {
+    tab.set_reduced_motion(true)
+    tab.set_frame_rate(4)
+  }
+
+  for place in places_elsewhere(is_choosing) {
+    twin.store(:local, "two-talons", json.encode(hold(holder, story, :keys, 3)))
+    for tab in [holder, twin] {
+      if is_touch { tab.tap(place) } else { tab.click(place) }
+    }
+
+    expect holder.stored(:local, "two-talons") == twin.stored(:local, "two-talons")
+    expect holder.screen() == twin.screen()
+    for tab in [holder, twin] { tab.press("escape") }
+  }
+}
+
+test "Tab puts a stop down however it's held, and the hand can't then move it" {
+  set_time_limit(120s)
+  grip = each(Grip.keys, Grip.mouse, Grip.finger)
+  var story = four_stops()
+  if each(false, true) { draw(edit story, :mo) }
+  tab = open_story(story)
+  tab.set_frame_rate(10)
+  put_down = hold(tab, story, grip, 2)
+  for key in ["tab", "up"] { tab.press(key) }
+  wander_off(tab, grip, css("h1"))
+  expect_shown_and_saved(tab, put_down)
 }

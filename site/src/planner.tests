@@ -303,6 +303,8 @@ test "however a stop is moved and let go, the plan and the flight follow the ord
   wait(500ms)
   if ending == :escape {
     expect stops_shown(tab) == ["Mango", "Coral", "Fern", "Luna"]
+  } else {
+    expect stops_shown(tab) == ["Mango", "Fern", "Coral", "Luna"]
   }
 
   expect_plan_fits_rows(tab, hung)
