@@ -12,7 +12,7 @@ It's a web page of HTML and SVG, written in Stet. Stet's pages are experimental,
 ## How to play
 
 1. **Draw** an elephant (D), and hang it on the left (←) or the right (→). It weighs 1 to 6 tonnes, and wants one of four islands. It can't be put back.
-2. **Order the stops** by dragging them, or by pressing a handle, using the arrow keys and pressing it again. Each row shows the balance after that stop. A stop that you're holding counts where you hold it, even as you coax or take off, and Escape puts it back.
+2. **Order the stops** by dragging them, or by pressing a handle, using the arrow keys and pressing it again. Each row shows the balance after that stop. A stop that you're holding counts where you hold it. A click or tap elsewhere on the page, or Tab, puts it down there and still does its own job. Escape puts it back.
 3. **Coax** an elephant (C) to the other talon, if you need to and have the peanuts. Press Coax or the elephant itself. You see the price and both talons' weights before you pay, and can back out.
 4. **Take off** (T) when you dare. If the flight on the screen would tip, a box asks first, and you choose Stay or Take off anyway.
 
@@ -101,6 +101,7 @@ These are only tested:
 - That the whole box, with both buttons, is in sight on four touch screens, upright and sideways, down to 320 × 568 and 568 × 320.
 - That each button, key and drag makes the move that it should, and that the timer flies the bird home.
 - That the plan and the flight follow the order on the screen, however a stop is held or let go, and that a coax keeps a held stop where it is.
+- That Tab puts a held stop down, and that a click or tap outside the list does just what it does in a twin tab where the stop is down already.
 - That no stop moves behind any of the four dialogs, whether it was held by the keys, the mouse or a finger, and that the keys then pay for the elephant that's shown as picked, at the price that's shown.
 - That the keyboard reaches every tooltip.
 - That the rolls are fair: over thousands of shuffles, each elephant in the bag is drawn about as often.

@@ -82,11 +82,11 @@ view TopBar() {
     <p class="pouch" role="img" aria-label="{words.peanuts(session.game.pouch)} in the pouch">
       <Peanut/>"{session.game.pouch}"
     </p>
-    <Tool label="How to play" on.click={_ = session.put_down_stop(); @shows_help = true}><Icon name={icons.book_open}/></Tool>
+    <Tool label="How to play" on.click={@shows_help = true}><Icon name={icons.book_open}/></Tool>
     <Tool label={if sound.is_muted { "Unmute" } else { "Mute" }} on.click={sound.toggle()}>
       <Icon name={if sound.is_muted { icons.volume_x } else { icons.volume_2 }}/>
     </Tool>
-    <Tool label="New game" on.click={_ = session.put_down_stop(); @is_starting_over = true}>
+    <Tool label="New game" on.click={@is_starting_over = true}>
       <Icon name={icons.rotate_ccw}/>
     </Tool>
   </header>

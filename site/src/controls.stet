@@ -41,7 +41,6 @@ view CoaxButton() {
     class="coax"
     aria-haspopup="dialog"
     aria-disabled={not session.game.can_take_off()}
-    on.pointerdown={_ = session.put_down_stop()}
     on.click={coaxing.open(none)}
   >
     <strong><Peanut/>"Coax"</strong>

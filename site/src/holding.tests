@@ -209,6 +209,29 @@ test "a click or tap anywhere else does just what it would if the held stop had 
   }
 }
 
+test "in a tab that's behind, a held stop changes nothing, and Mute still works" {
+  tab = open_story(four_stops())
+  lift_fern(tab)
+  newer = loaded([:magnus, :cecil, :mo], [:fortuna, :lu])
+  tab.store(:local, "two-talons", json.encode(newer), is_heard: false)
+  tab.click("Mute")
+  expect tab.is_visible("Unmute") and tab.has_text(css("body"), "another tab")
+  expect_shown_and_saved(tab, newer)
+}
+
+test "a finger can scroll the page while a stop is held, and then tap its new place" {
+  tab = open_story(four_stops())
+  tab.resize(375, 667)
+  tab.tap("Move Mango")
+  tab.finger_down(css(".narration"), 50.0, 20.0)
+  tab.finger_move(css(".narration"), 50.0, -180.0)
+  tab.finger_up()
+  wait(1s)
+  tab.tap(row(:luna))
+  wait(1s)
+  expect_shown_and_saved(tab, four_stops().with_move(:move_stop(:mango, 3)))
+}
+
 test "Tab puts a stop down however it's held, and the hand can't then move it" {
   set_time_limit(120s)
   grip = each(Grip.keys, Grip.mouse, Grip.finger)

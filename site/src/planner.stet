@@ -1,4 +1,5 @@
 // The flight plan: the stops to put in order, what each would do to the balance, and takeoff.
+import browser
 import icons { Icon }
 import extra/sortable
 import ./art/emblem { Badge }
@@ -32,7 +33,11 @@ pub view Planner(game: Game) {
         <div id="stops" tabindex="-1">
           // A new key makes the list let go of a held stop, or it would take the keys and the
           // pointer that are meant for a dialog. The tabindex then keeps the focus here.
-          <Stops key={(session.times_let_go, game.is_away() or takeoff.is_asking)} game={game} stops={@plan.stops}/>
+          <Stops
+            key={(session.times_let_go, game.is_away() or takeoff.is_asking)}
+            game={game}
+            stops={@plan.stops}
+          />
         </div>
       } else if game.is_boarding() {
         <QuickRules/>
@@ -89,6 +94,29 @@ view Stops(game: Game, stops: [Stop]) {
   </sortable.Column>
 }
 
+// The list would put a held stop back at a click elsewhere, or at Tab. These listeners are added
+// before its own, and capture on the window as those do, so they get to put the stop down first.
+task put_down_on_leaving {
+  window.on_click(click => put_down_for_click(click), capture: true)
+  window.on_keydown(press => if press.key == "Tab" { put_down_for_tab() }, capture: true)
+}
+
+fn put_down_for_click(click: browser.Event) {
+  target = click.target?.as<browser.Element>() else return
+  if target.closest("#stops") is not none { return }
+
+  // If that only brings this tab up to date, the click mustn't play on in a game that's unseen.
+  is_in_game = target.closest("main") is not none
+  if not session.put_down_stop() and is_in_game { click.stop_propagation() }
+}
+
+// The list is drawn afresh, so the stop's handle needs the focus again for Tab to go on from there.
+fn put_down_for_tab() {
+  at = session.held_at else return
+  _ = session.put_down_stop()
+  Window.focus_match("#stops button", at)
+}
+
 fn stop_move(move: sortable.Move<Island>) -> Move { :move_stop(move.id, move.to.index) }
 
 view StopRow(stop: Stop, limit: Int) {
@@ -131,9 +159,7 @@ view Advice(game: Game, verdict: Verdict) {
   }
 }
 
-// It starts work as it's pressed, since the list has put a held stop back by the time of the click.
 view TakeOff(game: Game, plan: Plan) {
-  var is_press_refused = false
   live would_tip = plan.swimmers > 0
 
   <button
@@ -142,8 +168,7 @@ view TakeOff(game: Game, plan: Plan) {
     aria-label="Take off"
     aria-describedby="quote shortfall gathering"
     aria-disabled={not game.can_take_off()}
-    on.pointerdown={@is_press_refused = not session.put_down_stop()}
-    on.click={if not replace(edit @is_press_refused, false) { takeoff.press() }}
+    on.click={takeoff.press()}
   >
     <Icon name={icons.feather}/>
     <strong>"Take off"</strong>

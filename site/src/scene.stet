@@ -96,7 +96,6 @@ view Actor(figure: Figure, can_pick: Bool) {
     class.pickable={can_pick}
     style.translate="{figure.at.x}px {figure.at.y}px"
     role="presentation"
-    on.pointerdown={_ = session.put_down_stop()}
     on.click={coaxing.open(figure.elephant)}
   >
     // Each starts its swing at a different moment, so that they don't move in step.

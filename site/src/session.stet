@@ -25,6 +25,9 @@ pub live saved_route = @story.replay().route
 // This is the game as it's shown, so a held stop counts as being in its new place.
 pub live game = @story.with_move(@held_stop).replay()
 
+// Where a held stop is, counting from the top of the list.
+pub live held_at = if @held_stop is some(:move_stop(_, to)) { some(to) } else { none }
+
 fn today() -> Date {
   locale.local_date(Clock.now()) else panic("the clock is out of range")
 }

@@ -35,6 +35,7 @@ type Control =
   | take_off
   | hold_and_click
   | hold_and_key
+  | hold_and_draw
   | timer
   | play_again
   | new_game
@@ -53,11 +54,15 @@ fn operate(tab: BrowserTab, control: Control) {
     :hang => tab.press("left")
     :drag => tab.drag(css(".place b", text: "Coral"), css(".place b", text: "Mango"))
     :take_off => tab.click("Take off")
-    :hold_and_click | :hold_and_key => {
+    :hold_and_click | :hold_and_key | :hold_and_draw => {
       tab.press("escape")
       tab.press_in("Move Mango", "space")
       tab.press("down")
-      if control == :hold_and_click { tab.click("Take off") } else { tab.press("t") }
+      match control {
+        :hold_and_click => tab.click("Take off")
+        :hold_and_draw => tab.click("Draw")
+        else => tab.press("t")
+      }
     }
     :timer => wait(1.6s)
     :play_again => tab.click("Play again")
