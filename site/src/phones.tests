@@ -3,7 +3,8 @@ import json
 import test_tabs { BoundingBox, BrowserTab, css, open_blank_tab, wait }
 import ./herd { Elephant }
 import ./playing {
-  after_flights, board, draw, is_inside, loaded, open_story, stops_shown, with_islands_served,
+  after_flights, after_the_wave, board, draw, is_inside, loaded, open_story, stops_shown,
+  with_islands_served,
 }
 import ./story { Story }
 
@@ -176,10 +177,8 @@ test "a phone that's held sideways shows every weight readably, beside the butto
 test "a phone shows the whole question before a takeoff, with both its buttons" {
   set_time_limit(120s)
   (width, height) = each((375, 667), (812, 375), (320, 568), (568, 320))
-  after_the_wave =
-    loaded([:cub, :fortuna, :finn, :monty, :felix], [:lola, :connie, :mabel, :marge, :leo])
   tab = open_on_phone(loaded([], []), width, height)
-  for story in [after_the_wave, sample_loads()[2], sample_loads()[6]] {
+  for story in [after_the_wave(), sample_loads()[2], sample_loads()[6]] {
     tab.store(:local, "two-talons", json.encode(story))
     tab.tap("Take off")
     wait(1s)
@@ -198,21 +197,43 @@ fn tap_at(tab: BrowserTab, target: Str, x: F64, y: F64) {
   tab.finger_up()
 }
 
+// Scrolls until Take off lies where this button of the box will open, and returns a point on both.
+fn scroll_take_off_under(tab: BrowserTab, answer: Str) -> (F64, F64) {
+  tab.press("t")
+  button = tab.bounding_box(answer)
+  tab.press("escape")
+  for _ in 0..3 {  // At first Take off sticks to the foot of the screen.
+    tab.scroll_by("Take off", 0.0, tab.bounding_box("Take off").y - button.y)
+    wait(1s)
+  }
+
+  (button.x + 20.0, button.y + 20.0)
+}
+
+test "a slow or loose double tap on Take off leaves her on the ground, until a later tap" {
+  set_time_limit(120s)
+  (pause, slip) = each((450ms, 0.0), (150ms, 30.0))
+  tab = open_on_phone(after_the_wave(), 375, 667)
+  tab.set_reduced_motion(true)
+  (x, y) = scroll_take_off_under(tab, "Take off anyway")
+  tap_at(tab, "Take off", x, y)
+  wait(pause)
+  tap_at(tab, "Take off anyway", x + slip, y)
+  expect tab.is_visible("Stay")
+  expect tab.stored(:local, "two-talons") == json.encode(after_the_wave())
+  wait(1s)
+  tab.tap("Take off anyway")
+  wait(11s)
+  expect tab.texts(css(".purse, .planner h2")) == ["80 coins", "Flight 2 of 4"]
+}
+
 test "a double tap or click doesn't answer, though the box opens with a button under it" {
   set_time_limit(120s)
   (answer, slip) = (each("Stay", "Take off anyway"), each(none, some(0.0), some(15.0)))
   story = loaded([:maximus, :mimi], [])
   tab = open_on_phone(story, 375, 667)
   tab.set_reduced_motion(true)
-  tab.press("t")
-  button = tab.bounding_box(answer)
-  (x, y) = (button.x + 20.0, button.y + 20.0)
-  tab.press("escape")
-  for _ in 0..2 {  // At first Take off sticks to the foot of the screen.
-    tab.scroll_by("Take off", 0.0, tab.bounding_box("Take off").y - button.y)
-    wait(1s)
-  }
-
+  (x, y) = scroll_take_off_under(tab, answer)
   if slip is some(pixels) {
     tap_at(tab, "Take off", x, y)
     wait(200ms)

@@ -42,6 +42,11 @@ pub fn loaded(left: [Elephant], right: [Elephant]) -> Story {
   story
 }
 
+// Ten are aboard, in the order Coral, Fern, Mango, Luna, and no order stays balanced.
+pub fn after_the_wave() -> Story {
+  loaded([:cub, :fortuna, :finn, :monty, :felix], [:lola, :connie, :mabel, :marge, :leo])
+}
+
 pub fn open_story(story: Story) -> BrowserTab {
   tab = open_blank_tab()
   tab.store(:local, "two-talons", json.encode(story))

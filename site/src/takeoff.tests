@@ -1,15 +1,13 @@
 import json
 import test_tabs { BrowserTab, css, open_tab, role, wait }
 import ./herd { Elephant }
-import ./playing { board, coax, loaded, open_story, stops_shown, take_off_anyway, text_of }
+import ./playing {
+  after_the_wave, board, coax, loaded, open_story, stops_shown, take_off_anyway, text_of,
+}
 
 with test_tabs
 
 fn eight_to_nothing() -> Story { loaded([:maximus, :mimi], []) }
-
-fn after_the_wave() -> Story {
-  loaded([:cub, :fortuna, :finn, :monty, :felix], [:lola, :connie, :mabel, :marge, :leo])
-}
 
 // In the order Mango, Coral, Fern she would tip before Fern, but another order works.
 fn poor_order() -> Story { loaded([:mo, :marge, :cecil], [:fortuna]) }
@@ -71,6 +69,12 @@ test "it asks after the wave too, and the flight gives what the box named" {
   wait(3s)
   expect tab.texts(css(".purse, .pouch, .bag-count, .planner h2"))
     == ["80 coins", "3", "27", "Flight 2 of 4"]
+}
+
+test "T, Tab and Enter send her off without a pause" {
+  tab = open_story(after_the_wave())
+  for key in ["t", "tab", "enter"] { tab.press(key) }
+  expect question(tab) == [] and text_of(tab, ".narration") == "Flying to Coral…"
 }
 
 test "three balanced flights leave at one press, and a fourth that tips asks and ends the game" {
