@@ -24,7 +24,7 @@ The brief left these open, so they're this page's own rules:
 - You may take off despite the warning. If the bird tips, those still aboard swim back to the bag, and you keep the fares so far. The order can't be changed in the air.
 - She never sets out on a flight that will tip unless you chose Take off anyway for that very load and order of stops. The box asks every time, even after the wave, and a flight that's balanced all the way leaves at one press. It says how many would swim, what the flight would pay out of its full fares, and what the flight plan says could fix it.
 - The box is headed "Takeoff warning" only when no order of the stops stays balanced, since the brief allows the warning at no other time. If a different order would do, it still asks, but is headed "This order would tip her".
-- The box opens with the focus on Stay, and Escape stays too. Asking and staying cost nothing, and a stop that you were holding is put down where you held it. A double click, a double tap, a second T or a click outside doesn't answer it. It isn't saved, so a reload closes it, and so does a move in another tab.
+- The box opens with the focus on Stay, and Escape stays too. Asking and staying cost nothing, and a stop that you were holding is put down where you held it. Each time it opens, both its buttons ignore a tap or click that begins in the first 0.75 seconds, though the keys work at once. A double click, a double tap, a second T or a click outside doesn't answer it. It isn't saved, so a reload closes it, and so does a move in another tab.
 - Every game starts with 3 peanuts in the pouch. A flight that delivers everyone aboard gathers one for each of its ten draws that went unused, 3 at most, and they're added when she gets home. A flight that tips gathers none, and neither does the fourth. In the offer on Take off, a draw counts as used as soon as it's made.
 - Opening a dialog puts a held stop down where you held it. Your keys and pointer then work only the dialog, and no stop moves behind it.
 - A coax costs a peanut per tonne, each time, and is allowed exactly when Take off is. It changes only that elephant's talon and the pouch. If another tab makes a move while you're choosing whom to coax, the choice closes, and nothing is spent.
@@ -98,6 +98,7 @@ These are only tested:
 - All that the page shows. The verdict, the gauges and the quote are read back at the very limit of each flight's weather. The verdict, the stops and their balance are also compared with a plain model, through three whole games.
 - That a coax shows its price and both weights before it's paid for, by mouse, touch or keyboard, and that a tap, a double click or backing out spends nothing.
 - That the box opens when a takeoff is held back, with the right heading and words, and that only its Take off anyway button answers yes. The compiler checks that nothing outside the box calls `take_off_anyway`. Staying, stray keys, a double click or tap, a reload and a second tab are each tried.
+- That no tap or click in the box's first 0.75 seconds answers it, however long it's held, and that a later one does.
 - That the whole box, with both buttons, is in sight on four touch screens, upright and sideways, down to 320 × 568 and 568 × 320.
 - That each button, key and drag makes the move that it should, and that the timer flies the bird home.
 - That the plan and the flight follow the order on the screen, however a stop is held or let go, and that a coax keeps a held stop where it is.

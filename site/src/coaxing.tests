@@ -1,7 +1,9 @@
 import json
 import test_tabs { BrowserTab, css, open_tab, role, wait }
 import time { Date }
-import ./playing { after_flights, board, coax, loaded, open_story, pick, stops_shown, text_of }
+import ./playing {
+  after_flights, board, coax, loaded, open_story, pick, stops_shown, take_off_anyway, text_of,
+}
 
 with test_tabs
 
@@ -112,7 +114,8 @@ test "a coax outlasts a reload and isn't a draw, and there's none out of turn" {
   tab.click("Draw")
   expect text_of(tab, ".narration").starts_with("Maximus, ")
   expect_no_coaxing(tab)
-  for label in ["Right talon", "Take off", "Take off anyway"] { tab.click(label) }
+  tab.click("Right talon")
+  take_off_anyway(tab)
   expect_no_coaxing(tab)
 }
 

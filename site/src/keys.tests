@@ -1,5 +1,5 @@
 import test_tabs { css, open_tab, role, wait }
-import ./playing { draw, loaded, open_story, stops_shown, text_of, with_islands_served }
+import ./playing { answer, draw, loaded, open_story, stops_shown, text_of, with_islands_served }
 
 with test_tabs
 
@@ -61,7 +61,7 @@ test "taking off in the middle of a drag flies the route that the plan shows" {
   tab.point_at(css(".place b", text: "Coral"), 5.0, 25.0)
   tab.press("t")
   tab.pointer_up()
-  tab.click("Take off anyway")
+  answer(tab, "Take off anyway")
   expect stops_shown(tab) == ["Coral", "Mango"]
   expect text_of(tab, ".narration") == "Flying to Coral…"
 }

@@ -126,7 +126,9 @@ test "the top bar has room for a full purse and the pouch, on a touch screen" {
 
 test "the pouch is still in sight on a phone, after takeoff has scrolled back to the bird" {
   tab = open_on_phone(loaded([:cleo], [:magnus]), 375, 667)
-  for label in ["Show stops", "Take off", "Take off anyway"] { tab.tap(label) }
+  for label in ["Show stops", "Take off"] { tab.tap(label) }
+  wait(1s)
+  tab.tap("Take off anyway")
   wait(9s)
   for label in ["Draw", "Left talon"] { tab.tap(label) }
   expect_choice_in_sight(tab, 375, 667)

@@ -1,6 +1,6 @@
 // Steps and questions that the page tests share.
 import json
-import test_tabs { BoundingBox, BrowserTab, css, open_blank_tab }
+import test_tabs { BoundingBox, BrowserTab, css, open_blank_tab, wait }
 import ./herd { Elephant }
 import ./load { Side }
 import ./story { Story }
@@ -65,8 +65,15 @@ pub fn coax(tab: BrowserTab, elephant: Elephant) {
   tab.click("Pay and coax")
 }
 
+// Clicks a button of the box that asks before a takeoff, once it will take a click.
+pub fn answer(tab: BrowserTab, button: Str) {
+  wait(800ms)
+  tab.click(button)
+}
+
 pub fn take_off_anyway(tab: BrowserTab) {
-  for label in ["Take off", "Take off anyway"] { tab.click(label) }
+  tab.click("Take off")
+  answer(tab, "Take off anyway")
 }
 
 // For a load that the test didn't choose. A flight that would tip is quoted "for 24 of 56 coins".

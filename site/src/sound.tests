@@ -1,5 +1,5 @@
 import test_tabs { BrowserTab, open_tab, wait }
-import ./playing { after_flights, board, open_story, text_of }
+import ./playing { after_flights, board, open_story, take_off_anyway, text_of }
 
 test "a heavier elephant trumpets lower" {
   expect 100.0 < tune(:choosing(:maximus))[0].from < tune(:choosing(:mo))[0].from
@@ -32,7 +32,8 @@ fn notes_started() -> List<Note> { Speaker.start.calls.map(call => call.args.not
 test "a muted page starts no note, and an elephant trumpets once it's unmuted"
     with test_tabs, Speaker = FakeSpeaker {} {
   tab = open_tab("/")
-  for label in ["Mute", "Draw", "Left talon", "Take off", "Take off anyway"] { tab.click(label) }
+  for label in ["Mute", "Draw", "Left talon"] { tab.click(label) }
+  take_off_anyway(tab)
   wait(5s)
   expect text_of(tab, ".planner h2") == "Flight 2 of 4" and notes_started() == []
   for label in ["Unmute", "Draw"] { tab.click(label) }
@@ -49,7 +50,8 @@ test "every moment of a game plays its own tune once, unless the page is muted"
   mutes = each(false, true)
   if mutes { tab.click("Mute") }
   tab.reload()
-  for label in ["Right talon", "Take off", "Take off anyway"] { tab.click(label) }
+  tab.click("Right talon")
+  take_off_anyway(tab)
   wait(10s)
   expect text_of(tab, ".total") == "250 coins"  // That's 10 in fares, and 12 peanuts.
   moments = [Phase.loading, :flying, :landed(:mango), :flying, :tipped, :over]

@@ -1,9 +1,13 @@
 // Taking off, and asking first if the flight would end in the sea.
+import browser
 import widgets/dialog { AlertDialog }
 import ./game { Game }
 import ./session
 import ./story { Story }
 import ./words
+
+// A button may open under a finger, so a tap or click that begins sooner than this is ignored.
+const settling_ms = 750.0
 
 var asked_on: Story? = none
 pub live is_asking = @asked_on == session.story
@@ -27,10 +31,25 @@ pub view TakeoffDialog(game: Game) {
   // "Takeoff warning" always means that no order works, so a poor order has its own heading.
   live is_warning = game.needs_warning()
 
+  var opened_at = window.performance.now()
+
+  // The pointers that have gone down since the box settled, and whether the last to lift was one.
+  var settled_pointers = Set<Int>()
+  var was_press_settled = false
+
+  // A key's click has a count of 0.
+  fn is_answer(click: PointerEvent) -> Bool { click.click_count == 0 or @was_press_settled }
+
   <AlertDialog
     aria-labelledby="takeoff-heading"
     aria-describedby="losses advice"
     on.close={close()}
+    on.pointerdown={
+      if event.time_stamp >= @opened_at + settling_ms { @settled_pointers.add(event.id) }
+    }
+    on.pointerup={@was_press_settled = @settled_pointers.has(event.id)}
+    // An ignored press leaves the focus on Stay.
+    on.mousedown={if @settled_pointers.is_empty() { event.prevent_default() }}
   >
     <h2 id="takeoff-heading">
       if @is_warning { "Takeoff warning" } else { "This order would tip her" }
@@ -44,8 +63,12 @@ pub view TakeoffDialog(game: Game) {
       }
     </p>
     <footer class="row">
-      <button class="primary" autofocus on.click={close()}>"Stay"</button>
-      <button on.click={session.take_off_anyway(game)}>"Take off anyway"</button>
+      <button class="primary" autofocus on.click={if is_answer(event) { close() }}>
+        "Stay"
+      </button>
+      <button on.click={if is_answer(event) { session.take_off_anyway(game) }}>
+        "Take off anyway"
+      </button>
     </footer>
   </AlertDialog>
 }

@@ -2,7 +2,7 @@ import json
 import test_tabs { BrowserTab, css, open_tab, role, wait }
 import ./herd { Elephant }
 import ./playing {
-  after_the_wave, board, coax, loaded, open_story, stops_shown, take_off_anyway, text_of,
+  after_the_wave, answer, board, coax, loaded, open_story, stops_shown, take_off_anyway, text_of,
 }
 
 with test_tabs
@@ -32,7 +32,7 @@ test "T asks before a flight that would tip, staying costs nothing, and it asks 
     ]
     expect tab.name_of(role(:dialog)) == "Takeoff warning"
     expect tab.texts(css("dialog button")) == ["Stay", "Take off anyway"] and tab.is_focused("Stay")
-    if stays_by_key { tab.press("escape") } else { tab.click("Stay") }
+    if stays_by_key { tab.press("escape") } else { answer(tab, "Stay") }
     wait(5s)
     expect question(tab) == []
     expect tab.texts(css(".tag")) == ["8 t", "0 t"]
@@ -44,7 +44,7 @@ test "T asks before a flight that would tip, staying costs nothing, and it asks 
 test "after staying and coaxing, she leaves at one press" {
   tab = open_story(eight_to_nothing())
   tab.press("t")
-  tab.click("Stay")
+  answer(tab, "Stay")
   coax(tab, :mimi)
   tab.click("Take off")
   expect question(tab) == [] and text_of(tab, ".narration") == "Flying to Mango…"
@@ -62,7 +62,7 @@ test "it asks after the wave too, and the flight gives what the box named" {
     "5 would swim, and the flight would pay 80 of 300 coins.",
     "{no_order} 2 peanuts could fix it.",
   ]
-  tab.click("Take off anyway")
+  answer(tab, "Take off anyway")
   expect question(tab) == []
   wait(8s)
   expect text_of(tab, ".narration") == "Splash! 5 elephants swim back to the bag."
@@ -98,7 +98,7 @@ test "three balanced flights leave at one press, and a fourth that tips asks and
     "2 would swim, and the flight would pay 0 of 24 coins.",
     "{no_order} The next elephant won't be enough to fix it.",
   ]
-  tab.click("Take off anyway")
+  answer(tab, "Take off anyway")
   wait(5s)
   expect tab.texts(css(".takings dt, .takings dd")) == ["Fares", "5", "12 peanuts sold", "240"]
   expect text_of(tab, ".total") == "245 coins"
@@ -149,7 +149,7 @@ test "when two tabs are asking, one's yes flies her once and closes both boxes" 
   second = open_tab("/")
   for tab in [first, second] { tab.press("t") }
   expect first.is_visible("Stay")
-  second.click("Take off anyway")
+  answer(second, "Take off anyway")
   expect question(first) == [] and question(second) == []
   wait(15s)
   expect first.texts(css(".purse, .planner h2")) == ["24 coins", "Flight 2 of 4"]
@@ -161,7 +161,7 @@ test "a tab that's behind is only brought up to date, whether it's asking or bei
   if is_answering { tab.press("t") }
   newer = loaded([:maximus, :mimi, :colossa], [])
   tab.store(:local, "two-talons", json.encode(newer), is_heard: false)
-  tab.click(if is_answering { "Take off anyway" } else { "Take off" })
+  if is_answering { answer(tab, "Take off anyway") } else { tab.click("Take off") }
   expect question(tab) == [] and tab.has_text(css("body"), "another tab")
   expect_untouched(tab, newer)
 }
@@ -221,7 +221,7 @@ test "the box is about a held stop where it's held, and the stop stays there wha
   wait(500ms)
   expect text_of(tab, "#losses") == "1 would swim, and the flight would pay 3 of 16 coins."
   flies = each(false, true)
-  if flies { tab.click("Take off anyway") } else { tab.press("escape") }
+  if flies { answer(tab, "Take off anyway") } else { tab.press("escape") }
   wait(500ms)
   expect question(tab) == [] and stops_shown(tab) == ["Coral", "Mango"]
   wait(1.5s)
