@@ -116,6 +116,33 @@ test "a phone shows the price with the button that pays it, even with ten on one
   expect not tab.overflows_horizontally(css("dialog, dialog label"))
 }
 
+test "on a short screen, the coax dialog opens with a whole row in sight, and Mimi can be paid for" {
+  set_time_limit(120s)
+  (width, height, is_touch) = each((568, 260, true), (568, 320, true), (320, 256, false))
+  story = loaded([:maximus, :mimi], [])
+  tab = if is_touch { open_on_phone(story, width, height) } else { open_story(story) }
+  tab.resize(width, height)
+  if is_touch { tab.tap("Coax") } else { tab.click("Coax") }
+  wait(1s)
+  expect is_inside(tab.bounding_box(css(".talons")), screen_of(width, height))
+  expect is_inside(tab.bounding_box("Maximus, 6 t, for Mango"), tab.bounding_box(css(".talons")))
+  if is_touch { tab.tap("Mimi, 2 t, for Mango") } else { tab.click("Mimi, 2 t, for Mango") }
+  wait(1s)
+  dialog = tab.bounding_box(css("dialog"))
+  expect is_inside(dialog, screen_of(width, height))
+  expect tab.texts(css(".price")) == ["Mimi wants 2 peanuts."]
+  expect tab.bounding_boxes(css(".offer, dialog button")).all(box => is_inside(box, dialog))
+  if is_touch { tab.tap("Pay and coax") } else { tab.click("Pay and coax") }
+  expect tab.texts(css(".pouch, .tag")) == ["1", "6 t", "2 t"]
+}
+
+test "the keys pick the same elephant when the coax dialog's list has to scroll" {
+  tab = open_story(loaded([:mimi, :cub, :mo, :fig], [:flora]))
+  tab.resize(320, 256)
+  for key in ["c", "down", "space"] { tab.press(key) }
+  expect tab.texts(css(".price")) == ["Cub wants 1 peanut."]
+}
+
 test "the top bar has room for a full purse and the pouch, on a touch screen" {
   tab = open_on_phone(with_islands_served(4), 320, 568)
   for (width, height) in [(320, 568), (368, 667), (544, 800), (812, 375)] {
