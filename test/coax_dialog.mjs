@@ -1,0 +1,54 @@
+#!/usr/bin/env node
+// On any screen, the coax dialog opens with someone to pick, everyone aboard can be seen and picked,
+// and each one's price shows together with the button that pays it.
+import { hang, withTab } from "./chromium.mjs";
+
+// Maximus and Mimi come first, and the longest name and price are on the right.
+const tenAboard = [...hang("left", [7, 1, 0, 0, 0, 0, 0, 0]), ...hang("right", [23, 7])];
+
+// The ticket's and the review's screens, and then a sweep over those of each size of type.
+const screens = [
+  [568, 260, 16], [568, 320, 16], [320, 256, 16], [512, 260, 16], [667, 331, 20], [750, 342, 20],
+  [812, 375, 24], [844, 390, 24],
+];
+for (const fontSize of [16, 24]) {
+  for (const width of [20, 23, 29.9, 30, 39.9, 40]) {
+    for (const height of [16, 20, 25.9, 26, 32]) {
+      screens.push([Math.round(width * fontSize), Math.round(height * fontSize), fontSize]);
+    }
+  }
+}
+
+function firstRowIsInSight() {
+  return isInSight(all("dialog label")[0]);
+}
+
+function pick(at) {
+  const row = all("dialog label")[at];
+  scrollIntoSight(row);
+  const { x, y, width, height } = row.getBoundingClientRect();
+  if (isInSight(row)) document.elementFromPoint(x + width / 2, y + height / 2).click();
+  return row.querySelector("span").textContent;
+}
+
+function showsOffer(name) {
+  return all(".price")[0]?.textContent.startsWith(`${name} wants `)
+    && all(".offer p, dialog button").every(isInSight)
+    && all("dialog, .talons, dialog label").every((box) => box.scrollWidth <= box.clientWidth);
+}
+
+await withTab(async (tab) => {
+  await tab.open(tenAboard);
+  for (const isTouch of [true, false]) {
+    for (const screen of screens) {
+      await tab.setScreen(...screen, isTouch);
+      await tab.press("Coax");
+      tab.check(await tab.ask(firstRowIsInSight), "it opens without a whole row in sight");
+      for (let at = 0; at < 10; at++) {
+        const name = await tab.ask(pick, at);
+        tab.check(await tab.ask(showsOffer, name), `${name} can't be picked, with the price in sight`);
+      }
+      await tab.press("Cancel");
+    }
+  }
+});
