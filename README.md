@@ -6,6 +6,7 @@ It's a web page of HTML and SVG, written in Stet. Stet's pages are experimental,
 
     stet run --watch    # serves the page, and prints its address (needs Node 22.15 or later)
     stet test           # runs the tests, many of them in Chromium
+    stet test --scripts # also tries the built page with larger default fonts
     stet prove          # proves the claims
     stet release        # writes the site to site/dist
 
@@ -97,6 +98,7 @@ These are only tested:
 
 - All that the page shows. The verdict, the gauges and the quote are read back at the very limit of each flight's weather. The verdict, the stops and their balance are also compared with a plain model, through three whole games.
 - That a coax shows its price and both weights before it's paid for, by mouse, touch or keyboard, and that a tap, a double click or backing out spends nothing.
+- That the coax dialog opens with a whole row in sight, that each of ten aboard can be seen and picked, and that the price shows with Pay and coax. It's tried on screens down to 320 × 256, or 480 × 384 with 24-pixel type.
 - That the box opens when a takeoff is held back, with the right heading and words, and that only its Take off anyway button answers yes. The compiler checks that nothing outside the box calls `take_off_anyway`. Staying, stray keys, a double click or tap, a reload and a second tab are each tried.
 - That no tap or click in the box's first 0.75 seconds answers it, however long it's held, and that a later one does.
 - That the whole box, with both buttons, is in sight on four touch screens, upright and sideways, down to 320 × 568 and 568 × 320.
@@ -120,7 +122,7 @@ No test checks how the animations look in motion, or what comes out of the brows
 
 ## The code
 
-It's all in site/src, with each file's tests and styles beside it.
+It's all in site/src, with each file's tests and styles beside it. The scripts in test/ drive Chromium themselves, since a page test can't set the browser's default font.
 
 | Part | Files |
 |-|-|

@@ -9,6 +9,7 @@ footer { justify-content: end; }
   grid-template-columns: repeat(2, minmax(0, 1fr));
   align-items: start;
   gap: 0.4rem;
+  min-height: 4.2rem; /* That's a heading and a row. With no room for those, the whole dialog scrolls. */
   overflow-y: auto;
 }
 
@@ -41,11 +42,23 @@ input { position: absolute; inset: 0; width: 100%; height: 100%; margin: 0; opac
   label > :global(svg) { width: 20px; }
 }
 
-/* A sideways phone has the width for two columns to a talon, and the price beside the buttons. */
-@media (width >= 40rem) and (height < 32rem) {
+/* A sideways phone has the width for the price beside the buttons, and maybe two columns to a talon. */
+@media ((width >= 40rem) and (height < 32rem)) or ((width >= 30rem) and (height < 26rem)) {
   :global(dialog):has(.talons) { width: 42rem; }
-  form { display: grid; grid-template: auto minmax(0, 1fr) auto / 1fr auto; }
+  form { display: grid; grid-template: auto minmax(4.2rem, 1fr) auto / 1fr auto; }
   header, .talons { grid-column: 1 / -1; column-gap: 1.5rem; }
-  fieldset { grid-template-columns: repeat(2, minmax(0, 1fr)); }
+  fieldset { grid-template-columns: repeat(auto-fill, minmax(8.5rem, 1fr)); }
   footer { align-self: center; padding: 0; border: 0; }
+}
+
+/* On a short screen, the margins give their room to the elephants. */
+@media (height < 26rem) {
+  :global(dialog):has(.talons) { max-width: calc(100% - 0.5rem); max-height: calc(100% - 0.5rem); padding: 0.6rem; }
+  form { gap: 0.3rem; max-height: calc(100dvh - 1.85rem); }
+  footer { padding: 0; border: 0; }
+}
+
+@media (width < 30rem) and (height < 26rem) {
+  h2 { font-size: 1rem; }
+  .offer { min-height: 3.5rem; font-size: 0.85rem; line-height: 1.2; }
 }

@@ -33,6 +33,9 @@ task close_after_move {
 pub view CoaxDialog(game: Game) {
   live can_pay = @picked is some(elephant) and game.can_coax(elephant)
 
+  // Left to itself, the browser would give the focus to the list whenever that has to scroll.
+  live focused = if @picked is none { game.load.passengers().first() } else { @picked }
+
   <Dialog aria-label="Coax an elephant across" on.close={close()}>
     <form on.submit={if @picked is some(elephant) { session.play(:coax(elephant)) }}>
       <header>
@@ -40,7 +43,9 @@ pub view CoaxDialog(game: Game) {
         <small>"You have {words.peanuts(game.pouch)}"</small>
       </header>
       <div class="talons">
-        for side in Side.all { <Talon side={side} elephants={game.load.talon(side)}/> }
+        for side in Side.all {
+          <Talon side={side} elephants={game.load.talon(side)} focused={@focused}/>
+        }
       </div>
       <div class="offer" role="status">
         if @picked is some(elephant) {
@@ -57,7 +62,7 @@ pub view CoaxDialog(game: Game) {
   </Dialog>
 }
 
-view Talon(side: Side, elephants: [Elephant]) {
+view Talon(side: Side, elephants: [Elephant], focused: Elephant?) {
   <fieldset>
     <legend>"On the {side.name}"</legend>
     for elephant in elephants {
@@ -67,7 +72,7 @@ view Talon(side: Side, elephants: [Elephant]) {
           name="elephant"
           aria-label={words.describe(elephant)}
           checked={@picked == elephant}
-          autofocus={@picked == elephant}
+          autofocus={focused == elephant}
           on.change={@picked = elephant}
         />
         <Badge island={elephant.destination}/>
