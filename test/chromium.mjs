@@ -75,6 +75,7 @@ const pageHelpers = `
   // No edge is off the screen, clipped or covered.
   function isInSight(element) {
     const { left, right, top, bottom } = element.getBoundingClientRect();
+    if (left < 0 || right > document.documentElement.clientWidth) return false;
     const [x, y] = [(left + right) / 2, (top + bottom) / 2];
     return [[left + 2, y], [right - 2, y], [x, top + 2], [x, bottom - 2]]
       .every((point) => element.contains(document.elementFromPoint(...point)));
