@@ -1,12 +1,35 @@
 #!/usr/bin/env node
-// With large type on a narrow screen, each button is whole, and nothing scrolls sideways.
+// From 320 pixels wide, with type of up to 24 pixels, each button is whole and nothing scrolls
+// sideways, at any stage of a game and in any dialog.
 import { hang, withTab } from "./chromium.mjs";
 
 const maximusAndMimi = hang("left", [7, 1]);
+const poorOrder = [...hang("left", [6, 11]), ...hang("right", [21, 21])];
+const oneIsland = [
+  ...hang("left", [7, 5, 0, 0]), ...hang("right", [0, 0, 0, 0]), "take_off", "fly_on", "fly_on",
+];
+
+// Each stage has its moves, and the buttons that open a dialog from it.
+const stages = {
+  "the start": [[], ["How to play"]],
+  "a warning": [maximusAndMimi, ["Take off", "New game"]],
+  "a poor order": [poorOrder, ["Take off", "Coax"]],
+  "a choice": [[...oneIsland, ...hang("left", [7, 14, 21]), ...hang("right", [6, 12]), { draw: 18 }], []],
+  "a balanced load": [[...oneIsland, ...oneIsland, ...hang("left", [7, 6]), ...hang("right", [5, 4, 3])], []],
+  "the end": [[...oneIsland, ...oneIsland, ...oneIsland, ...oneIsland], []],
+};
+
+const screens = [];
+for (const fontSize of [16, 18, 20, 24]) {
+  for (const size of [[320, 568], [375, 667], [430, 932], [480, 800], [568, 260], [844, 390], [1366, 768]]) {
+    screens.push([...size, fontSize, true]);
+  }
+  screens.push([320, 256, fontSize, false], [320, 568, fontSize, false], [960, 700, fontSize, false]);
+}
 
 // The names of the buttons that can't be scrolled wholly into sight, or whose words spill out.
 function brokenButtons() {
-  return all("button").filter((button) => {
+  return all(all("dialog").length > 0 ? "dialog button" : "button").filter((button) => {
     if (!button.checkVisibility()) return false;
     scrollIntoSight(button);
     const spills = button.scrollWidth > button.clientWidth || button.scrollHeight > button.clientHeight;
@@ -15,22 +38,30 @@ function brokenButtons() {
 }
 
 function tooWide() {
-  return all("html").filter((box) => box.scrollWidth > box.clientWidth).map((box) => box.localName);
+  return all("html, dialog, header, section, li, label, .talons, .leg, .token")
+    .filter((box) => box.scrollWidth > box.clientWidth)
+    .map((box) => box.className || box.localName);
 }
 
-async function checkFit(tab) {
+async function checkFit(tab, place) {
   const broken = await tab.ask(brokenButtons);
-  tab.check(broken.length === 0, `these buttons aren't whole: ${broken.join(", ")}`);
-  const wide = await tab.ask(tooWide);
-  tab.check(wide.length === 0, `these hold something wider than themselves: ${wide.join(", ")}`);
+  tab.check(broken.length === 0, `at ${place}, these buttons aren't whole: ${broken.join(", ")}`);
+  const wide = [...new Set(await tab.ask(tooWide))];
+  tab.check(wide.length === 0, `at ${place}, something spills out of: ${wide.join(", ")}`);
 }
 
 await withTab(async (tab) => {
-  await tab.open(maximusAndMimi);
-  for (const [width, height] of [[375, 667], [320, 568]]) {
-    for (const fontSize of [20, 24]) {
-      await tab.setScreen(width, height, fontSize, true);
-      await checkFit(tab);
+  for (const [stage, [moves, openers]] of Object.entries(stages)) {
+    await tab.open(moves);
+    for (const screen of screens) {
+      await tab.setScreen(...screen);
+      await checkFit(tab, stage);
+      for (const opener of openers) {
+        await tab.press(opener);
+        await tab.waitFor("dialog");
+        await checkFit(tab, `${stage}, after ${opener}`);
+        await tab.ask(() => all("dialog")[0].requestClose());
+      }
     }
   }
 });
