@@ -40,6 +40,7 @@ The brief left these open, so they're this page's own rules:
 - A game that an earlier version saved opens with every elephant where it was. Its coins, its peanuts and its further draws follow the rules above. If it's finished, its new total counts for the best score, and the best from earlier games stays.
 - An unreadable save starts a new game, without the best score.
 - A muted page starts no sound, and Mute cuts short a tune that's playing.
+- From 320 pixels wide, with a default font of up to 24 pixels, each button is whole and nothing scrolls sideways. Large type on a small screen takes more scrolling up and down, so the verdict and Take off may not be in sight with the other buttons.
 
 An open question for the owner: should the box be headed "Takeoff warning" for a poor order too? That would mean changing the brief's rule about the warning, so for now it isn't.
 
@@ -113,8 +114,9 @@ These are only tested:
 - That a muted page starts no note, even in the middle of a tune, and an unmuted one plays each tune once. These tests listen through a fake speaker, and the compiler checks that only `announce` gives the speaker a note.
 - Saving, reloading, saves from earlier versions, and a second tab. That includes each control telling the rules which save it was showing.
 - Showing the best score, the ranks, the copied result with its 🥜s, and the fit at widths from 320 pixels up.
+- That each button is whole and nothing scrolls sideways, at six stages of a game and in each dialog, on ten screens with type of 16 to 24 pixels.
 - That the bird stays in the picture as she's loaded, with her wings at the top of their beat.
-- That four phones, from 360 × 640 up, show the pouch, the verdict and Take off with the buttons, and that every stop can be reached by scrolling or Tab. On three touch screens, one tap on Show stops brings them all into view. Three sideways phones, from 812 × 375 up, show the weights of those drawn and aboard in type of about 14 pixels or more.
+- That four phones, from 360 × 640 up and with the usual size of type, show the pouch, the verdict and Take off with the buttons, and that every stop can be reached by scrolling or Tab. On three touch screens, one tap on Show stops brings them all into view. Three sideways phones, from 812 × 375 up, show the weights of those drawn and aboard in type of about 14 pixels or more.
 
 These are checked as the page runs: that it connects to no other site, and each index and sum that isn't proved safe.
 

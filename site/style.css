@@ -46,6 +46,19 @@ body { background: var(--paper); }
   html { scroll-padding-block: 3.3rem 9rem; }
 }
 
+/* From 320 pixels up, a screen is only this narrow if its type is larger than usual. */
+@media (width < 20rem) {
+  html { scroll-padding-top: 5.2rem; }
+  dialog { width: 100%; max-width: calc(100% - 0.5rem); max-height: calc(100% - 0.5rem); padding: 0.6rem; font-size: 0.9rem; }
+  small { text-wrap: balance; }
+  .panel > header { flex-wrap: wrap; row-gap: 0; }
+}
+
+/* The flight plan's footer doesn't stick here. */
+@media (width < 20rem) and (height < 26rem), (height < 15rem) {
+  html { scroll-padding-bottom: 0; }
+}
+
 @media (prefers-reduced-motion: reduce) {
   svg, svg * { animation: none !important; transition: none !important; }
 }

@@ -6,10 +6,10 @@ import { hang, withTab } from "./chromium.mjs";
 // Maximus and Mimi come first, and the longest name and price are on the right.
 const tenAboard = [...hang("left", [7, 1, 0, 0, 0, 0, 0, 0]), ...hang("right", [23, 7])];
 
-// The ticket's and the review's screens, and then a sweep over those of each size of type.
+// Some real screens, and then a sweep on each side of the sizes, in rem, where the layout changes.
 const screens = [
   [568, 260, 16], [568, 320, 16], [320, 256, 16], [512, 260, 16], [667, 331, 20], [750, 342, 20],
-  [812, 375, 24], [844, 390, 24],
+  [812, 375, 24], [844, 390, 24], [320, 568, 20], [320, 568, 24], [375, 667, 20], [375, 667, 24],
 ];
 for (const fontSize of [16, 24]) {
   for (const width of [20, 23, 29.9, 30, 39.9, 40]) {

@@ -20,7 +20,7 @@ const stages = {
 };
 
 const screens = [];
-for (const fontSize of [16, 18, 20, 24]) {
+for (const fontSize of [16, 17, 18, 20, 24]) {
   for (const size of [[320, 568], [375, 667], [430, 932], [480, 800], [568, 260], [844, 390], [1366, 768]]) {
     screens.push([...size, fontSize, true]);
   }

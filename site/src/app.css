@@ -122,6 +122,18 @@ main {
   .purse, .pouch { margin-right: 0.15rem; padding-inline: 0.35rem; font-size: 0.8rem; }
 }
 
+/* With large type, the purse and the pouch take a second line. */
+@media (width < 20rem) {
+  header { flex-wrap: wrap; justify-content: end; row-gap: 0.2rem; }
+  h1 { flex-basis: calc(100% - 6.5rem); }
+  .purse, .pouch { order: 1; }
+}
+
+/* It would cover too much of a screen that's only a few lines high. */
+@media (height < 15rem) {
+  header { position: static; }
+}
+
 /* On a sideways phone, the picture gets the full height, and the rest scrolls beside it. */
 @media (width >= 40rem) and (height < 32rem) {
   .page { max-width: none; padding-left: calc(100% - 23rem); }

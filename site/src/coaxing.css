@@ -51,14 +51,18 @@ input { position: absolute; inset: 0; width: 100%; height: 100%; margin: 0; opac
   footer { align-self: center; padding: 0; border: 0; }
 }
 
-/* On a short screen, the margins give their room to the elephants. */
-@media (height < 26rem) {
+/* On a small screen, or with large type, the margins give their room to the elephants. */
+@media (height < 26rem) or (width < 20rem) {
   :global(dialog):has(.talons) { max-width: calc(100% - 0.5rem); max-height: calc(100% - 0.5rem); padding: 0.6rem; }
   form { gap: 0.3rem; max-height: calc(100dvh - 1.85rem); }
   footer { padding: 0; border: 0; }
 }
 
-@media (width < 30rem) and (height < 26rem) {
+@media (width < 30rem) and (height < 26rem), (width < 20rem) {
   h2 { font-size: 1rem; }
   .offer { min-height: 3.5rem; font-size: 0.85rem; line-height: 1.2; }
+}
+
+@media (width < 18rem) {
+  .talons { grid-template-columns: minmax(0, 1fr); }
 }

@@ -62,3 +62,11 @@ small {
   strong { gap: 0.1rem; font-size: 0.8rem; }
   small { font-size: 0.75rem; }
 }
+
+/* With large type, the buttons keep their places, and their words wrap. */
+@media (width < 20rem) {
+  .controls { grid-template-columns: repeat(3, minmax(0, 1fr)); gap: 0.25rem; padding-inline: 0.3rem; }
+  .narration { min-height: 3.9em; font-size: 0.85rem; }
+  button { height: 4.2rem; padding: 0 0.15rem; line-height: 1.15; white-space: normal; }
+  .coax { width: 4rem; }
+}

@@ -21,6 +21,10 @@ svg { width: 100%; }
   .bead { scale: 1.3; }
 }
 
+@media (width < 20rem) {
+  .gauge { width: min(14rem, 100vw - 6rem); }
+}
+
 @media (width >= 40rem) and (height < 32rem) {
   .gauge { width: 11.4rem; }
 }

@@ -23,3 +23,7 @@ b { display: flex; align-items: center; justify-content: center; gap: 0.25rem; f
 @media (width < 23rem) {
   b { gap: 0.1rem; font-size: 0.8rem; }
 }
+
+@media (width < 20rem) {
+  .flights { grid-template-columns: repeat(2, minmax(0, 1fr)); }
+}

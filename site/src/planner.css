@@ -41,3 +41,15 @@ footer { display: grid; gap: 0.5rem; margin-top: auto; }
   .verdict:has(.show-stops) > :global(svg) { display: none; }
   .show-stops { display: inline-flex; flex: none; margin-left: auto; padding-inline: 0.5rem; background: var(--card); font-size: inherit; }
 }
+
+/* With large type, each gauge goes under its stop's name, and the footer's words wrap. */
+@media (width < 20rem) {
+  .leg:not(.receipt) { flex-wrap: wrap; justify-content: end; row-gap: 0; }
+  .verdict:has(.show-stops) { flex-wrap: wrap; }
+  .take-off { height: auto; min-height: 3rem; padding-block: 0.3rem; white-space: normal; }
+}
+
+/* Here a footer that stuck would cover the stops. */
+@media (width < 20rem) and (height < 26rem), (height < 15rem) {
+  footer:has(.verdict) { position: static; }
+}

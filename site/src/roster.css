@@ -18,3 +18,8 @@
 .token :global(svg) { width: 0.8em; height: 0.8em; }
 .bag { background: var(--island); color: var(--ink); font-weight: 700; }
 .aboard { box-shadow: inset 0 0 0 2px var(--island); }
+
+@media (width < 20rem) {
+  .family { grid-template-columns: 1.9rem repeat(4, minmax(0, 1fr)); }
+  .family > :global(svg) { grid-row: span 2; }
+}

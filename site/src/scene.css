@@ -58,6 +58,11 @@
   .scene { max-height: clamp(13rem, 100dvh - 21rem, 58dvh); }
 }
 
+/* With large type, it leaves room for just the top bar and the buttons. */
+@media (width < 20rem) {
+  .scene { max-height: clamp(208px, 100dvh - 15rem, 58dvh); }
+}
+
 @media (width >= 40rem) and (height < 32rem) {
   .scene { flex: 1; max-height: none; }
 }
