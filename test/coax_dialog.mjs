@@ -51,4 +51,14 @@ await withTab(async (tab) => {
       await tab.press("Cancel");
     }
   }
+
+  // The page tests pay for Mimi on the short screens that have the usual type.
+  await tab.setScreen(844, 390, 24, true);
+  await tab.open(hang("left", [7, 1]));
+  await tab.press("Coax");
+  tab.check(await tab.ask(firstRowIsInSight), "Maximus isn't in sight");
+  tab.check(await tab.ask(showsOffer, await tab.ask(pick, 1)), "Mimi's price isn't in sight");
+  await tab.press("Pay and coax");
+  const figures = await tab.ask(() => all(".tag, .pouch").map((one) => one.textContent).join());
+  tab.check(figures === "1,6 t,2 t", `paying for Mimi left ${figures}`);
 });
