@@ -4,11 +4,11 @@ A giant bird has four flights to get 32 elephants off a flooding island. You dra
 
 It's a web page of HTML and SVG, written in Stet. Stet's pages are experimental, and this one has only been tried in Chromium.
 
-    stet run --watch    # serves the page, and prints its address (needs Node 22.15 or later)
-    stet test           # runs the tests, many of them in Chromium
-    stet test --scripts # also tries the built page with larger default fonts
-    stet prove          # proves the claims
-    stet release        # writes the site to site/dist
+    stet run --watch       # serves the page, and prints its address (needs Node 22.15 or later)
+    stet test              # runs the tests, many of them in Chromium
+    stet test --scripts    # also tries the built page with larger default fonts
+    stet prove             # proves the claims
+    stet release           # writes the site to site/dist
 
 ## How to play
 
@@ -16,6 +16,8 @@ It's a web page of HTML and SVG, written in Stet. Stet's pages are experimental,
 2. **Order the stops** by dragging them, or by pressing a handle, using the arrow keys and pressing it again. Each row shows the balance after that stop. A stop that you're holding counts where you hold it. A click or tap elsewhere on the page, or Tab, puts it down there and still does its own job. Escape puts it back.
 3. **Coax** an elephant (C) to the other talon, if you need to and have the peanuts. Press Coax or the elephant itself. You see the price and both talons' weights before you pay, and can back out.
 4. **Take off** (T) when you dare. If the flight on the screen would tip, a box asks first, and you choose Stay or Take off anyway.
+
+The letter keys need a Latin keyboard layout. The buttons work with any.
 
 The brief left these open, so they're this page's own rules:
 
@@ -41,8 +43,6 @@ The brief left these open, so they're this page's own rules:
 - An unreadable save starts a new game, without the best score.
 - A muted page starts no sound, and Mute cuts short a tune that's playing.
 - From 320 pixels wide, with a default font of up to 24 pixels, each button is whole and nothing scrolls sideways. Large type on a small screen takes more scrolling up and down, so the verdict and Take off may not be in sight with the other buttons.
-
-An open question for the owner: should the box be headed "Takeoff warning" for a poor order too? That would mean changing the brief's rule about the warning, so for now it isn't.
 
 ## The rules that it keeps
 
