@@ -22,14 +22,17 @@ async function serve(site) {
     }
   });
   await once(server.listen(0, "127.0.0.1"), "listening");
-  return server;
+  return server.unref(); // So the script ends, and fails, if Chromium dies.
 }
 
 // Gives `work` a tab, and fails the script if any of that tab's checks failed.
 export async function withTab(work) {
   const server = await serve(process.env.SITE);
   const profile = mkdtempSync(join(tmpdir(), "two-talons-"));
-  const flags = ["--headless", "--remote-debugging-pipe", `--user-data-dir=${profile}`];
+  const flags = [
+    "--headless", "--remote-debugging-pipe", "--disable-background-networking",
+    `--user-data-dir=${profile}`,
+  ];
   if (process.env.STET_NO_BROWSER_SANDBOX === "1") flags.push("--no-sandbox");
   const chromium = spawn(process.env.CHROME_PATH ?? "chromium", flags, {
     stdio: ["ignore", "ignore", "ignore", "pipe", "pipe"],
