@@ -33,6 +33,17 @@ test "the price and the weights show before paying, and backing out changes noth
   expect tab.stored(:local, "two-talons") == json.encode(eight_to_nothing())
 }
 
+test "the dialog forgets a pick that was canceled, and with nobody picked Enter spends nothing" {
+  tab = open_story(eight_to_nothing())
+  pick(tab, :mimi)
+  for label in ["Cancel", "Coax"] { tab.click(label) }
+  expect tab.count(css("input:checked")) == 0 and tab.is_disabled("Pay and coax")
+  expect tab.texts(css("fieldset:last-child :is(legend, small)")) == ["On the right", "Nobody"]
+  tab.press("enter")
+  expect tab.count(role(:dialog)) == 1
+  expect tab.stored(:local, "two-talons") == json.encode(eight_to_nothing())
+}
+
 test "the bird, the gauges, the verdict and the quote follow a coax, and the flight pays it" {
   tab = open_story(eight_to_nothing())
   coax(tab, :mimi)

@@ -1,8 +1,8 @@
 // What becomes of a stop that's in the player's hand, when they turn to something else.
 import json
-import test_tabs { BrowserTab, css, open_blank_tab, role, wait }
+import test_tabs { BrowserTab, css, open_blank_tab, open_tab, role, wait }
 import ./herd { Elephant, Island }
-import ./playing { draw, loaded, open_story, stops_shown, text_of }
+import ./playing { draw, loaded, open_story, stops_shown, take_off_anyway, text_of }
 import ./story { Story }
 
 with test_tabs
@@ -163,6 +163,56 @@ test "Tab puts a held stop down and goes to the next, but Escape puts it back" {
   expect stops_shown(tab) == order and tab.is_focused(focus)
   tab.reload()
   expect stops_shown(tab) == order
+}
+
+const fern_third: List<Text> = ["Mango", "Coral", "Fern", "Luna"]
+
+test "a reload puts a held stop back" {
+  tab = open_story(four_stops())
+  lift_fern(tab)
+  expect stops_shown(tab) == fern_second
+  tab.reload()
+  expect stops_shown(tab) == fern_third
+}
+
+test "D draws with the stop still in hand, so Escape puts it back" {
+  tab = open_story(four_stops())
+  lift_fern(tab)
+  for key in ["d", "escape"] { tab.press(key) }
+  wait(1s)
+  expect stops_shown(tab) == fern_third and tab.count(css(".drawn")) == 1
+}
+
+test "once a click has put a stop down, neither an arrow nor Escape moves it" {
+  tab = open_story(four_stops())
+  lift_fern(tab)
+  tab.click(css("h1"))
+  for key in ["up", "escape"] { tab.press(key) }
+  wait(1s)
+  expect stops_shown(tab) == fern_second
+}
+
+test "another tab doesn't see a held stop until it's put down, and its draw leaves the stop in hand" {
+  first = open_story(four_stops())
+  second = open_tab("/")
+  lift_fern(first)
+  expect stops_shown(second) == fern_third
+  second.click("Draw")
+  wait(1s)
+  expect first.count(css(".drawn")) == 1 and stops_shown(first) == fern_second
+  expect stops_shown(second) == fern_third
+  first.press("space")
+  wait(1s)
+  for tab in [first, second] { expect stops_shown(tab) == fern_second }
+}
+
+test "a takeoff in another tab takes a held stop out of the player's hand" {
+  first = open_story(four_stops())
+  second = open_tab("/")
+  lift_fern(first)
+  take_off_anyway(second)
+  wait(500ms)
+  expect text_of(first, ".narration") == "Flying to Mango…" and stops_shown(first) == fern_third
 }
 
 test "a click on a talon's button hangs the drawn elephant, and puts a held stop down" {

@@ -32,6 +32,14 @@ test "the plan shows what each stop leaves on each talon" {
   expect tab.attribute(css(".start .band"), "width") == "90"
 }
 
+test "a bead gives the whole lean, but goes no further than 8 t, and the bird stops at 12 degrees" {
+  tab = open_story(loaded([:maximus, :colossa], []))
+  expect tab.texts(css(".place b")) == ["Mango", "Coral"]
+  expect tab.texts(css(".bead")) == ["12", "6", "0"]
+  expect tab.attribute(css(".start .bead"), "style") == "translate: -80px;"
+  expect tab.attribute(css(".tilt"), "style") == "rotate: -12deg;"
+}
+
 test "a poor order gets no warning, and dragging a stop mends it" {
   tab = open_three_stops()
   expect text_of(tab, ".verdict") == "A different order stays balanced. Drag the stops to find it."

@@ -40,6 +40,36 @@ test "the whole herd can be saved" {
   expect tab.count(css(".elephant")) == 32 and tab.count(css(".bag-count")) == 0
 }
 
+// Everyone gets off on the last flight, but Lu is never drawn.
+fn all_but_lu() -> Story {
+  var story = with_islands_served(3)
+  board(edit story, [:leviathan, :loretta, :lola], [:ludwig, :lottie, :lenny, :leo])
+  fly(edit story)
+  story
+}
+
+test "one elephant short of the herd gets no bonus, and a first game has no best score to beat" {
+  tab = open_story(all_but_lu())
+  expect text_of(tab, ".narration")
+    == "The island is gone. 1 elephant sails off in the bag, free of charge."
+  expect tab.texts(css(".results h2, .total")) == ["Jumbo Jet", "979 coins"]
+  expect takings(tab) == ["Fares", "799", "9 peanuts sold", "180"]
+  expect tab.count(css(".record")) == 0
+}
+
+test "New game only speaks of giving up a game between its first draw and its end" {
+  giving_up = "This gives up the game that you're playing."
+  tab = open_story(all_but_lu())
+  tab.click("New game")
+  expect not tab.is_visible(giving_up)
+  tab.click("A fresh bag")
+  expect saved_story(tab).earlier_best == 979
+  tab.click("New game")
+  expect not tab.is_visible(giving_up)
+  for label in ["Cancel", "Draw", "New game"] { tab.click(label) }
+  expect tab.is_visible(giving_up)
+}
+
 test "eight at a time gathers two peanuts a flight, and nothing is sold until she's home from the last" {
   games = [1, 2, 3, 4].map(count => with_islands_served(count).replay())
   expect games.map(game => game.pouch) == [5, 7, 9, 9]
