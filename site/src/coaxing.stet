@@ -5,6 +5,7 @@ import ./art/peanut { Peanut }
 import ./game { Game }
 import ./gauge { Gauge }
 import ./herd { Elephant }
+import ./holding
 import ./load { Side }
 import ./session
 import ./story { Story }
@@ -15,7 +16,7 @@ var picked: Elephant? = none
 pub live is_open = @opened_on == session.story
 
 pub fn open(elephant: Elephant?) {
-  if not (session.game.can_take_off() and session.put_down_stop()) { return }
+  if not (session.game.can_take_off() and holding.put_down()) { return }
   @opened_on = session.story
   @picked = elephant
 }

@@ -1,18 +1,15 @@
 // The flight plan: the stops to put in order, what each would do to the balance, and takeoff.
-import browser
 import icons { Icon }
-import extra/sortable
 import ./art/emblem { Badge }
 import ./flight { flights_in_game }
 import ./game { Game }
 import ./gauge { Gauge }
 import ./help { QuickRules }
 import ./herd { Island }
+import ./holding { Stops }
 import ./load { total_weight }
 import ./plan { Plan, Verdict }
 import ./route { Stop }
-import ./session
-import ./story { Move }
 import ./takeoff
 import ./words
 
@@ -30,15 +27,13 @@ pub view Planner(game: Game) {
       }
       <StartRow game={game}/>
       if not @plan.stops.is_empty() {
-        <div id="stops" tabindex="-1">
-          // A new key makes the list let go of a held stop, or it would take the keys and the
-          // pointer that are meant for a dialog. The tabindex then keeps the focus here.
-          <Stops
-            key={(session.times_let_go, game.is_away() or takeoff.is_asking)}
-            game={game}
-            stops={@plan.stops}
-          />
-        </div>
+        <Stops>
+          view row(island) {
+            if @plan.stops.first_where(stop => stop.island == island) is some(stop) {
+              <StopRow stop={stop} limit={game.limit()}/>
+            }
+          }
+        </Stops>
       } else if game.is_boarding() {
         <QuickRules/>
       }
@@ -70,54 +65,6 @@ view StartRow(game: Game) {
     <Gauge load={game.load} earlier_lean={game.load.lean()} limit={game.limit()}/>
   </div>
 }
-
-view Stops(game: Game, stops: [Stop]) {
-  live list = sortable.board(
-    [session.saved_route],
-    island => island,
-    island => island.title,
-    on.move: session.play(stop_move(value)),
-  )
-
-  task show_held_stop {
-    restart on @list.planned, @list.is_pressed
-
-    session.hold_stop(@list.planned.map(stop_move), @list.is_pressed)
-  }
-
-  <sortable.Column board={@list} index={0} label="Stops" inert={game.is_away()}>
-    view row(island) {
-      if stops.first_where(stop => stop.island == island) is some(stop) {
-        <StopRow stop={stop} limit={game.limit()}/>
-      }
-    }
-  </sortable.Column>
-}
-
-// The list would put a held stop back at a click elsewhere, or at Tab. These listeners are added
-// before its own, and capture on the window as those do, so they get to put the stop down first.
-task put_down_on_leaving {
-  window.on_click(click => put_down_for_click(click), capture: true)
-  window.on_keydown(press => if press.key == "Tab" { put_down_for_tab() }, capture: true)
-}
-
-fn put_down_for_click(click: browser.Event) {
-  target = click.target?.as<browser.Element>() else return
-  if target.closest("#stops") is not none { return }
-
-  // If that only brings this tab up to date, the click mustn't play on in a game that's unseen.
-  is_in_game = target.closest("main") is not none
-  if not session.put_down_stop() and is_in_game { click.stop_propagation() }
-}
-
-// The list is drawn afresh, so the stop's handle needs the focus again for Tab to go on from there.
-fn put_down_for_tab() {
-  at = session.held_at else return
-  _ = session.put_down_stop()
-  Window.focus_match("#stops button", at)
-}
-
-fn stop_move(move: sortable.Move<Island>) -> Move { :move_stop(move.id, move.to.index) }
 
 view StopRow(stop: Stop, limit: Int) {
   <div class="leg" class.unreached={not stop.is_reached}>

@@ -4,29 +4,19 @@ import storage
 import time { Date }
 import widgets/toasts
 import ./game { Game, Phase }
+import ./herd { Island }
+import ./holding
 import ./sound
 import ./story { Move, Request, Shuffle, Story }
 
 var first_story = Story { shuffle: todays_shuffle() }
 live saved = storage.slot("two-talons", @first_story)
 
-// The move that a stop in the player's hand would make, if it were put down where it is now.
-var held_stop: Move? = none
-
-// A press on a stop may yet become a drag.
-var is_stop_pressed = false
-
-// The list of stops is drawn afresh whenever this changes, which is how it's made to let go.
-pub var times_let_go = 0
-
 pub live story = @saved.value
 pub live saved_route = @story.replay().route
 
 // This is the game as it's shown, so a held stop counts as being in its new place.
-pub live game = @story.with_move(@held_stop).replay()
-
-// Where a held stop is, counting from the top of the list.
-pub live held_at = if @held_stop is some(:move_stop(_, to)) { some(to) } else { none }
+pub live game = @story.with_move(holding.pending_move).replay()
 
 fn today() -> Date {
   locale.local_date(Clock.now()) else panic("the clock is out of range")
@@ -42,22 +32,12 @@ pub fn play(move: Move) { _ = ask(:play(move)) }
 
 pub fn draw() { _ = ask(:draw(today())) }
 
-pub fn hold_stop(move: Move?, is_pressed: Bool) {
-  @held_stop = move
-  @is_stop_pressed = is_pressed
-}
-
-// Saves the order that's on the screen, and frees the keys and the pointer from the list of stops.
-// Returns false if another tab has changed the game, and then no other move may go ahead.
-pub fn put_down_stop() -> Bool {
-  if @is_stop_pressed or @held_stop is not none { @times_let_go += 1 }
-  move = @held_stop.take() else return true
-  ask(:play(move))
-}
+// Returns false if another tab has changed the game.
+pub fn move_stop(island: Island, to: Int) -> Bool { ask(:play(:move_stop(island, to))) }
 
 // She stays on the ground if she would tip. Returns false if another tab has changed the game.
 pub fn take_off() -> Bool {
-  if @game.can_take_off() and not put_down_stop() { return false }
+  if @game.can_take_off() and not holding.put_down() { return false }
   ask(:play(:take_off))
 }
 

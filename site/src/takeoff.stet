@@ -2,6 +2,7 @@
 import browser
 import widgets/dialog { AlertDialog }
 import ./game { Game }
+import ./holding
 import ./session
 import ./story { Story }
 import ./words
@@ -14,7 +15,11 @@ pub live is_asking = @asked_on == session.story
 
 pub fn press() {
   // If she's still ready to go, the rules have held her back.
-  if session.take_off() and session.game.can_take_off() { @asked_on = session.story }
+  if not (session.take_off() and session.game.can_take_off()) { return }
+
+  // Whether or not a stop was held, staying then leaves the keyboard at the top of the list.
+  holding.reset_list()
+  @asked_on = session.story
 }
 
 fn close() { @asked_on = none }
