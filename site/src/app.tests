@@ -1,10 +1,10 @@
-import json
 import test_tabs { BrowserTab, becomes_true, css, open_blank_tab, open_tab, wait }
 import ./herd { Elephant }
 import ./playing {
-  confirm_if_short, take_off_anyway, board, draw, fly, loaded, open_story, text_of,
+  board, confirm_if_short, draw, loaded, open_story, poor_order, take_off_anyway, text_of,
   with_islands_served,
 }
+import ./saves { expect_saved, save_text, save_unheard }
 import ./story { Story }
 
 with test_tabs
@@ -53,7 +53,7 @@ test "the button, the key and the bag all draw whoever the shuffle has next" {
 }
 
 test "a flight collects fares at each stop, until the bird tips" {
-  tab = open_story(loaded([:mo, :marge, :cecil], [:fortuna]))
+  tab = open_story(poor_order())
   take_off_anyway(tab)
   wait(100ms)
   for (narration, purse) in [
@@ -94,7 +94,7 @@ test "a flight goes on, though another tab flew a moment of it that this one had
   story.play(:take_off)
   tab = open_story(story)
   story.play(:fly_on)
-  tab.store(:local, "two-talons", json.encode(story), is_heard: false)
+  save_unheard(tab, story)
   wait(10s)
   expect text_of(tab, ".purse") == "16 coins" and not tab.is_disabled("Draw")
 }
@@ -104,17 +104,17 @@ test "a draw follows the shuffle, though another tab made one that this one hadn
   tab = open_story(story)
   story.play(story.next_draw())
   story.play(:hang(:left))
-  tab.store(:local, "two-talons", json.encode(story), is_heard: false)
+  save_unheard(tab, story)
   tab.click("Draw")
-  expect tab.stored(:local, "two-talons") == json.encode(story)
+  expect_saved(tab, story)
   tab.click("Draw")
   story.play(story.next_draw())
-  expect tab.stored(:local, "two-talons") == json.encode(story)
+  expect_saved(tab, story)
 }
 
 test "a damaged save gives a new game" {
   tab = open_blank_tab()
-  tab.store(:local, "two-talons", "[oops")
+  save_text(tab, "[oops")
   tab.visit("/")
   tab.click("Draw")
   expect not tab.is_disabled("Left talon")

@@ -1,13 +1,12 @@
-import json
 import test_tabs { BrowserTab, css, open_tab, role, wait }
 import time { Date }
 import ./playing {
-  after_flights, board, coax, loaded, open_story, pick, stops_shown, take_off_anyway, text_of,
+  after_flights, after_the_wave, board, coax, eight_to_nothing, four_stops, loaded, open_story,
+  pick, stops_shown, take_off_anyway, text_of, warning,
 }
+import ./saves { expect_saved, save_story, save_unheard }
 
 with test_tabs
-
-fn eight_to_nothing() -> Story { loaded([:maximus, :mimi], []) }
 
 fn expect_shown(tab: BrowserTab, left: Int, right: Int, pouch: Int) {
   expect tab.count(role(:dialog)) == 0
@@ -21,7 +20,7 @@ test "a coax that's too dear is refused, and the page says by how much" {
   expect tab.is_disabled("Pay and coax")
   tab.press("enter")
   tab.click("Cancel")
-  expect tab.stored(:local, "two-talons") == json.encode(eight_to_nothing())
+  expect_saved(tab, eight_to_nothing())
 }
 
 test "the price and the weights show before paying, and backing out changes nothing" {
@@ -30,7 +29,7 @@ test "the price and the weights show before paying, and backing out changes noth
   expect tab.texts(css(".offer p")) == ["Mimi wants 2 peanuts.", "Afterwards: 6 t left, 2 t right"]
   if each(false, true) { tab.press("escape") } else { tab.click("Cancel") }
   expect_shown(tab, 8, 0, 3)
-  expect tab.stored(:local, "two-talons") == json.encode(eight_to_nothing())
+  expect_saved(tab, eight_to_nothing())
 }
 
 test "the dialog forgets a pick that was canceled, and with nobody picked Enter spends nothing" {
@@ -41,7 +40,7 @@ test "the dialog forgets a pick that was canceled, and with nobody picked Enter 
   expect tab.texts(css("fieldset:last-child :is(legend, small)")) == ["On the right", "Nobody"]
   tab.press("enter")
   expect tab.count(role(:dialog)) == 1
-  expect tab.stored(:local, "two-talons") == json.encode(eight_to_nothing())
+  expect_saved(tab, eight_to_nothing())
 }
 
 test "the bird, the gauges, the verdict and the quote follow a coax, and the flight pays it" {
@@ -67,7 +66,7 @@ test "a tap on an elephant only picks it, and it takes another to pay" {
   tab.tap(css(".actor text", text: "2"))
   expect text_of(tab, ".price") == "Mimi wants 2 peanuts."
     and tab.is_focused("Mimi, 2 t, for Mango")
-  expect tab.stored(:local, "two-talons") == json.encode(eight_to_nothing())
+  expect_saved(tab, eight_to_nothing())
   tab.tap("Pay and coax")
   expect_shown(tab, 6, 2, 1)
 }
@@ -136,11 +135,11 @@ test "a tab that missed a coax is only brought up to date, and a new game has 3 
   var story = loaded([:maximus, elephant], [])
   tab = open_story(story)
   story.play(:coax(elephant))
-  tab.store(:local, "two-talons", json.encode(story), is_heard: false)
+  save_unheard(tab, story)
   coax(tab, elephant)
   expect_shown(tab, 6, elephant.weight, pouch)
   expect tab.has_text(css("body"), "another tab")
-  expect tab.stored(:local, "two-talons") == json.encode(story)
+  expect_saved(tab, story)
   for label in ["New game", "A fresh bag"] { tab.click(label) }
   expect text_of(tab, ".pouch") == "3"
 }
@@ -151,11 +150,10 @@ test "when two tabs pick the same elephant, the first to pay ends the other's ch
   pick(second, :mo)
   coax(first, :mo)
   for tab in [first, second] { expect_shown(tab, 6, 1, 2) }
-  second.store(:local, "two-talons", json.encode(loaded([:maximus, :mo], [])))
+  save_story(second, loaded([:maximus, :mo], []))
   expect_shown(second, 7, 0, 3)
 }
 
-const warning = "Takeoff warning: no order of stops stays balanced."
 const hopeful_warning = "{warning} Another elephant might fix it."
 
 test "the warning says that 2 peanuts could fix 8 t to nothing, until there's another draw" {
@@ -177,8 +175,7 @@ test "the warning speaks of peanuts for as long as the pouch has enough" {
 }
 
 test "after the wave, a coax can make a balanced order, which the player still has to find" {
-  story = loaded([:cub, :fortuna, :finn, :monty, :felix], [:lola, :connie, :mabel, :marge, :leo])
-  tab = open_story(story)
+  tab = open_story(after_the_wave())
   expect_shown(tab, 15, 15, 3)
   expect text_of(tab, "#quote") == "for 80 of 300 coins"
   expect text_of(tab, ".verdict") == "{warning} 2 peanuts could fix it."
@@ -223,7 +220,7 @@ type Opening = key | button | picture | key_in_drag
 test "a coax keeps the order on the screen, though a stop is being held" {
   set_time_limit(120s)
   opening = Opening.all[each(0..4)]
-  tab = open_story(loaded([:magnus, :cecil], [:fortuna, :lu]))
+  tab = open_story(four_stops())
   tab.set_frame_rate(10)
   if opening == :key_in_drag {
     tab.point_at(css(".place b", text: "Fern"), 5.0, 5.0)
@@ -269,7 +266,7 @@ test "after C with a stop held, one Escape closes the dialog, and the stop stays
 }
 
 test "after C in a drag, the mouse neither moves the stop nor closes the dialog" {
-  tab = open_story(loaded([:magnus, :cecil], [:fortuna, :lu]))
+  tab = open_story(four_stops())
   tab.set_frame_rate(10)
   tab.point_at(css(".place b", text: "Fern"), 5.0, 5.0)
   tab.pointer_down()

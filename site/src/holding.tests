@@ -1,14 +1,11 @@
 // What becomes of a stop that's in the player's hand, when they turn to something else.
-import json
 import test_tabs { BrowserTab, css, open_blank_tab, open_tab, role, wait }
 import ./herd { Elephant, Island }
-import ./playing { draw, loaded, open_story, stops_shown, take_off_anyway, text_of }
+import ./playing { draw, four_stops, loaded, open_story, stops_shown, take_off_anyway, text_of }
+import ./saves { expect_saved, save_story, save_unheard, saved_text }
 import ./story { Story }
 
 with test_tabs
-
-// The order is Mango, Coral, Fern, Luna.
-fn four_stops() -> Story { loaded([:magnus, :cecil], [:fortuna, :lu]) }
 
 // `press` is a mouse that's down on a row and hasn't moved, so its drag is yet to begin.
 type Grip = keys | mouse | finger | press
@@ -18,7 +15,7 @@ fn row(island: Island) -> Text { css(".place b", text: island.title) }
 // Shows the story afresh, and holds one stop in the place of the stop above it.
 // Returns the story with that stop put down.
 fn hold(tab: BrowserTab, story: Story, grip: Grip, at: Int) -> Story {
-  tab.store(:local, "two-talons", json.encode(story))
+  save_story(tab, story)
   wait(1s)
   route = story.replay().route
   (stop, above) = (route[at], route[at - 1])
@@ -54,7 +51,7 @@ fn wander_off(tab: BrowserTab, grip: Grip, landmark: Str) {
 
 fn expect_shown_and_saved(tab: BrowserTab, story: Story) {
   expect stops_shown(tab) == story.replay().route.map(island => copy island.title)
-  expect tab.stored(:local, "two-talons") == json.encode(story)
+  expect_saved(tab, story)
 }
 
 // Presses a control with whichever pointer is free.
@@ -248,12 +245,12 @@ test "a click or tap anywhere else does just what it would if the held stop had 
   }
 
   for place in places_elsewhere(is_choosing) {
-    twin.store(:local, "two-talons", json.encode(hold(holder, story, :keys, 3)))
+    save_story(twin, hold(holder, story, :keys, 3))
     for tab in [holder, twin] {
       if is_touch { tab.tap(place) } else { tab.click(place) }
     }
 
-    expect holder.stored(:local, "two-talons") == twin.stored(:local, "two-talons")
+    expect saved_text(holder) == saved_text(twin)
     expect holder.screen() == twin.screen()
     for tab in [holder, twin] { tab.press("escape") }
   }
@@ -263,7 +260,7 @@ test "in a tab that's behind, a held stop changes nothing, and Mute still works"
   tab = open_story(four_stops())
   lift_fern(tab)
   newer = loaded([:magnus, :cecil, :mo], [:fortuna, :lu])
-  tab.store(:local, "two-talons", json.encode(newer), is_heard: false)
+  save_unheard(tab, newer)
   tab.click("Mute")
   expect tab.is_visible("Unmute") and tab.has_text(css("body"), "another tab")
   expect_shown_and_saved(tab, newer)

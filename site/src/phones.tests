@@ -1,11 +1,11 @@
 // What a player can see on a small screen.
-import json
 import test_tabs { BoundingBox, BrowserTab, css, open_blank_tab, wait }
 import ./herd { Elephant }
 import ./playing {
-  after_flights, after_the_wave, board, draw, is_inside, loaded, open_story, stops_shown,
-  with_islands_served,
+  after_flights, after_the_wave, board, draw, eight_to_nothing, four_stops, is_inside, loaded,
+  open_story, poor_order, stops_shown, warning, with_islands_served,
 }
+import ./saves { expect_saved, save_story }
 import ./story { Story }
 
 with test_tabs
@@ -31,20 +31,25 @@ test "at 375 × 667, the warning and Take off show with the buttons, though ther
   expect_choice_in_sight(tab, 375, 667)
 }
 
+// On the last flight, no draw can fix 22 t to nothing, but 10 of the 12 peanuts can.
+fn longest_warning() -> Story {
+  var story = after_flights(3)
+  board(edit story, [:maximus, :magnus, :colossa, :cedric], [])
+  story
+}
+
 // These have from one stop to four, and every verdict, including the longest.
 fn sample_loads() -> List<Story> {
   var choosing = loaded([:maximus, :colossa, :fortuna], [:lu])
   draw(edit choosing, :leviathan)
-  var fixable = after_flights(3)
-  board(edit fixable, [:maximus, :magnus, :colossa, :cedric], [])
   [
     loaded([:mo], []),
     loaded([:maximus], [:colossa]),
-    loaded([:mo, :marge, :cecil], [:fortuna]),
+    poor_order(),
     loaded([:mo, :cub], [:fig, :lu]),
     loaded([:magnus, :cecil, :leviathan, :mo, :fig], [:fortuna, :lu, :coco, :mabel, :cub]),
     choosing,
-    fixable,
+    longest_warning(),
   ]
 }
 
@@ -54,7 +59,7 @@ test "whatever the load, a phone shows the verdict and Take off with the buttons
   tab = open_story(loaded([], []))
   tab.resize(width, height)
   for story in sample_loads() {
-    tab.store(:local, "two-talons", json.encode(story))
+    save_story(tab, story)
     expect_choice_in_sight(tab, width, height)
   }
 }
@@ -65,7 +70,7 @@ fn is_uncovered(tab: BrowserTab, box: BoundingBox) -> Bool {
 }
 
 test "on a phone, scrolling shows all four stops, and the last can be dragged to the top" {
-  tab = open_story(loaded([:magnus, :cecil], [:fortuna, :lu]))
+  tab = open_story(four_stops())
   tab.resize(375, 667)
   tab.scroll_by(css(".controls"), 0.0, 260.0)
   wait(1s)
@@ -80,7 +85,7 @@ fn open_on_phone(story: Story, width: Int, height: Int) -> BrowserTab {
   tab = open_blank_tab()
   tab.add_touch_screen()
   tab.resize(width, height)
-  tab.store(:local, "two-talons", json.encode(story))
+  save_story(tab, story)
   tab.visit("/")
   tab
 }
@@ -88,7 +93,7 @@ fn open_on_phone(story: Story, width: Int, height: Int) -> BrowserTab {
 test "when a phone says to drag the stops, one tap brings all four into view" {
   set_time_limit(120s)
   (width, height) = each((375, 667), (360, 640), (812, 375))
-  tab = open_on_phone(loaded([:magnus, :cecil], [:fortuna, :lu]), width, height)
+  tab = open_on_phone(four_stops(), width, height)
   expect not tab.bounding_boxes(css(".planner li")).any(row => is_uncovered(tab, row))
   tab.tap("Show stops")
   wait(1s)
@@ -99,7 +104,7 @@ test "when a phone says to drag the stops, one tap brings all four into view" {
 test "a touch screen's larger buttons leave room for the longest warning" {
   set_time_limit(120s)
   (width, height) = each((375, 667), (360, 640), (812, 375))
-  tab = open_on_phone(sample_loads()[6], width, height)
+  tab = open_on_phone(longest_warning(), width, height)
   expect tab.has_text(css(".verdict"), "won't be enough to fix it. 10 peanuts could fix it.")
   expect_choice_in_sight(tab, width, height)
 }
@@ -119,7 +124,7 @@ test "a phone shows the price with the button that pays it, even with ten on one
 test "on a short screen, the coax dialog opens with a whole row in sight, and Mimi can be paid for" {
   set_time_limit(120s)
   (width, height, is_touch) = each((568, 260, true), (568, 320, true), (320, 256, false))
-  story = loaded([:maximus, :mimi], [])
+  story = eight_to_nothing()
   tab = if is_touch { open_on_phone(story, width, height) } else { open_story(story) }
   tab.resize(width, height)
   if is_touch { tab.tap("Coax") } else { tab.click("Coax") }
@@ -194,7 +199,7 @@ test "a phone that's held sideways shows every weight readably, beside the butto
   tab.set_reduced_motion(true)  // A drawn elephant is small until it has popped out of the bag.
   tab.resize(width, height)
   for story in sample_loads() + [loaded(Elephant.all[..10], [])] {
-    tab.store(:local, "two-talons", json.encode(story))
+    save_story(tab, story)
     expect_readable_weights(tab, width, height)
     expect_choice_in_sight(tab, width, height)
     picture = tab.bounding_box(css(".scene"))
@@ -207,8 +212,8 @@ test "a phone shows the whole question before a takeoff, with both its buttons" 
   set_time_limit(120s)
   (width, height) = each((375, 667), (812, 375), (320, 568), (568, 320))
   tab = open_on_phone(loaded([], []), width, height)
-  for story in [after_the_wave(), sample_loads()[2], sample_loads()[6]] {
-    tab.store(:local, "two-talons", json.encode(story))
+  for story in [after_the_wave(), poor_order(), longest_warning()] {
+    save_story(tab, story)
     tab.tap("Take off")
     wait(1s)
     dialog = tab.bounding_box(css("dialog"))
@@ -249,7 +254,7 @@ test "a slow or loose double tap on Take off leaves her on the ground, until a l
   wait(pause)
   tap_at(tab, "Take off anyway", x + slip, y)
   expect tab.is_visible("Stay")
-  expect tab.stored(:local, "two-talons") == json.encode(after_the_wave())
+  expect_saved(tab, after_the_wave())
   wait(1s)
   tab.tap("Take off anyway")
   wait(11s)
@@ -259,7 +264,7 @@ test "a slow or loose double tap on Take off leaves her on the ground, until a l
 test "a double tap or click doesn't answer, though the box opens with a button under it" {
   set_time_limit(120s)
   (answer, slip) = (each("Stay", "Take off anyway"), each(none, some(0.0), some(15.0)))
-  story = loaded([:maximus, :mimi], [])
+  story = eight_to_nothing()
   tab = open_on_phone(story, 375, 667)
   tab.set_reduced_motion(true)
   (x, y) = scroll_take_off_under(tab, answer)
@@ -274,13 +279,14 @@ test "a double tap or click doesn't answer, though the box opens with a button u
   }
 
   wait(1s)
-  expect tab.is_visible("Stay") and tab.stored(:local, "two-talons") == json.encode(story)
+  expect tab.is_visible("Stay")
+  expect_saved(tab, story)
   tap_at(tab, answer, x, y)
   expect not tab.is_visible("Stay")
 }
 
 test "a double tap on Stay doesn't draw, though Draw is under it" {
-  story = loaded([:maximus, :mimi], [])
+  story = eight_to_nothing()
   tab = open_on_phone(story, 375, 667)
   tab.set_reduced_motion(true)
   tab.press("t")
@@ -290,5 +296,6 @@ test "a double tap on Stay doesn't draw, though Draw is under it" {
   tap_at(tab, "Stay", x, y)
   expect is_inside(BoundingBox { x, y, width: 0.0, height: 0.0 }, tab.bounding_box("Draw"))
   tap_at(tab, "Draw", x, y)
-  expect not tab.is_visible("Stay") and tab.stored(:local, "two-talons") == json.encode(story)
+  expect not tab.is_visible("Stay")
+  expect_saved(tab, story)
 }

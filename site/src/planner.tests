@@ -1,24 +1,18 @@
-import json
 import test_tabs { BrowserTab, css, wait }
 import ./herd { Elephant, Island }
 import ./load { Side }
 import ./model { lean_of, order_is_balanced, some_order_is_balanced }
 import ./playing {
-  confirm_if_short, take_off_anyway, after_flights, board, draw, fly, loaded, open_story,
-  stops_shown, text_of,
+  after_flights, board, confirm_if_short, draw, fly, four_stops, loaded, open_story, poor_order,
+  stops_shown, take_off_anyway, text_of, warning,
 }
+import ./saves { save_story }
 import ./story { Story }
 
 with test_tabs
 
-const warning = "Takeoff warning: no order of stops stays balanced."
-
-// The talons hold 8 and 6. Mango takes 5 off the left, Coral 3 off the left, and Fern 6 off the
-// right.
-fn open_three_stops() -> BrowserTab { open_story(loaded([:mo, :marge, :cecil], [:fortuna])) }
-
 test "the plan shows what each stop leaves on each talon" {
-  tab = open_three_stops()
+  tab = open_story(poor_order())
   expect text_of(tab, ".planner .limit") == "Talons may differ by up to 4 t"
   expect text_of(tab, ".cargo small") == "14 t × 4 aboard"
   expect tab.texts(css(".place b")) == ["Mango", "Coral", "Fern"]
@@ -41,7 +35,7 @@ test "a bead gives the whole lean, but goes no further than 8 t, and the bird st
 }
 
 test "a poor order gets no warning, and dragging a stop mends it" {
-  tab = open_three_stops()
+  tab = open_story(poor_order())
   expect text_of(tab, ".verdict") == "A different order stays balanced. Drag the stops to find it."
   expect text_of(tab, "#quote") == "for 24 of 56 coins"
   tab.drag(css(".place b", text: "Fern"), css(".place b", text: "Coral"))
@@ -126,7 +120,7 @@ test "an elephant that boards only to swim adds nothing to the fares" {
 }
 
 test "the rules say that only those delivered count" {
-  tab = open_three_stops()
+  tab = open_story(poor_order())
   tab.click("How to play")
   expect tab.has_text(css(".rules"), "Fares are tonnes delivered × elephants delivered.")
 }
@@ -232,7 +226,7 @@ test "the plan agrees with a plain model, as each elephant of three whole games 
         hung.push((drawn, side))
         if not order.has(drawn.destination) { order.push(drawn.destination) }
 
-        tab.store(:local, "two-talons", json.encode(story))
+        save_story(tab, story)
         verdict = expected_verdict(hung, order, limit)
         expect text_of(tab, ".verdict").starts_with(verdict)
         expect tab.texts(css(".place b")) == order.map(island => copy island.title)
@@ -286,7 +280,7 @@ test "however a stop is moved and let go, the plan and the flight follow the ord
   grip = each(Grip.keys, Grip.mouse)
   ending = Ending.all[each(0..5)]
   hung = [(Elephant.magnus, Side.left), (:cecil, :left), (:fortuna, :right), (:lu, :right)]
-  tab = open_story(loaded([:magnus, :cecil], [:fortuna, :lu]))
+  tab = open_story(four_stops())
   tab.set_frame_rate(10)
   if grip == :keys {
     tab.press_in("Move Fern", "space")

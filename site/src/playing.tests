@@ -1,9 +1,11 @@
-// Steps and questions that the page tests share.
-import json
+// The loads, steps and questions that tests share. Those for the saved game are in saves.tests.
 import test_tabs { BoundingBox, BrowserTab, css, open_blank_tab, wait }
 import ./herd { Elephant }
 import ./load { Side }
+import ./saves { save_story }
 import ./story { Story }
+
+pub const warning = "Takeoff warning: no order of stops stays balanced."
 
 // The text of the one element that matches.
 pub fn text_of(tab: BrowserTab, selector: Str) -> Text {
@@ -42,6 +44,16 @@ pub fn loaded(left: [Elephant], right: [Elephant]) -> Story {
   story
 }
 
+// No order stays balanced, but Mimi can be coaxed across for 2 peanuts.
+pub fn eight_to_nothing() -> Story { loaded([:maximus, :mimi], []) }
+
+// The talons hold 8 and 6. Mango takes 5 off the left and Coral 3, so she would tip before Fern.
+// Another order works.
+pub fn poor_order() -> Story { loaded([:mo, :marge, :cecil], [:fortuna]) }
+
+// The order is Mango, Coral, Fern, Luna, which tips. With Fern second, it stays balanced.
+pub fn four_stops() -> Story { loaded([:magnus, :cecil], [:fortuna, :lu]) }
+
 // Ten are aboard, in the order Coral, Fern, Mango, Luna, and no order stays balanced.
 pub fn after_the_wave() -> Story {
   loaded([:cub, :fortuna, :finn, :monty, :felix], [:lola, :connie, :mabel, :marge, :leo])
@@ -49,7 +61,7 @@ pub fn after_the_wave() -> Story {
 
 pub fn open_story(story: Story) -> BrowserTab {
   tab = open_blank_tab()
-  tab.store(:local, "two-talons", json.encode(story))
+  save_story(tab, story)
   tab.visit("/")
   tab
 }

@@ -1,8 +1,8 @@
 import ./load { Side }
-import ./playing { after_flights, loaded }
+import ./playing { after_flights, loaded, poor_order }
 
 test "a flight that tips pays for the stops before it, and ends at home" {
-  game = after_flight(loaded([:mo, :marge, :cecil], [:fortuna]).replay())
+  game = after_flight(poor_order().replay())
   expect game.coins() == 24 and game.bag.has(:fortuna) and game.phase == :loading
 }
 

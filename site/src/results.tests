@@ -1,8 +1,8 @@
-import json
 import test_tabs { BrowserTab, css, open_blank_tab, open_tab, wait }
 import ./playing {
   after_flights, board, coax, fly, loaded, open_story, text_of, with_islands_served,
 }
+import ./saves { save_text, saved_story }
 
 with test_tabs
 
@@ -98,11 +98,7 @@ test "a game that was finished before peanuts is recounted once, and counts for 
     each((987, "That beats your best of 987!", 1112), (1120, "Your best is 1,120.", 1120))
   moves = [old_flight_of_eight; 4].join(",")
   first = open_blank_tab()
-  first.store(
-    :local,
-    "two-talons",
-    `{"shuffle":{"fresh":1},"moves":[` + moves + `],"earlier_best":` + "{before}}",
-  )
+  save_text(first, `{"shuffle":{"fresh":1},"moves":[` + moves + `],"earlier_best":` + "{before}}")
   first.visit("/")
   first.reload()
   for tab in [first, open_tab("/")] {
@@ -168,10 +164,6 @@ test "a first visit plays today's bag" {
   tab.click("Today's bag")
   tab.click("Draw")
   expect text_of(tab, ".narration") == first
-}
-
-fn saved_story(tab: BrowserTab) -> Story {
-  json.decode<Story>(tab.stored(:local, "two-talons") else panic("nothing has been saved"))
 }
 
 test "today's bag goes by the player's own date, even if the page was opened yesterday" {

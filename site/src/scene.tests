@@ -1,7 +1,7 @@
-import json
 import test_tabs { BrowserTab, css, wait }
 import ./herd { Elephant }
-import ./playing { take_off_anyway, draw, is_inside, loaded, open_story }
+import ./playing { draw, is_inside, loaded, open_story, take_off_anyway }
+import ./saves { save_story }
 
 with test_tabs
 
@@ -77,7 +77,7 @@ test "all of her is in the picture as she's loaded, at any lean and on any scree
   for count in [0, 1, 2, 3, 4, 10] {
     bunch = Elephant.all[..count]
     for story in [loaded(bunch, []), loaded([], bunch)] {
-      tab.store(:local, "two-talons", json.encode(story))
+      save_story(tab, story)
       wait(1s)
       expect parts_cut_off(tab) == 0
     }

@@ -1,15 +1,10 @@
 import clock { FakeClock }
-import json
 import test_tabs { BrowserTab, css, open_blank_tab, wait }
 import time
-import ./playing { loaded, open_story, text_of, with_islands_served }
+import ./playing { loaded, open_story, text_of, warning, with_islands_served }
+import ./saves { expect_saved, save_story, save_text, save_unheard, saved_story, saved_text }
 
 with test_tabs
-
-// A tab that's frozen, or in the back/forward cache, misses another tab's save like this.
-fn save_unheard(tab: BrowserTab, newer: Story) {
-  tab.store(:local, "two-talons", json.encode(newer), is_heard: false)
-}
 
 test "a tab that's behind doesn't take off with a load that it hasn't shown" {
   tab = open_story(loaded([:magnus], [:cleo]))
@@ -77,17 +72,17 @@ test "whatever is done in a tab that's behind only brings it up to date, and the
   newer = Story { ..story_for(control), shuffle: :fresh(2) }
   save_unheard(tab, newer)
   operate(tab, control)
-  expect tab.stored(:local, "two-talons") == json.encode(newer)
+  expect_saved(tab, newer)
   expect tab.has_text(css("body"), "another tab") == (control != :timer)
   operate(tab, control)
-  expect tab.stored(:local, "two-talons") != json.encode(newer)
+  expect saved_story(tab) != newer
 }
 
 test "a tab that's behind can still be played, if the save was erased or damaged" {
   // An erased game starts afresh, and a damaged one goes on from what this tab has.
   (text, draws_left) = each((none, 9), (some("[oops"), 7))
   tab = open_story(loaded([:magnus], [:cleo]))
-  tab.store(:local, "two-talons", text, is_heard: false)
+  save_text(tab, text, is_heard: false)
   tab.set_storage_full(each(false, true))
   for label in ["Draw", "Draw", "Left talon"] { tab.click(label) }
   expect text_of(tab, ".draws-left") == "up to {draws_left} more"
@@ -124,7 +119,7 @@ test "today's bag moves on if it was chosen yesterday, and the page is reopened"
     with Clock = clock_at("2027-01-07T23:50") {
   yesterday = open_in_honolulu()
   for label in ["New game", "Today's bag"] { yesterday.click(label) }
-  expect yesterday.stored(:local, "two-talons")?.contains("2027-01-07") == true
+  expect saved_text(yesterday).contains("2027-01-07")
   yesterday.close()
   wait(20m)
   expect_draw(open_in_honolulu(), "Coco", "The bag for 2027-01-08")
@@ -151,11 +146,11 @@ test "an untouched fresh bag stays as it is past midnight"
     with Clock = clock_at("2027-01-07T23:50") {
   tab = open_in_honolulu()
   var fresh = loaded([], [])
-  tab.store(:local, "two-talons", json.encode(fresh))
+  save_story(tab, fresh)
   wait(20m)
   expect text_of(tab, ".bag-name") == "A fresh bag"
   tab.click("Draw")
   fresh.play(fresh.next_draw())
-  expect tab.stored(:local, "two-talons") == json.encode(fresh)
+  expect_saved(tab, fresh)
   expect text_of(tab, ".bag-name") == "A fresh bag"
 }

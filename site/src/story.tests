@@ -1,7 +1,8 @@
 import test_tabs { css, open_blank_tab }
 import ./game { Phase }
 import ./herd { Elephant }
-import ./playing { board, fly, text_of, with_islands_served }
+import ./playing { board, fly, poor_order, text_of, with_islands_served }
+import ./saves { save_text }
 
 fn first_draws(shuffle: Shuffle, between: [Move]) -> List<Elephant> {
   var story = Story { shuffle }
@@ -183,7 +184,7 @@ test "an old save opens with those that it drew after a splash" with test_tabs {
   expect json.decode<Story>(save_after_splash).replay().load.left
     == [:fig, :lenny, :leviathan, :colossa, :lottie, :mimi, :lu]
   tab = open_blank_tab()
-  tab.store(:local, "two-talons", save_after_splash)
+  save_text(tab, save_after_splash)
   tab.visit("/")
   expect text_of(tab, ".planner h2") == "Flight 2 of 4" and tab.count(css(".hanging.left")) == 7
   expect text_of(tab, ".census") == "25 in the bag · 7 aboard · 0 ashore"
@@ -219,7 +220,7 @@ test "an old save's coins are recounted, and its best score stays" {
 }
 
 test "a takeoff that would tip needs a yes for that very load and order" {
-  seen = playing.loaded([:mo, :marge, :cecil], [:fortuna])
+  seen = poor_order()
   reordered = seen.with_move(:move_stop(:fern, 0))
   (request, leaves) = each(
     (Request.play(:take_off), false),

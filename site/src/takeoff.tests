@@ -1,23 +1,15 @@
-import json
 import test_tabs { BrowserTab, css, open_tab, role, wait }
 import ./herd { Elephant }
 import ./playing {
-  after_the_wave, answer, board, coax, loaded, open_story, stops_shown, take_off_anyway, text_of,
+  after_the_wave, answer, board, coax, eight_to_nothing, loaded, open_story, poor_order,
+  stops_shown, take_off_anyway, text_of, warning,
 }
+import ./saves { expect_saved, save_story, save_unheard }
 
 with test_tabs
 
-fn eight_to_nothing() -> Story { loaded([:maximus, :mimi], []) }
-
-// In the order Mango, Coral, Fern she would tip before Fern, but another order works.
-fn poor_order() -> Story { loaded([:mo, :marge, :cecil], [:fortuna]) }
-
 // The heading and the sentences, or nothing if the box is closed.
 fn question(tab: BrowserTab) -> List<Text> { tab.texts(css("dialog h2, dialog p")) }
-
-fn expect_untouched(tab: BrowserTab, story: Story) {
-  expect tab.stored(:local, "two-talons") == json.encode(story)
-}
 
 const no_order = "No order of stops stays balanced."
 
@@ -37,7 +29,7 @@ test "T asks before a flight that would tip, staying costs nothing, and it asks 
     expect question(tab) == []
     expect tab.texts(css(".tag")) == ["8 t", "0 t"]
     expect tab.texts(css(".pouch, .draws-left")) == ["3", "up to 8 more"]
-    expect_untouched(tab, eight_to_nothing())
+    expect_saved(tab, eight_to_nothing())
   }
 }
 
@@ -83,15 +75,15 @@ test "three balanced flights leave at one press, and a fourth that tips asks and
   tab = open_story(story)
   for elephant in [Elephant.lu, :lola, :leo] {
     board(edit story, [elephant], [])
-    tab.store(:local, "two-talons", json.encode(story))
+    save_story(tab, story)
     tab.click("Take off")
     wait(4s)
     playing.fly(edit story)
-    expect_untouched(tab, story)
+    expect_saved(tab, story)
   }
 
   board(edit story, [:maximus, :colossa], [])
-  tab.store(:local, "two-talons", json.encode(story))
+  save_story(tab, story)
   tab.click("Take off")
   expect question(tab) == [
     "Takeoff warning",
@@ -122,13 +114,13 @@ test "one yes doesn't cover the next flight, though it has the very same load" {
   wait(5s)
   var story = eight_to_nothing()
   playing.fly(edit story)
-  expect_untouched(tab, story)
+  expect_saved(tab, story)
   board(edit story, [:maximus, :mimi], [])
-  tab.store(:local, "two-talons", json.encode(story))
+  save_story(tab, story)
   expect question(tab) == []
   tab.press("t")
   expect tab.is_focused("Stay")
-  expect_untouched(tab, story)
+  expect_saved(tab, story)
 }
 
 test "a move in another tab closes the box for good" {
@@ -140,7 +132,7 @@ test "a move in another tab closes the box for good" {
   wait(5s)
   expect question(first) == [] and first.texts(css(".tag")) == ["6 t", "2 t"]
   expect first.texts(css(".pouch, .draws-left")) == ["1", "up to 8 more"]
-  first.store(:local, "two-talons", json.encode(eight_to_nothing()))
+  save_story(first, eight_to_nothing())
   expect question(first) == [] and first.texts(css(".tag")) == ["8 t", "0 t"]
 }
 
@@ -160,10 +152,10 @@ test "a tab that's behind is only brought up to date, whether it's asking or bei
   is_answering = each(false, true)
   if is_answering { tab.press("t") }
   newer = loaded([:maximus, :mimi, :colossa], [])
-  tab.store(:local, "two-talons", json.encode(newer), is_heard: false)
+  save_unheard(tab, newer)
   if is_answering { answer(tab, "Take off anyway") } else { tab.click("Take off") }
   expect question(tab) == [] and tab.has_text(css("body"), "another tab")
-  expect_untouched(tab, newer)
+  expect_saved(tab, newer)
 }
 
 test "a second T or a double click doesn't answer, Enter stays, and a reload closes the box" {
@@ -173,13 +165,13 @@ test "a second T or a double click doesn't answer, Enter stays, and a reload clo
   expect tab.is_focused("Stay")
   tab.press("enter")
   expect question(tab) == []
-  expect_untouched(tab, story)
+  expect_saved(tab, story)
   tab.double_click("Take off")
   expect text_of(tab, "#losses") == "1 would swim, and the flight would pay 0 of 6 coins."
   expect tab.is_focused("Stay")
   tab.reload()
   expect question(tab) == [] and tab.texts(css(".hanging.left text")) == ["6"]
-  expect_untouched(tab, story)
+  expect_saved(tab, story)
 }
 
 test "no key makes a move behind the box, even after a click outside it" {
@@ -187,7 +179,7 @@ test "no key makes a move behind the box, even after a click outside it" {
   if each(false, true) { tab.double_click("Take off") } else { tab.click("Take off") }
   for key in ["d", "left", "c", "t"] { tab.press(key) }
   expect tab.texts(css("dialog h2")) == ["Takeoff warning"]
-  expect_untouched(tab, eight_to_nothing())
+  expect_saved(tab, eight_to_nothing())
 }
 
 type Holding = keys_then_t | keys_then_click | mouse_then_t
@@ -252,7 +244,7 @@ fn is_answered(
   begins: Duration,
   lasts: Duration,
 ) -> Bool {
-  tab.store(:local, "two-talons", json.encode(eight_to_nothing()))
+  save_story(tab, eight_to_nothing())
   tab.press("t")
   wait(begins)
   if is_touch {
@@ -268,7 +260,7 @@ fn is_answered(
 
   // An ignored press doesn't even move the focus, so Enter still stays.
   tab.press("enter")
-  expect_untouched(tab, eight_to_nothing())
+  expect_saved(tab, eight_to_nothing())
   false
 }
 
@@ -297,7 +289,7 @@ test "a press that began too soon isn't made good by a later one that's still do
   tab.pointer_up()
   tab.cancel_touch()
   expect tab.is_visible("Stay")
-  expect_untouched(tab, eight_to_nothing())
+  expect_saved(tab, eight_to_nothing())
 }
 
 test "the keys answer at once, even after a click that was ignored" {
