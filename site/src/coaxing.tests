@@ -1,5 +1,6 @@
 import test_tabs { BrowserTab, css, open_tab, role, wait }
 import time { Date }
+import ./holding { Grip, Opener, fern_second, hold, open_dialog }
 import ./playing {
   after_flights, after_the_wave, board, coax, eight_to_nothing, four_stops, loaded, open_story,
   pick, stops_shown, take_off_anyway, text_of, warning,
@@ -215,36 +216,22 @@ test "the rules explain peanuts, and list the key" {
   }
 }
 
-type Opening = key | button | picture | key_in_drag
-
 test "a coax keeps the order on the screen, though a stop is being held" {
   set_time_limit(120s)
-  opening = Opening.all[each(0..4)]
+  (grip, opener) =
+    each((Grip.keys, Opener.c_key), (:keys, :coax), (:keys, :elephant), (:mouse, :c_key))
   tab = open_story(four_stops())
   tab.set_frame_rate(10)
-  if opening == :key_in_drag {
-    tab.point_at(css(".place b", text: "Fern"), 5.0, 5.0)
-    tab.pointer_down()
-    tab.point_at(css(".place b", text: "Coral"), 5.0, 2.0)
-  } else {
-    tab.press_in("Move Fern", "space")
-    tab.press("up")
-  }
-
+  hold(tab, grip, :fern, :up)
   wait(500ms)
-  match opening {
-    :key | :key_in_drag => tab.press("c")
-    :button => tab.click("Coax")
-    :picture => tab.click(css(".hanging .luna text"))
-  }
-
-  if opening == :key_in_drag { tab.pointer_up() }
+  open_dialog(tab, grip, opener)
+  if grip == :mouse { tab.pointer_up() }
   wait(500ms)
   for label in ["Lu, 1 t, for Luna", "Pay and coax"] { tab.click(label) }
   wait(500ms)
   for _ in 0..2 {
     expect_shown(tab, 9, 6, 2)
-    expect stops_shown(tab) == ["Mango", "Fern", "Coral", "Luna"]
+    expect stops_shown(tab) == fern_second
     tab.reload()
   }
 }
@@ -259,8 +246,8 @@ test "after C with a stop held, the keys pick and pay for Cub as they do with no
 
 test "after C with a stop held, one Escape closes the dialog, and the stop stays where it was held" {
   tab = open_story(loaded([:magnus], [:cleo]))
-  tab.press_in("Move Mango", "space")
-  for key in ["down", "c", "escape"] { tab.press(key) }
+  hold(tab, :keys, :mango, :down)
+  for key in ["c", "escape"] { tab.press(key) }
   expect_shown(tab, 5, 3, 3)
   expect stops_shown(tab) == ["Coral", "Mango"]
 }
@@ -268,9 +255,7 @@ test "after C with a stop held, one Escape closes the dialog, and the stop stays
 test "after C in a drag, the mouse neither moves the stop nor closes the dialog" {
   tab = open_story(four_stops())
   tab.set_frame_rate(10)
-  tab.point_at(css(".place b", text: "Fern"), 5.0, 5.0)
-  tab.pointer_down()
-  tab.point_at(css(".place b", text: "Coral"), 5.0, 2.0)
+  hold(tab, :mouse, :fern, :up)
   wait(500ms)
   last_row = tab.bounding_box(css(".place b", text: "Luna"))
   tab.press("c")
@@ -281,6 +266,6 @@ test "after C in a drag, the mouse neither moves the stop nor closes the dialog"
   wait(500ms)
   expect tab.count(role(:dialog)) == 1
   tab.click("Cancel")
-  expect stops_shown(tab) == ["Mango", "Fern", "Coral", "Luna"]
+  expect stops_shown(tab) == fern_second
   expect text_of(tab, "#quote") == "for 60 coins"
 }

@@ -1,5 +1,5 @@
 import test_tabs { css, open_tab, role, wait }
-import ./playing { answer, draw, loaded, open_story, stops_shown, text_of, with_islands_served }
+import ./playing { draw, loaded, open_story, text_of, with_islands_served }
 
 with test_tabs
 
@@ -41,29 +41,6 @@ test "a stop can be moved by the keys, without hanging the drawn elephant" {
   tab.focus("Move Mango")
   for key in ["space", "right", "down", "space"] { tab.press(key) }
   expect tab.texts(css(".place b")) == ["Coral", "Mango"] and tab.count(css(".drawn")) == 1
-}
-
-test "taking off flies a stop where the arrow keys have put it, though it's still held" {
-  tab = open_story(loaded([:cleo], [:magnus]))
-  tab.click("Move Coral")
-  tab.press("down")
-  wait(1s)
-  expect stops_shown(tab) == ["Mango", "Coral"]
-  tab.click("Take off")
-  wait(10s)
-  expect text_of(tab, ".purse") == "16 coins"
-}
-
-test "taking off in the middle of a drag flies the route that the plan shows" {
-  tab = open_story(loaded([:magnus], [:cleo]))
-  tab.point_at(css(".place b", text: "Mango"), 5.0, 5.0)
-  tab.pointer_down()
-  tab.point_at(css(".place b", text: "Coral"), 5.0, 25.0)
-  tab.press("t")
-  tab.pointer_up()
-  answer(tab, "Take off anyway")
-  expect stops_shown(tab) == ["Coral", "Mango"]
-  expect text_of(tab, ".narration") == "Flying to Coral…"
 }
 
 test "Tab shows every tooltip that the pointer can, during a game and after it" {

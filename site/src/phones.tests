@@ -3,7 +3,7 @@ import test_tabs { BoundingBox, BrowserTab, css, open_blank_tab, wait }
 import ./herd { Elephant }
 import ./playing {
   after_flights, after_the_wave, board, draw, eight_to_nothing, four_stops, is_inside, loaded,
-  open_story, poor_order, stops_shown, warning, with_islands_served,
+  open_story, poor_order, stops_shown, with_islands_served,
 }
 import ./saves { expect_saved, save_story }
 import ./story { Story }

@@ -1,5 +1,6 @@
 import test_tabs { BrowserTab, css, wait }
 import ./herd { Elephant, Island }
+import ./holding { Grip, fern_second, fern_third, hold }
 import ./load { Side }
 import ./model { lean_of, order_is_balanced, some_order_is_balanced }
 import ./playing {
@@ -272,7 +273,6 @@ fn expect_flight_fits_rows(tab: BrowserTab, take_off: fn()) {
   expect quote.starts_with("for {text_of(tab, ".purse").cut(' ').0} ")
 }
 
-type Grip = keys | mouse
 type Ending = key_while_held | click_while_held | drop | escape | tab_away
 
 test "however a stop is moved and let go, the plan and the flight follow the order on the screen" {
@@ -282,17 +282,9 @@ test "however a stop is moved and let go, the plan and the flight follow the ord
   hung = [(Elephant.magnus, Side.left), (:cecil, :left), (:fortuna, :right), (:lu, :right)]
   tab = open_story(four_stops())
   tab.set_frame_rate(10)
-  if grip == :keys {
-    tab.press_in("Move Fern", "space")
-    tab.press("up")
-  } else {
-    tab.point_at(css(".place b", text: "Fern"), 5.0, 5.0)
-    tab.pointer_down()
-    tab.point_at(css(".place b", text: "Coral"), 5.0, 2.0)
-  }
-
+  hold(tab, grip, :fern, :up)
   wait(500ms)
-  expect stops_shown(tab) == ["Mango", "Fern", "Coral", "Luna"]
+  expect stops_shown(tab) == fern_second
   expect_plan_fits_rows(tab, hung)
   match (ending, grip) {
     (:drop, :keys) => tab.press("space")
@@ -303,12 +295,7 @@ test "however a stop is moved and let go, the plan and the flight follow the ord
   }
 
   wait(500ms)
-  if ending == :escape {
-    expect stops_shown(tab) == ["Mango", "Coral", "Fern", "Luna"]
-  } else {
-    expect stops_shown(tab) == ["Mango", "Fern", "Coral", "Luna"]
-  }
-
+  expect stops_shown(tab) == if ending == :escape { fern_third } else { fern_second }
   expect_plan_fits_rows(tab, hung)
   expect_flight_fits_rows(tab, () => if ending == :click_while_held {
     tab.click("Take off")

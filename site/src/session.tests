@@ -1,7 +1,8 @@
 import clock { FakeClock }
 import test_tabs { BrowserTab, css, open_blank_tab, wait }
 import time
-import ./playing { loaded, open_story, text_of, warning, with_islands_served }
+import ./holding { hold }
+import ./playing { loaded, open_story, text_of, with_islands_served }
 import ./saves { expect_saved, save_story, save_text, save_unheard, saved_story, saved_text }
 
 with test_tabs
@@ -51,8 +52,7 @@ fn operate(tab: BrowserTab, control: Control) {
     :take_off => tab.click("Take off")
     :hold_and_click | :hold_and_key | :hold_and_draw => {
       tab.press("escape")
-      tab.press_in("Move Mango", "space")
-      tab.press("down")
+      hold(tab, :keys, :mango, :down)
       match control {
         :hold_and_click => tab.click("Take off")
         :hold_and_draw => tab.click("Draw")

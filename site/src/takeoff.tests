@@ -1,8 +1,9 @@
 import test_tabs { BrowserTab, css, open_tab, role, wait }
 import ./herd { Elephant }
+import ./holding { Grip, Opener, hold, open_dialog }
 import ./playing {
   after_the_wave, answer, board, coax, eight_to_nothing, loaded, open_story, poor_order,
-  stops_shown, take_off_anyway, text_of, warning,
+  stops_shown, take_off_anyway, text_of,
 }
 import ./saves { expect_saved, save_story, save_unheard }
 
@@ -182,25 +183,15 @@ test "no key makes a move behind the box, even after a click outside it" {
   expect_saved(tab, eight_to_nothing())
 }
 
-type Holding = keys_then_t | keys_then_click | mouse_then_t
-
 test "the box is about a held stop where it's held, and the stop stays there whatever the answer" {
   set_time_limit(120s)
-  holding = Holding.all[each(0..3)]
+  (grip, opener) = each((Grip.keys, Opener.t_key), (:keys, :take_off), (:mouse, :t_key))
   tab = open_story(loaded([:magnus], [:cleo]))
   tab.set_frame_rate(10)
-  if holding == :mouse_then_t {
-    tab.point_at(css(".place b", text: "Mango"), 5.0, 5.0)
-    tab.pointer_down()
-    tab.point_at(css(".place b", text: "Coral"), 5.0, 25.0)
-  } else {
-    tab.press_in("Move Mango", "space")
-    tab.press("down")
-  }
-
+  hold(tab, grip, :mango, :down)
   wait(500ms)
-  if holding == :keys_then_click { tab.click("Take off") } else { tab.press("t") }
-  if holding == :mouse_then_t {
+  open_dialog(tab, grip, opener)
+  if grip == :mouse {
     // The hand wanders back up the screen, and lets go over a button.
     tab.point_at(css("dialog h2"), 500.0, -200.0)
     wait(500ms)
