@@ -1,11 +1,9 @@
-import test_tabs { BrowserTab, becomes_true, css, open_blank_tab, open_tab, wait }
+import test_tabs { BrowserTab, css, open_tab, wait }
 import ./herd { Elephant }
 import ./playing {
   board, confirm_if_short, draw, loaded, open_story, poor_order, take_off_anyway, text_of,
   with_islands_served,
 }
-import ./saves { expect_saved, save_text, save_unheard }
-import ./story { Story }
 
 with test_tabs
 
@@ -67,110 +65,6 @@ test "a flight collects fares at each stop, until the bird tips" {
     expect text_of(tab, ".narration") == narration and text_of(tab, ".purse") == purse
     wait(1.5s)
   }
-}
-
-test "a reload doesn't put a drawn elephant back" {
-  tab = open_tab("/")
-  tab.click("Draw")
-  question = text_of(tab, ".narration")
-  tab.reload()
-  expect text_of(tab, ".narration") == question and tab.is_disabled("Draw")
-}
-
-test "a flight pays once, though it's reloaded and a second tab flies it too" {
-  first = open_story(loaded([:magnus], [:cleo]))
-  second = open_tab("/")
-  first.click("Take off")
-  wait(2s)
-  first.reload()
-  wait(10s)
-  for tab in [first, second] {
-    expect text_of(tab, ".purse") == "16 coins" and not tab.is_disabled("Draw")
-  }
-}
-
-test "a flight goes on, though another tab flew a moment of it that this one hadn't heard of" {
-  var story = loaded([:magnus], [:cleo])
-  story.play(:take_off)
-  tab = open_story(story)
-  story.play(:fly_on)
-  save_unheard(tab, story)
-  wait(10s)
-  expect text_of(tab, ".purse") == "16 coins" and not tab.is_disabled("Draw")
-}
-
-test "a draw follows the shuffle, though another tab made one that this one hadn't heard of" {
-  var story = loaded([], [])
-  tab = open_story(story)
-  story.play(story.next_draw())
-  story.play(:hang(:left))
-  save_unheard(tab, story)
-  tab.click("Draw")
-  expect_saved(tab, story)
-  tab.click("Draw")
-  story.play(story.next_draw())
-  expect_saved(tab, story)
-}
-
-test "a damaged save gives a new game" {
-  tab = open_blank_tab()
-  save_text(tab, "[oops")
-  tab.visit("/")
-  tab.click("Draw")
-  expect not tab.is_disabled("Left talon")
-}
-
-test "the game can be played when nothing can be saved" {
-  tab = open_tab("/")
-  tab.set_storage_full(true)
-  tab.click("Draw")
-  tab.click("Left talon")
-  expect text_of(tab, ".draws-left") == "up to 9 more"
-}
-
-test "a saved game can be flown on when the storage fills up" {
-  tab = open_story(loaded([:magnus], [:cleo]))
-  tab.set_storage_full(true)
-  tab.click("Take off")
-  wait(7s)
-  expect text_of(tab, ".purse") == "16 coins" and not tab.is_disabled("Draw")
-}
-
-test "the page fits a small phone, and takeoff brings the bird back into view" {
-  tab = open_story(loaded([:mo, :marge, :cecil, :ludwig], [:fortuna, :lottie, :lola]))
-  tab.resize(340, 600)
-  expect not tab.overflows_horizontally(css("html"))
-  tab.focus("Take off")
-  expect tab.bounding_box(css(".scene")).y < -100.0
-  take_off_anyway(tab)
-  expect becomes_true(2s, () => tab.bounding_box(css(".scene")).y > -1.0)
-}
-
-test "a stop's figures stay inside its row on a small phone" {
-  tab = open_story(loaded([:marge, :cecil, :ludwig], [:fortuna, :lottie, :lola]))
-  tab.resize(320, 600)
-  expect not tab.overflows_horizontally(css(".planner li"))
-}
-
-test "nothing spills out of its box, at any width or stage of a game" {
-  set_time_limit(120s)
-  var story = with_islands_served(1)
-  board(edit story, [:connie, :cecil, :ludwig], [:fortuna, :lottie, :lola])
-  var choosing = copy story
-  draw(edit choosing, :colossa)
-  landed = Story { ..story, moves: story.moves + [:take_off, :fly_on] }
-  tab = open_story(each(loaded([], []), story, choosing, landed, with_islands_served(4)))
-  var spills = List<(Int, Text)>()
-  for width in [320, 340, 360, 390, 543, 544, 895, 896, 1920] {
-    tab.resize(width, 700)
-    for box in ["html", "header", "section", "li", "button", ".leg", ".token"] {
-      if tab.count(css(box)) > 0 and tab.overflows_horizontally(css(box)) {
-        spills.push((width, box))
-      }
-    }
-  }
-
-  expect spills == []
 }
 
 test "random clicks never break the page" {

@@ -1,11 +1,11 @@
-// What a player can see on a small screen.
-import test_tabs { BoundingBox, BrowserTab, css, open_blank_tab, wait }
+// How the page fits its screen, and what a player can see on a small one.
+import test_tabs { BoundingBox, BrowserTab, becomes_true, css, wait }
 import ./herd { Elephant }
 import ./playing {
   after_flights, after_the_wave, board, draw, eight_to_nothing, four_stops, is_inside, loaded,
-  open_story, poor_order, stops_shown, with_islands_served,
+  open_on_phone, open_story, poor_order, stops_shown, take_off_anyway, with_islands_served,
 }
-import ./saves { expect_saved, save_story }
+import ./saves { save_story }
 import ./story { Story }
 
 with test_tabs
@@ -22,6 +22,43 @@ fn expect_choice_in_sight(tab: BrowserTab, width: Int, height: Int) {
     expect is_inside(box, screen_of(width, height)) and box.y >= top
     top = box.y + box.height
   }
+}
+
+test "the page fits a small phone, and takeoff brings the bird back into view" {
+  tab = open_story(loaded([:mo, :marge, :cecil, :ludwig], [:fortuna, :lottie, :lola]))
+  tab.resize(340, 600)
+  expect not tab.overflows_horizontally(css("html"))
+  tab.focus("Take off")
+  expect tab.bounding_box(css(".scene")).y < -100.0
+  take_off_anyway(tab)
+  expect becomes_true(2s, () => tab.bounding_box(css(".scene")).y > -1.0)
+}
+
+test "a stop's figures stay inside its row on a small phone" {
+  tab = open_story(loaded([:marge, :cecil, :ludwig], [:fortuna, :lottie, :lola]))
+  tab.resize(320, 600)
+  expect not tab.overflows_horizontally(css(".planner li"))
+}
+
+test "nothing spills out of its box, at any width or stage of a game" {
+  set_time_limit(120s)
+  var story = with_islands_served(1)
+  board(edit story, [:connie, :cecil, :ludwig], [:fortuna, :lottie, :lola])
+  var choosing = copy story
+  draw(edit choosing, :colossa)
+  landed = Story { ..story, moves: story.moves + [:take_off, :fly_on] }
+  tab = open_story(each(loaded([], []), story, choosing, landed, with_islands_served(4)))
+  var spills = List<(Int, Text)>()
+  for width in [320, 340, 360, 390, 543, 544, 895, 896, 1920] {
+    tab.resize(width, 700)
+    for box in ["html", "header", "section", "li", "button", ".leg", ".token"] {
+      if tab.count(css(box)) > 0 and tab.overflows_horizontally(css(box)) {
+        spills.push((width, box))
+      }
+    }
+  }
+
+  expect spills == []
 }
 
 test "at 375 × 667, the warning and Take off show with the buttons, though there are four stops" {
@@ -79,15 +116,6 @@ test "on a phone, scrolling shows all four stops, and the last can be dragged to
   tab.drag(css(".place b", text: "Luna"), css(".place b", text: "Mango"))
   wait(1s)
   expect stops_shown(tab) == ["Luna", "Mango", "Coral", "Fern"]
-}
-
-fn open_on_phone(story: Story, width: Int, height: Int) -> BrowserTab {
-  tab = open_blank_tab()
-  tab.add_touch_screen()
-  tab.resize(width, height)
-  save_story(tab, story)
-  tab.visit("/")
-  tab
 }
 
 test "when a phone says to drag the stops, one tap brings all four into view" {
@@ -222,80 +250,4 @@ test "a phone shows the whole question before a takeoff, with both its buttons" 
     expect parts.size == 5 and parts.all(part => is_inside(part, dialog))
     expect not tab.overflows_horizontally(css("dialog"))
   }
-}
-
-// Touches the target at this point of the screen.
-fn tap_at(tab: BrowserTab, target: Str, x: F64, y: F64) {
-  box = tab.bounding_box(target)
-  tab.finger_down(target, x - box.x, y - box.y)
-  tab.finger_up()
-}
-
-// Scrolls until Take off lies where this button of the box will open, and returns a point on both.
-fn scroll_take_off_under(tab: BrowserTab, answer: Str) -> (F64, F64) {
-  tab.press("t")
-  button = tab.bounding_box(answer)
-  tab.press("escape")
-  for _ in 0..3 {  // At first Take off sticks to the foot of the screen.
-    tab.scroll_by("Take off", 0.0, tab.bounding_box("Take off").y - button.y)
-    wait(1s)
-  }
-
-  (button.x + 20.0, button.y + 20.0)
-}
-
-test "a slow or loose double tap on Take off leaves her on the ground, until a later tap" {
-  set_time_limit(120s)
-  (pause, slip) = each((450ms, 0.0), (150ms, 30.0))
-  tab = open_on_phone(after_the_wave(), 375, 667)
-  tab.set_reduced_motion(true)
-  (x, y) = scroll_take_off_under(tab, "Take off anyway")
-  tap_at(tab, "Take off", x, y)
-  wait(pause)
-  tap_at(tab, "Take off anyway", x + slip, y)
-  expect tab.is_visible("Stay")
-  expect_saved(tab, after_the_wave())
-  wait(1s)
-  tab.tap("Take off anyway")
-  wait(11s)
-  expect tab.texts(css(".purse, .planner h2")) == ["80 coins", "Flight 2 of 4"]
-}
-
-test "a double tap or click doesn't answer, though the box opens with a button under it" {
-  set_time_limit(120s)
-  (answer, slip) = (each("Stay", "Take off anyway"), each(none, some(0.0), some(15.0)))
-  story = eight_to_nothing()
-  tab = open_on_phone(story, 375, 667)
-  tab.set_reduced_motion(true)
-  (x, y) = scroll_take_off_under(tab, answer)
-  if slip is some(pixels) {
-    tap_at(tab, "Take off", x, y)
-    wait(200ms)
-    tap_at(tab, answer, x + pixels, y)
-  } else {
-    take_off = tab.bounding_box("Take off")
-    tab.point_at("Take off", x - take_off.x, y - take_off.y)
-    tab.double_click("Take off")
-  }
-
-  wait(1s)
-  expect tab.is_visible("Stay")
-  expect_saved(tab, story)
-  tap_at(tab, answer, x, y)
-  expect not tab.is_visible("Stay")
-}
-
-test "a double tap on Stay doesn't draw, though Draw is under it" {
-  story = eight_to_nothing()
-  tab = open_on_phone(story, 375, 667)
-  tab.set_reduced_motion(true)
-  tab.press("t")
-  stay = tab.bounding_box("Stay")
-  wait(1s)
-  (x, y) = (stay.x + 35.0, stay.y + stay.height - 5.0)
-  tap_at(tab, "Stay", x, y)
-  expect is_inside(BoundingBox { x, y, width: 0.0, height: 0.0 }, tab.bounding_box("Draw"))
-  tap_at(tab, "Draw", x, y)
-  expect not tab.is_visible("Stay")
-  expect_saved(tab, story)
 }

@@ -66,6 +66,15 @@ pub fn open_story(story: Story) -> BrowserTab {
   tab
 }
 
+pub fn open_on_phone(story: Story, width: Int, height: Int) -> BrowserTab {
+  tab = open_blank_tab()
+  tab.add_touch_screen()
+  tab.resize(width, height)
+  save_story(tab, story)
+  tab.visit("/")
+  tab
+}
+
 // Opens the choice of whom to coax, and picks this one.
 pub fn pick(tab: BrowserTab, elephant: Elephant) {
   tab.click("Coax")
@@ -76,6 +85,9 @@ pub fn coax(tab: BrowserTab, elephant: Elephant) {
   pick(tab, elephant)
   tab.click("Pay and coax")
 }
+
+// The heading and the sentences of the takeoff box, or nothing if it's closed.
+pub fn question(tab: BrowserTab) -> List<Text> { tab.texts(css("dialog h2, dialog p")) }
 
 // Clicks a button of the box that asks before a takeoff, once it will take a click.
 pub fn answer(tab: BrowserTab, button: Str) {

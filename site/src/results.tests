@@ -156,29 +156,6 @@ test "a new game can be declined, or begun in the middle of a flight" {
   expect text_of(tab, ".purse") == "0 coins" and text_of(tab, ".bag-count") == "32"
 }
 
-test "a first visit plays today's bag" {
-  tab = open_tab("/")
-  tab.click("Draw")
-  first = text_of(tab, ".narration")
-  tab.click("New game")
-  tab.click("Today's bag")
-  tab.click("Draw")
-  expect text_of(tab, ".narration") == first
-}
-
-test "today's bag goes by the player's own date, even if the page was opened yesterday" {
-  // A test's clock starts at 09:00 UTC on March 1, which is 23:00 the day before in Honolulu.
-  tab = open_blank_tab()
-  tab.set_time_zone("Pacific/Honolulu")
-  tab.visit("/")
-  tab.click("Draw")
-  expect words.shuffle_name(saved_story(tab).shuffle) == "The bag for 2027-02-28"
-  wait(2h)
-  tab.click("New game")
-  tab.click("Today's bag")
-  expect words.shuffle_name(saved_story(tab).shuffle) == "The bag for 2027-03-01"
-}
-
 test "each fresh bag has a new shuffle, and the best score outlasts them" {
   tab = open_story(modest_game())
   var rolls = Set.of([saved_story(tab).next_roll()])

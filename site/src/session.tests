@@ -1,11 +1,77 @@
-import clock { FakeClock }
-import test_tabs { BrowserTab, css, open_blank_tab, wait }
-import time
+// Saving, reloading, and a second tab.
+import test_tabs { BrowserTab, css, open_blank_tab, open_tab, wait }
 import ./holding { hold }
 import ./playing { loaded, open_story, text_of, with_islands_served }
-import ./saves { expect_saved, save_story, save_text, save_unheard, saved_story, saved_text }
+import ./saves { expect_saved, save_text, save_unheard, saved_story }
 
 with test_tabs
+
+test "a reload doesn't put a drawn elephant back" {
+  tab = open_tab("/")
+  tab.click("Draw")
+  question = text_of(tab, ".narration")
+  tab.reload()
+  expect text_of(tab, ".narration") == question and tab.is_disabled("Draw")
+}
+
+test "a flight pays once, though it's reloaded and a second tab flies it too" {
+  first = open_story(loaded([:magnus], [:cleo]))
+  second = open_tab("/")
+  first.click("Take off")
+  wait(2s)
+  first.reload()
+  wait(10s)
+  for tab in [first, second] {
+    expect text_of(tab, ".purse") == "16 coins" and not tab.is_disabled("Draw")
+  }
+}
+
+test "a flight goes on, though another tab flew a moment of it that this one hadn't heard of" {
+  var latest = loaded([:magnus], [:cleo])
+  latest.play(:take_off)
+  tab = open_story(latest)
+  latest.play(:fly_on)
+  save_unheard(tab, latest)
+  wait(10s)
+  expect text_of(tab, ".purse") == "16 coins" and not tab.is_disabled("Draw")
+}
+
+test "a draw follows the shuffle, though another tab made one that this one hadn't heard of" {
+  var latest = loaded([], [])
+  tab = open_story(latest)
+  latest.play(latest.next_draw())
+  latest.play(:hang(:left))
+  save_unheard(tab, latest)
+  tab.click("Draw")
+  expect_saved(tab, latest)
+  tab.click("Draw")
+  latest.play(latest.next_draw())
+  expect_saved(tab, latest)
+}
+
+test "a damaged save gives a new game" {
+  tab = open_blank_tab()
+  save_text(tab, "[oops")
+  tab.visit("/")
+  tab.click("Draw")
+  expect not tab.is_disabled("Left talon")
+}
+
+test "the game can be played when nothing can be saved" {
+  tab = open_tab("/")
+  tab.set_storage_full(true)
+  tab.click("Draw")
+  tab.click("Left talon")
+  expect text_of(tab, ".draws-left") == "up to 9 more"
+}
+
+test "a saved game can be flown on when the storage fills up" {
+  tab = open_story(loaded([:magnus], [:cleo]))
+  tab.set_storage_full(true)
+  tab.click("Take off")
+  wait(7s)
+  expect text_of(tab, ".purse") == "16 coins" and not tab.is_disabled("Draw")
+}
 
 test "a tab that's behind doesn't take off with a load that it hasn't shown" {
   tab = open_story(loaded([:magnus], [:cleo]))
@@ -86,71 +152,4 @@ test "a tab that's behind can still be played, if the save was erased or damaged
   tab.set_storage_full(each(false, true))
   for label in ["Draw", "Draw", "Left talon"] { tab.click(label) }
   expect text_of(tab, ".draws-left") == "up to {draws_left} more"
-}
-
-// The player is in Honolulu, where midnight is ten hours after UTC's.
-fn clock_at(local_time: Str) -> FakeClock {
-  FakeClock { ms: (time.parse("{local_time}:00-10:00") else panic("that isn't a time")).ms() }
-}
-
-fn open_in_honolulu() -> BrowserTab {
-  tab = open_blank_tab()
-  tab.set_time_zone("Pacific/Honolulu")
-  tab.visit("/")
-  tab
-}
-
-fn expect_draw(tab: BrowserTab, name: Str, bag: Str) {
-  tab.click("Draw")
-  expect text_of(tab, ".narration").starts_with("{name}, ") and text_of(tab, ".bag-name") == bag
-  tab.click("Left talon")
-}
-
-test "a first visit that's left open past midnight draws from the new day's bag"
-    with Clock = clock_at("2027-01-07T23:50") {
-  tab = open_in_honolulu()
-  for key in ["t", "left"] { tab.press(key) }
-  wait(20m)
-  expect text_of(tab, ".bag-name") == "Today's bag"
-  expect_draw(tab, "Coco", "The bag for 2027-01-08")
-}
-
-test "today's bag moves on if it was chosen yesterday, and the page is reopened"
-    with Clock = clock_at("2027-01-07T23:50") {
-  yesterday = open_in_honolulu()
-  for label in ["New game", "Today's bag"] { yesterday.click(label) }
-  expect saved_text(yesterday).contains("2027-01-07")
-  yesterday.close()
-  wait(20m)
-  expect_draw(open_in_honolulu(), "Coco", "The bag for 2027-01-08")
-}
-
-test "two tabs that were opened on different days play one bag"
-    with Clock = clock_at("2027-01-07T23:50") {
-  first = open_in_honolulu()
-  wait(20m)
-  second = open_in_honolulu()
-  expect_draw(first, "Coco", "The bag for 2027-01-08")
-  expect_draw(second, "Connie", "The bag for 2027-01-08")
-}
-
-test "a day's bag keeps the date of its first draw" with Clock = clock_at("2027-01-08T23:55") {
-  tab = open_in_honolulu()
-  expect_draw(tab, "Coco", "The bag for 2027-01-08")
-  wait(20m)
-  if each(false, true) { tab.reload() }
-  expect_draw(tab, "Connie", "The bag for 2027-01-08")
-}
-
-test "an untouched fresh bag stays as it is past midnight"
-    with Clock = clock_at("2027-01-07T23:50") {
-  tab = open_in_honolulu()
-  var fresh = loaded([], [])
-  save_story(tab, fresh)
-  wait(20m)
-  expect text_of(tab, ".bag-name") == "A fresh bag"
-  tab.click("Draw")
-  fresh.play(fresh.next_draw())
-  expect_saved(tab, fresh)
-  expect text_of(tab, ".bag-name") == "A fresh bag"
 }

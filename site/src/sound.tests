@@ -1,4 +1,4 @@
-import test_tabs { BrowserTab, open_tab, wait }
+import test_tabs { open_tab, wait }
 import ./playing { after_flights, board, open_story, take_off_anyway, text_of }
 
 test "a heavier elephant trumpets lower" {

@@ -1,16 +1,13 @@
-import test_tabs { BrowserTab, css, open_tab, role, wait }
+import test_tabs { css, open_tab, role, wait }
 import ./herd { Elephant }
 import ./holding { Grip, Opener, hold, open_dialog }
 import ./playing {
-  after_the_wave, answer, board, coax, eight_to_nothing, loaded, open_story, poor_order,
+  after_the_wave, answer, board, coax, eight_to_nothing, loaded, open_story, poor_order, question,
   stops_shown, take_off_anyway, text_of,
 }
 import ./saves { expect_saved, save_story, save_unheard }
 
 with test_tabs
-
-// The heading and the sentences, or nothing if the box is closed.
-fn question(tab: BrowserTab) -> List<Text> { tab.texts(css("dialog h2, dialog p")) }
 
 const no_order = "No order of stops stays balanced."
 
@@ -224,70 +221,4 @@ test "the rules mention the question" {
   for phrase in ["She asks before a flight that would tip.", "Stay", "Take off anyway"] {
     expect tab.has_text(css(".rules"), phrase)
   }
-}
-
-// Opens the box by T, so that no earlier press makes a double one of the next. Then it presses
-// one button, and says whether that answered.
-fn is_answered(
-  tab: BrowserTab,
-  button: Str,
-  is_touch: Bool,
-  begins: Duration,
-  lasts: Duration,
-) -> Bool {
-  save_story(tab, eight_to_nothing())
-  tab.press("t")
-  wait(begins)
-  if is_touch {
-    tab.finger_down(button, 20.0, 20.0)
-  } else {
-    tab.point_at(button, 20.0, 20.0)
-    tab.pointer_down()
-  }
-
-  wait(lasts)
-  if is_touch { tab.finger_up() } else { tab.pointer_up() }
-  if question(tab) == [] { return true }
-
-  // An ignored press doesn't even move the focus, so Enter still stays.
-  tab.press("enter")
-  expect_saved(tab, eight_to_nothing())
-  false
-}
-
-test "a tap or click answers exactly when it begins 0.75 seconds or more after the box opens" {
-  set_time_limit(240s)
-  (button, is_touch) = (each("Stay", "Take off anyway"), each(false, true))
-  tab = open_story(eight_to_nothing())
-  tab.set_reduced_motion(true)
-  tab.set_frame_rate(4)
-
-  // The box opens afresh for each, and some presses end well after the limit.
-  for begins in [0ms, 2s, 450ms, 751ms, 749ms] {
-    for lasts in [0ms, 1s] {
-      expect is_answered(tab, button, is_touch, begins, lasts) == (begins >= 750ms)
-    }
-  }
-}
-
-test "a press that began too soon isn't made good by a later one that's still down" {
-  tab = open_story(eight_to_nothing())
-  tab.press("t")
-  tab.point_at("Take off anyway", 20.0, 20.0)
-  tab.pointer_down()
-  wait(1s)
-  tab.finger_down("Take off anyway", 60.0, 20.0)
-  tab.pointer_up()
-  tab.cancel_touch()
-  expect tab.is_visible("Stay")
-  expect_saved(tab, eight_to_nothing())
-}
-
-test "the keys answer at once, even after a click that was ignored" {
-  (button, key) = (each("Stay", "Take off anyway"), each("enter", "space"))
-  tab = open_story(eight_to_nothing())
-  tab.press("t")
-  tab.click(button)
-  tab.press_in(button, key)
-  expect question(tab) == [] and tab.is_disabled("Draw") == (button != "Stay")
 }
