@@ -1,5 +1,5 @@
 // Drives the built site in Chromium, for the scripts beside this file. They need to set the
-// browser's default font size, which a page test can't.
+// browser's default font size, or have it refuse to copy, which a page test can't.
 import { spawn } from "node:child_process";
 import { once } from "node:events";
 import { mkdtempSync, readFileSync, rmSync } from "node:fs";
@@ -117,12 +117,24 @@ class Tab {
     return reply.result.value;
   }
 
-  async waitFor(selector) {
+  async waitUntil(awaited, question, ...values) {
     for (let tries = 0; tries < 1000; tries++) {
-      if (await this.ask((selector) => all(selector).length > 0, selector)) return;
+      if (await this.ask(question, ...values)) return;
       await sleep(20);
     }
-    throw new Error(`${selector} never appeared`);
+    throw new Error(`${awaited} never appeared`);
+  }
+
+  async waitFor(selector) {
+    await this.waitUntil(selector, (selector) => all(selector).length > 0, selector);
+  }
+
+  // A page may only copy while it has the focus. `press` is no real gesture, so the browser also
+  // asks for its permission to copy at any time.
+  async setClipboardPermission(setting) {
+    await this.send("Emulation.setFocusEmulationEnabled", { enabled: true });
+    const permission = { name: "clipboard-write", allowWithoutSanitization: true };
+    await this.send("Browser.setPermission", { permission, setting });
   }
 
   async setScreen(width, height, fontSize, isTouch) {
@@ -150,9 +162,4 @@ class Tab {
     await this.ask((name) => all("button, input").find((one) => nameOf(one) === name).click(), name);
     await this.ask(() => document.getAnimations().forEach((animation) => animation.cancel()));
   }
-}
-
-// The moves that hang these elephants, who are given by their places in the bag as each is drawn.
-export function hang(side, places) {
-  return places.flatMap((place) => [{ draw: place }, { hang: side }]);
 }

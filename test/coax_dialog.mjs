@@ -1,10 +1,14 @@
 #!/usr/bin/env node
 // On any screen, the coax dialog opens with someone to pick, everyone aboard can be seen and picked,
 // and each one's price shows together with the button that pays it.
-import { hang, withTab } from "./chromium.mjs";
+import { withTab } from "./chromium.mjs";
+import { eightToNothing, loaded } from "./saves.mjs";
 
-// Maximus and Mimi come first, and the longest name and price are on the right.
-const tenAboard = [...hang("left", [7, 1, 0, 0, 0, 0, 0, 0]), ...hang("right", [23, 7])];
+// Leviathan has the longest name and price.
+const tenAboard = loaded({
+  left: ["Maximus", "Mimi", "Mo", "Milo", "Mabel", "Monty", "Marge", "Magnus"],
+  right: ["Leviathan", "Colossa"],
+});
 
 // Some real screens, and then a sweep on each side of the sizes, in rem, where the layout changes.
 const screens = [
@@ -54,7 +58,7 @@ await withTab(async (tab) => {
 
   // The page tests pay for Mimi on the short screens that have the usual type.
   await tab.setScreen(844, 390, 24, true);
-  await tab.open(hang("left", [7, 1]));
+  await tab.open(eightToNothing);
   await tab.press("Coax");
   tab.check(await tab.ask(firstRowIsInSight), "Maximus isn't in sight");
   tab.check(await tab.ask(showsOffer, await tab.ask(pick, 1)), "Mimi's price isn't in sight");

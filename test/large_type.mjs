@@ -1,22 +1,30 @@
 #!/usr/bin/env node
 // From 320 pixels wide, with type of up to 24 pixels, each button is whole and nothing scrolls
 // sideways, at any stage of a game and in any dialog.
-import { hang, withTab } from "./chromium.mjs";
+import { withTab } from "./chromium.mjs";
+import { eightToNothing, loaded } from "./saves.mjs";
 
-const maximusAndMimi = hang("left", [7, 1]);
-const poorOrder = [...hang("left", [6, 11]), ...hang("right", [21, 21])];
-const oneIsland = [
-  ...hang("left", [7, 5, 0, 0]), ...hang("right", [0, 0, 0, 0]), "take_off", "fly_on", "fly_on",
-];
+const poorOrder = loaded({ left: ["Magnus", "Cecil"], right: ["Fortuna", "Lu"] });
+const choosing = loaded({
+  islandsServed: 1,
+  left: ["Colossa", "Fortuna", "Leviathan"],
+  right: ["Cedric", "Fergus"],
+  drawn: "Ludwig",
+});
+const balanced = loaded({
+  islandsServed: 2,
+  left: ["Fortuna", "Fergus"],
+  right: ["Freda", "Felix", "Flora"],
+});
 
 // Each stage has its moves, and the buttons that open a dialog from it.
 const stages = {
   "the start": [[], ["How to play"]],
-  "a warning": [maximusAndMimi, ["Take off", "New game"]],
+  "a warning": [eightToNothing, ["Take off", "New game"]],
   "a poor order": [poorOrder, ["Take off", "Coax"]],
-  "a choice": [[...oneIsland, ...hang("left", [7, 14, 21]), ...hang("right", [6, 12]), { draw: 18 }], []],
-  "a balanced load": [[...oneIsland, ...oneIsland, ...hang("left", [7, 6]), ...hang("right", [5, 4, 3])], []],
-  "the end": [[...oneIsland, ...oneIsland, ...oneIsland, ...oneIsland], []],
+  "a choice": [choosing, []],
+  "a balanced load": [balanced, []],
+  "the end": [loaded({ islandsServed: 4 }), []],
 };
 
 const screens = [];
