@@ -48,7 +48,7 @@ view Page() {
       </div>
     </main>
     if coaxing.is_open { <CoaxDialog game={session.game}/> }
-    if takeoff.is_asking { <TakeoffDialog game={session.game}/> }
+    if takeoff.is_open { <TakeoffDialog game={session.game}/> }
     <ToastList/>
     <Tooltips/>
   </div>

@@ -2,33 +2,24 @@
 import widgets/dialog { Dialog }
 import ./art/emblem { Badge }
 import ./art/peanut { Peanut }
+import ./dialogs { until_next_move }
 import ./game { Game }
 import ./gauge { Gauge }
 import ./herd { Elephant }
 import ./holding
 import ./load { Side }
 import ./session
-import ./story { Story }
 import ./words
 
-var opened_on: Story? = none
+live showing = until_next_move()
+pub live is_open = @showing.is_open
+
 var picked: Elephant? = none
-pub live is_open = @opened_on == session.story
 
 pub fn open(elephant: Elephant?) {
   if not (session.game.can_take_off() and holding.put_down()) { return }
-  @opened_on = session.story
+  @showing.open()
   @picked = elephant
-}
-
-fn close() { @opened_on = none }
-
-// Any move ends the choice. Otherwise one tab might pay to undo the coax that another had just
-// made.
-task close_after_move {
-  run while @opened_on is not none and not @is_open
-
-  close()
 }
 
 pub view CoaxDialog(game: Game) {
@@ -37,7 +28,7 @@ pub view CoaxDialog(game: Game) {
   // Left to itself, the browser would give the focus to the list whenever that has to scroll.
   live focused = if @picked is none { game.load.passengers().first() } else { @picked }
 
-  <Dialog aria-label="Coax an elephant across" on.close={close()}>
+  <Dialog aria-label="Coax an elephant across" on.close={@showing.close()}>
     <form on.submit={if @picked is some(elephant) { session.play(:coax(elephant)) }}>
       <header>
         <h2>"Coax an elephant"</h2>
@@ -56,7 +47,7 @@ pub view CoaxDialog(game: Game) {
         }
       </div>
       <footer>
-        <button type="button" class="ghost" on.click={close()}>"Cancel"</button>
+        <button type="button" class="ghost" on.click={@showing.close()}>"Cancel"</button>
         <button class="primary" aria-disabled={not @can_pay}><Peanut/>"Pay and coax"</button>
       </footer>
     </form>

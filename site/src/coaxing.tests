@@ -6,6 +6,7 @@ import ./playing {
   pick, stops_shown, take_off_anyway, text_of, warning,
 }
 import ./saves { expect_saved, save_story, save_unheard }
+import ./story { Story }
 
 with test_tabs
 
@@ -115,6 +116,7 @@ fn expect_no_coaxing(tab: BrowserTab) {
 
 test "a coax outlasts a reload and isn't a draw, and there's none out of turn" {
   var story = Story { shuffle: :daily(Date.parse("2027-01-08") else panic("that isn't a date")) }
+
   for _ in 0..3 { story.moves += [story.next_draw(), :hang(:left)] }
   tab = open_story(story)
   tab.set_reduced_motion(true)
