@@ -29,7 +29,7 @@ pub view CoaxDialog(game: Game) {
   live focused = if @picked is none { game.load.passengers().first() } else { @picked }
 
   <Dialog aria-label="Coax an elephant across" on.close={@showing.close()}>
-    <form on.submit={if @picked is some(elephant) { session.play(:coax(elephant)) }}>
+    <form on.submit={if @picked is some(elephant) { session.coax(elephant) }}>
       <header>
         <h2>"Coax an elephant"</h2>
         <small>"You have {words.peanuts(game.pouch)}"</small>

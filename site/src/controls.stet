@@ -56,7 +56,7 @@ view TalonButton(side: Side) {
     aria-label={@label}
     aria-describedby="weight-{side.name}"
     aria-disabled={session.game.phase is not :choosing(_)}
-    on.click={session.play(:hang(side))}
+    on.click={session.hang(side)}
   >
     <strong>
       if side == :left { <Icon name={icons.arrow_left}/> }

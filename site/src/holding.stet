@@ -33,7 +33,7 @@ pub fn reset_list() { @times_reset += 1 }
 pub fn put_down() -> Bool {
   if @is_pressed or @held is not none { reset_list() }
   move = @held.take() else return true
-  session.move_stop(move.id, move.to.index)
+  session.move_stop(move.id, move.to.index) != :out_of_date
 }
 
 pub view Stops(row: view(Island)) {

@@ -18,7 +18,7 @@ pub const commands = [
 pub fn run(shortcut: Shortcut) {
   match shortcut {
     :draw => session.draw()
-    :hang(side) => session.play(:hang(side))
+    :hang(side) => session.hang(side)
     :coax => coaxing.open(none)
     :take_off => takeoff.press()
   }

@@ -135,7 +135,7 @@ view FreePlace(at: Point, side: Side) {
     class="free-place {side.name}"
     transform="translate({at.x} {at.y + 30.0})"
     role="presentation"
-    on.click={session.play(:hang(side))}
+    on.click={session.hang(side)}
   >
     <circle r="34"/>
     <path d="M-12 0H12M0 -12V12"/>

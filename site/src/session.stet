@@ -4,10 +4,11 @@ import storage
 import time { Date }
 import widgets/toasts
 import ./game { Game, Phase }
-import ./herd { Island }
+import ./herd { Elephant, Island }
 import ./holding
+import ./load { Side }
 import ./sound
-import ./story { Move, Request, Shuffle, Story }
+import ./story { Reply, Request, Shuffle, Story }
 
 var first_story = Story { shuffle: todays_shuffle() }
 live saved = storage.slot("two-talons", @first_story)
@@ -28,39 +29,39 @@ pub fn fresh_shuffle() -> Shuffle { :fresh(Random.below(1 << 32)) }
 
 pub fn start_over(shuffle: Shuffle) { _ = ask(:start_over(shuffle)) }
 
-pub fn play(move: Move) { _ = ask(:play(move)) }
-
 pub fn draw() { _ = ask(:draw(today())) }
 
-// Returns false if another tab has changed the game.
-pub fn move_stop(island: Island, to: Int) -> Bool { ask(:play(:move_stop(island, to))) }
+pub fn hang(side: Side) { _ = ask(:hang(side)) }
 
-// She stays on the ground if she would tip. Returns false if another tab has changed the game.
-pub fn take_off() -> Bool {
-  if @game.can_take_off() and not holding.put_down() { return false }
-  ask(:play(:take_off))
-}
+pub fn move_stop(island: Island, to: Int) -> Reply { ask(:move_stop(island, to)) }
+
+pub fn coax(elephant: Elephant) { _ = ask(:coax(elephant)) }
+
+pub fn take_off() -> Reply { ask(:take_off) }
 
 pub fn take_off_anyway(accepted: Game) { _ = ask(:take_off_anyway(accepted)) }
 
-// Saves a request of the player's, or tells them why it came to nothing.
-fn ask(request: Request) -> Bool {
+// Saves a request of the player's, or tells them that another tab got there first.
+fn ask(request: Request) -> Reply {
   sound.wake()
-  if save(request) { return true }
-  toasts.show("This game had moved on in another tab. Have a look, and try again.")
-  false
+  reply = save(request)
+  if reply == :out_of_date {
+    toasts.show("This game had moved on in another tab. Have a look, and try again.")
+  }
+
+  reply
 }
 
-// Every change to the game comes through here. Returns false if another tab had changed it first.
-fn save(request: Request) -> Bool {
+// Every change to the game comes through here.
+fn save(request: Request) -> Reply {
   seen = @story
   earlier = @game.phase
-  was_current = @saved.change(it => it.answer(request, seen))
-  if was_current and request is not :start_over(_) and @game.phase != earlier {
+  reply = @saved.change(it => it.answer(request, seen))
+  if reply == :taken_up and request is not :start_over(_) and @game.phase != earlier {
     sound.announce(@game.phase)
   }
 
-  was_current
+  reply
 }
 
 // How long each moment of a flight stays on the screen.
@@ -74,5 +75,5 @@ task fly {
   restart on @story  // With another tab flying too, a move can end in the phase that it began in.
 
   await sleep(duration(@game.phase))
-  _ = save(:play(:fly_on))
+  _ = save(:fly_on)
 }

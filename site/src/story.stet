@@ -183,24 +183,35 @@ pub fn Story.start_over(edit self, shuffle: Shuffle) {
   @moves = []
 }
 
-// A takeoff that would tip is refused, unless `accepted` is the very game that she'd set out from.
-fn Story.take_off(edit self, accepted: read Game?) {
+// A takeoff that would tip is held back, unless `accepted` is the very game she'd set out from.
+fn Story.take_off(edit self, accepted: read Game?) -> Reply {
   game = @replay()
-  if game.would_swim() == 0 or accepted == game { @play(:take_off) }
+  if game.can_take_off() and game.would_swim() > 0 and accepted != game { return :held_back }
+  @play(:take_off)
+  :taken_up
 }
 
+// What the page may ask for. The page doesn't pick a draw's roll, or decide that she may take off.
 pub type Request =
   | draw(today: Date)
-  | play(Move)
+  | hang(Side)
+  | move_stop(island: Island, to: Int)
+  | coax(Elephant)
+  | take_off
   | take_off_anyway(accepted: Game)
+  | fly_on
   | start_over(Shuffle)
 
-// `seen` is what the page was showing, and another tab may have moved the story on since then.
-// Returns whether the request was taken up.
-pub fn Story.answer(edit self, request: Request, seen: Story) -> Bool {
+pub type Reply =
+  | taken_up     // It went to the rules, where a move that's out of turn changes nothing.
+  | held_back    // She's ready to take off, but would tip.
+  | out_of_date  // Another tab has moved the story on.
+
+// `seen` is what the page was showing.
+pub fn Story.answer(edit self, request: Request, seen: Story) -> Reply {
   // Nothing is done to a game that the player hasn't seen.
   claim if old self != seen { identical(self, old self) }
-  claim result == (old self == seen)
+  claim (result == :out_of_date) == (old self != seen)
 
   // Nothing that the player does can lower their best score.
   claim @earlier_best >= old @earlier_best
@@ -218,22 +229,26 @@ pub fn Story.answer(edit self, request: Request, seen: Story) -> Bool {
 
   // A plain takeoff goes at once if it's safe, and otherwise changes nothing at all.
   spec is_ready = old self == seen and before.can_take_off()
-  claim if request == :play(:take_off) and not is_safe { identical(self, old self) }
-  claim if is_ready and request == :play(:take_off) and is_safe {
-    @moves == old @moves + [:take_off]
-  }
+  claim if request == :take_off and not is_safe { identical(self, old self) }
+  claim if is_ready and request == :take_off and is_safe { @moves == old @moves + [:take_off] }
+
+  // It's held back, so that the box asks, just when she's ready to go and would tip.
+  claim if request == :take_off { (result == :held_back) == (is_ready and not is_safe) }
 
   // Taking off anyway is the same move as any other takeoff.
   claim if is_ready and request == :take_off_anyway(before) { @moves == old @moves + [:take_off] }
 
-  if self != seen { return false }
+  if self != seen { return :out_of_date }
   match request {
     :draw(today) => @draw(today)
-    :play(:take_off) => @take_off(none)
-    :play(move) => @play(move)
-    :take_off_anyway(accepted) => @take_off(accepted)
+    :hang(side) => @play(:hang(side))
+    :move_stop(island, to) => @play(:move_stop(island, to))
+    :coax(elephant) => @play(:coax(elephant))
+    :take_off => return @take_off(none)
+    :take_off_anyway(accepted) => return @take_off(accepted)
+    :fly_on => @play(:fly_on)
     :start_over(shuffle) => @start_over(shuffle)
   }
 
-  true
+  :taken_up
 }

@@ -223,12 +223,12 @@ test "a takeoff that would tip needs a yes for that very load and order" {
   seen = poor_order()
   reordered = seen.with_move(:move_stop(:fern, 0))
   (request, leaves) = each(
-    (Request.play(:take_off), false),
+    (Request.take_off, false),
     (Request.take_off_anyway(reordered.replay()), false),
     (Request.take_off_anyway(seen.with_move(:coax(:mo)).replay()), false),
     (Request.take_off_anyway(seen.replay()), true),
   )
   var story = copy seen
-  expect story.answer(request, seen)
+  expect story.answer(request, seen) == if leaves { Reply.taken_up } else { Reply.held_back }
   expect story == if leaves { seen.with_move(:take_off) } else { seen }
 }

@@ -9,9 +9,10 @@ import ./words
 live showing = until_next_move()
 pub live is_open = @showing.is_open
 
+// She flies the order that's on the screen, at once if it's balanced. Otherwise the box asks.
 pub fn press() {
-  // If she's still ready to go, the rules have held her back.
-  if not (session.take_off() and session.game.can_take_off()) { return }
+  if session.game.can_take_off() and not holding.put_down() { return }
+  if session.take_off() != :held_back { return }
 
   // Whether or not a stop was held, staying then leaves the keyboard at the top of the list.
   holding.reset_list()
