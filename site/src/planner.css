@@ -18,9 +18,6 @@
 footer { display: grid; gap: 0.5rem; margin-top: auto; }
 .verdict { margin: 0; padding: 0.45rem 0.7rem; line-height: 1.3; }
 .show-stops { display: none; }
-.take-off { flex-wrap: wrap; align-content: center; row-gap: 0; height: 3rem; padding-inline: 0.3rem; font-size: 1.05rem; line-height: 1.2; }
-.take-off small { flex-basis: 100%; color: inherit; }
-.take-off.ready { border-color: #105636; background: #17734a; color: white; }
 
 /* On a small screen, the stops may be past the fold. They scroll out from under the verdict. */
 @media (width < 56rem) or (height < 32rem) {
@@ -42,11 +39,10 @@ footer { display: grid; gap: 0.5rem; margin-top: auto; }
   .show-stops { display: inline-flex; flex: none; margin-left: auto; padding-inline: 0.5rem; background: var(--card); font-size: inherit; }
 }
 
-/* With large type, each gauge goes under its stop's name, and the footer's words wrap. */
+/* With large type, each gauge goes under its stop's name, and Show stops under the verdict. */
 @media (width < 20rem) {
   .leg:not(.receipt) { flex-wrap: wrap; justify-content: end; row-gap: 0; }
   .verdict:has(.show-stops) { flex-wrap: wrap; }
-  .take-off { height: auto; min-height: 3rem; padding-block: 0.3rem; white-space: normal; }
 }
 
 /* Here a footer that stuck would cover the stops. */

@@ -1,4 +1,4 @@
-// The flight plan: the stops to put in order, what each would do to the balance, and takeoff.
+// The flight plan: the stops to put in order, what each would do to the balance, and the verdict.
 import icons { Icon }
 import ./art/emblem { Badge }
 import ./flight { flights_in_game }
@@ -10,7 +10,7 @@ import ./holding { Stops }
 import ./load { total_weight }
 import ./plan { Plan, Verdict }
 import ./route { Stop }
-import ./takeoff
+import ./takeoff { TakeOff }
 import ./words
 
 pub view Planner(game: Game) {
@@ -89,9 +89,7 @@ view Advice(game: Game, verdict: Verdict) {
   if verdict == :warning {
     <p class="verdict alert danger" role="alert">
       <Icon name={icons.triangle_alert}/>
-      <span>
-        <b>"Takeoff warning: "</b> "no order of stops stays balanced. {words.remedy(game)}"
-      </span>
+      <span><b>"{words.warning_title}: "</b> {words.warning(game)}</span>
     </p>
   } else {
     <p class="verdict alert" class.success={@is_safe} class.primary={not @is_safe} role="status">
@@ -104,32 +102,4 @@ view Advice(game: Game, verdict: Verdict) {
       }
     </p>
   }
-}
-
-view TakeOff(game: Game, plan: Plan) {
-  live would_tip = plan.swimmers > 0
-
-  <button
-    class="take-off"
-    class.ready={game.can_take_off() and not @would_tip}
-    aria-label="Take off"
-    aria-describedby="quote shortfall gathering"
-    aria-disabled={not game.can_take_off()}
-    on.click={takeoff.press()}
-  >
-    <Icon name={icons.feather}/>
-    <strong>"Take off"</strong>
-    <span id="quote">
-      if game.is_boarding() and plan.most > 0 {
-        most = words.coins(plan.most)
-        if @would_tip { "for {plan.fares} of {most}" } else { "for {most}" }
-      }
-    </span>
-    <small id="shortfall">
-      if game.is_boarding() and @would_tip { {words.shortfall(plan.delivered, game.load)} }
-    </small>
-    <small id="gathering">
-      if game.would_gather() > 0 { "and gather {words.peanuts(game.would_gather())}" }
-    </small>
-  </button>
 }

@@ -1,7 +1,9 @@
-// Taking off, and asking first if the flight would end in the sea.
+// The Take off button, and the box that asks first if the flight would end in the sea.
+import icons { Icon }
 import ./dialogs { until_next_move }
 import ./game { Game }
 import ./holding
+import ./plan { Plan }
 import ./session
 import ./settling { SettlingDialog, settling_time }
 import ./words
@@ -19,9 +21,36 @@ pub fn press() {
   @showing.open()
 }
 
+pub view TakeOff(game: Game, plan: Plan) {
+  live would_tip = plan.swimmers > 0
+
+  <button
+    class="take-off"
+    class.ready={game.can_take_off() and not @would_tip}
+    aria-label="Take off"
+    aria-describedby="quote shortfall gathering"
+    aria-disabled={not game.can_take_off()}
+    on.click={press()}
+  >
+    <Icon name={icons.feather}/>
+    <strong>"Take off"</strong>
+    <span id="quote">
+      if game.is_boarding() and plan.most > 0 {
+        most = words.coins(plan.most)
+        if @would_tip { "for {plan.fares} of {most}" } else { "for {most}" }
+      }
+    </span>
+    <small id="shortfall">
+      if game.is_boarding() and @would_tip { {words.shortfall(plan.delivered, game.load)} }
+    </small>
+    <small id="gathering">
+      if game.would_gather() > 0 { "and gather {words.peanuts(game.would_gather())}" }
+    </small>
+  </button>
+}
+
 pub view TakeoffDialog(game: Game) {
-  // "Takeoff warning" always means that no order works, so a poor order has its own heading.
-  live is_warning = game.needs_warning()
+  live plan = Plan(game)
   live settling = settling_time()
 
   <SettlingDialog
@@ -30,17 +59,16 @@ pub view TakeoffDialog(game: Game) {
     aria-describedby="losses advice"
     on.close={@showing.close()}
   >
-    <h2 id="takeoff-heading">
-      if @is_warning { "Takeoff warning" } else { "This order would tip her" }
-    </h2>
-    <p id="losses" class="alert danger">{words.losses(game)}</p>
-    <p id="advice">
-      if @is_warning {
-        "No order of stops stays balanced. {words.remedy(game)}"
-      } else {
-        {words.better_order}
-      }
-    </p>
+    // The warning always means that no order works, so a poor order has its own heading.
+    (heading, advice) = if @plan.verdict == :warning {
+      (words.warning_title, words.capitalized(words.warning(game)))
+    } else {
+      (words.poor_order_title, words.better_order)
+    }
+
+    <h2 id="takeoff-heading">{heading}</h2>
+    <p id="losses" class="alert danger">{words.losses(@plan)}</p>
+    <p id="advice">{advice}</p>
     <footer class="row">
       <button class="primary" autofocus on.click={if @settling.allows(event) { @showing.close() }}>
         "Stay"

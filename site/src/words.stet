@@ -64,11 +64,18 @@ pub fn shortfall(delivered: [Elephant], load: Load) -> Text {
   "{delivered.size} of {load.count()} would be delivered: {total_weight(delivered)} t × {delivered.size}"
 }
 
+pub const poor_order_title = "This order would tip her"
 pub const better_order = "A different order stays balanced. Drag the stops to find it."
 
+pub const warning_title = "Takeoff warning"
+
+// The plan runs this on from its title, and the box capitalizes it.
+pub fn warning(game: Game) -> Text { "no order of stops stays balanced. {remedy(game)}" }
+
+pub fn capitalized(sentence: Str) -> Text { sentence[..1].upper_ascii() + sentence[1..] }
+
 // What a takeoff that tips would come to.
-pub fn losses(game: Game) -> Text {
-  plan = Plan(game)
+pub fn losses(plan: Plan) -> Text {
   "{plan.swimmers} would swim, and the flight would pay {plan.fares} of {coins(plan.most)}."
 }
 
