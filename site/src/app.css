@@ -8,6 +8,9 @@
   padding: 0.7rem 1rem 1rem;
 }
 
+/* The top bar's height, with the gap under it, wherever it sticks. */
+:global(html) { --top-bar-room: 3.3rem; }
+
 header {
   display: flex;
   align-items: center;
@@ -87,11 +90,13 @@ main {
   gap: 0.8rem;
 }
 
-/* The bird and her buttons stay in sight, even if the panels beside them have to scroll. */
+/* Two columns: the bird and her buttons stay in sight, even if the panels beside them have to
+   scroll. The stage is as high as the window, less the top bar and the page's padding. */
 @media (width >= 56rem) and (height >= 32rem) {
   .stage { position: sticky; top: 0.7rem; height: calc(100dvh - 4.8rem); min-height: 22rem; }
 }
 
+/* One column: the panels go under the bird. */
 @media (width < 56rem) or (height < 32rem) {
   main { grid-template-columns: minmax(0, 1fr); align-content: start; }
 
@@ -104,8 +109,12 @@ main {
     padding-block: 0.25rem;
     background: var(--paper);
   }
+
+  /* Whatever takes the focus scrolls clear of it. */
+  :global(html) { scroll-padding-top: var(--top-bar-room); }
 }
 
+/* Phone: the gaps close up, and the title takes two lines. */
 @media (width < 34rem) or (height < 32rem) {
   .page { gap: 0.4rem; padding: 0.4rem; }
   header { gap: 0; }
@@ -116,27 +125,29 @@ main {
   .purse, .pouch { padding: 0.2rem 0.5rem; font-size: 0.9rem; }
 }
 
+/* Small phone: the top bar shrinks to stay on one line. */
 @media (width < 23rem) {
   header button { width: 2rem; }
   h1 { font-size: 0.95rem; }
   .purse, .pouch { margin-right: 0.15rem; padding-inline: 0.35rem; font-size: 0.8rem; }
 }
 
-/* With large type, the purse and the pouch take a second line. */
+/* Large type: the purse and the pouch take a second line. */
 @media (width < 20rem) {
+  :global(html) { --top-bar-room: 5.2rem; }
   header { flex-wrap: wrap; justify-content: end; row-gap: 0.2rem; }
   h1 { flex-basis: calc(100% - 6.5rem); }
   .purse, .pouch { order: 1; }
 }
 
-/* It would cover too much of a screen that's only a few lines high. */
+/* Very short window: a top bar that stuck would cover too much. */
 @media (height < 15rem) {
   header { position: static; }
 }
 
-/* On a sideways phone, the picture gets the full height, and the rest scrolls beside it. */
+/* Sideways phone: the picture gets the full height, and the rest scrolls beside it. */
 @media (width >= 40rem) and (height < 32rem) {
-  .page { max-width: none; padding-left: calc(100% - 23rem); }
-  .picture { position: fixed; inset: 0.4rem 23.4rem 0.4rem 0.4rem; overflow: hidden; border-radius: 1rem; }
+  .page { --side-column: 23rem; max-width: none; padding-left: calc(100% - var(--side-column)); }
+  .picture { position: fixed; inset: 0.4rem; right: calc(var(--side-column) + 0.4rem); overflow: hidden; border-radius: 1rem; }
   .bag-name { bottom: 0; }
 }

@@ -37,12 +37,13 @@ input { position: absolute; inset: 0; width: 100%; height: 100%; margin: 0; opac
 .offer { display: grid; flex: none; place-content: center; justify-items: center; min-height: 4.6rem; text-align: center; }
 .price { font-weight: 700; }
 
+/* Small phone: the longest name still fits its row. */
 @media (width < 23rem) {
   label { gap: 0.15rem; padding: 0 0.2rem; font-size: 0.8rem; }
   label > :global(svg) { width: 20px; }
 }
 
-/* A sideways phone has the width for the price beside the buttons, and maybe two columns to a talon. */
+/* Sideways dialog: there's width for the price beside the buttons, and maybe two columns to a talon. */
 @media ((width >= 40rem) and (height < 32rem)) or ((width >= 30rem) and (height < 26rem)) {
   :global(dialog):has(.talons) { width: 42rem; }
   form { display: grid; grid-template: auto minmax(4.2rem, 1fr) auto / 1fr auto; }
@@ -51,18 +52,20 @@ input { position: absolute; inset: 0; width: 100%; height: 100%; margin: 0; opac
   footer { align-self: center; padding: 0; border: 0; }
 }
 
-/* On a small screen, or with large type, the margins give their room to the elephants. */
+/* Tight dialog: the margins give their room to the elephants. */
 @media (height < 26rem) or (width < 20rem) {
   :global(dialog):has(.talons) { max-width: calc(100% - 0.5rem); max-height: calc(100% - 0.5rem); padding: 0.6rem; }
-  form { gap: 0.3rem; max-height: calc(100dvh - 1.85rem); }
+  form { gap: 0.3rem; max-height: calc(100dvh - 1.85rem); } /* That's less the margin, padding and border. */
   footer { padding: 0; border: 0; }
-}
 
-@media (width < 30rem) and (height < 26rem), (width < 20rem) {
-  h2 { font-size: 1rem; }
-  .offer { min-height: 3.5rem; font-size: 0.85rem; line-height: 1.2; }
-}
+  /* Narrow dialog: with no width to go sideways, the heading and the price give up room too. */
+  @media (width < 30rem) {
+    h2 { font-size: 1rem; }
+    .offer { min-height: 3.5rem; font-size: 0.85rem; line-height: 1.2; }
+  }
 
-@media (width < 18rem) {
-  .talons { grid-template-columns: minmax(0, 1fr); }
+  /* Narrowest dialog: one talon goes under the other. */
+  @media (width < 18rem) {
+    .talons { grid-template-columns: minmax(0, 1fr); }
+  }
 }

@@ -38,7 +38,7 @@ small {
 
 .coax { flex: none; width: 6rem; height: 2.5rem; margin-block: -0.25rem; }
 
-/* This keeps the words over Draw, where there's room. */
+/* Wide window: there's room to keep the words over Draw. */
 @media (width >= 68rem) and (height >= 32rem) {
   .prompt:has(.coax) { padding-left: 6.4rem; }
 }
@@ -49,7 +49,9 @@ small {
   color: var(--ink);
 }
 
+/* Phone: the buttons are lower, and the words keep room for two lines. */
 @media (width < 34rem) or (height < 32rem) {
+  :global(html) { --controls-room: 8.7rem; } /* Their height, with some to spare. */
   .controls { gap: 0.4rem; padding: 0.4rem 0.5rem 0.6rem; }
   .narration { min-height: 2.6em; font-size: 1rem; }
   button { height: 3.2rem; }
@@ -58,13 +60,15 @@ small {
   small { font-size: 0.8rem; }
 }
 
+/* Small phone: smaller words keep each button on one line. */
 @media (width < 23rem) {
   strong { gap: 0.1rem; font-size: 0.8rem; }
   small { font-size: 0.75rem; }
 }
 
-/* With large type, the buttons keep their places, and their words wrap. */
+/* Large type: the buttons keep their places, and their words wrap. */
 @media (width < 20rem) {
+  :global(html) { --controls-room: 9.8rem; }
   .controls { grid-template-columns: repeat(3, minmax(0, 1fr)); gap: 0.25rem; padding-inline: 0.3rem; }
   .narration { min-height: 3.9em; font-size: 0.85rem; }
   button { height: 4.2rem; padding: 0 0.15rem; line-height: 1.15; white-space: normal; }

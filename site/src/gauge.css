@@ -17,14 +17,17 @@ svg { width: 100%; }
 .bead { fill: var(--tone); transition: translate 0.25s; }
 .bead text { fill: var(--card); font-size: 12px; font-weight: 700; text-anchor: middle; }
 
+/* Small phone: the gauge is short, so its bead grows to stay readable. */
 @media (width < 23rem) {
   .bead { scale: 1.3; }
 }
 
+/* Large type: the gauge has a line of its own, under the stop's name. */
 @media (width < 20rem) {
   .gauge { width: min(14rem, 100vw - 6rem); }
 }
 
+/* Sideways phone: it fits the column beside the picture. */
 @media (width >= 40rem) and (height < 32rem) {
   .gauge { width: 11.4rem; }
 }

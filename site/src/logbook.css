@@ -20,10 +20,12 @@ li {
 li[aria-current="true"] { box-shadow: inset 0 0 0 2px var(--primary-text); }
 b { display: flex; align-items: center; justify-content: center; gap: 0.25rem; font-size: 0.9rem; }
 
+/* Small phone: each weather's name still fits its card. */
 @media (width < 23rem) {
   b { gap: 0.1rem; font-size: 0.8rem; }
 }
 
+/* Large type: the flights take two rows. */
 @media (width < 20rem) {
   .flights { grid-template-columns: repeat(2, minmax(0, 1fr)); }
 }

@@ -19,6 +19,7 @@
 .bag { background: var(--island); color: var(--ink); font-weight: 700; }
 .aboard { box-shadow: inset 0 0 0 2px var(--island); }
 
+/* Large type: each island's passengers take two rows. */
 @media (width < 20rem) {
   .family { grid-template-columns: 1.9rem repeat(4, minmax(0, 1fr)); }
   .family > :global(svg) { grid-row: span 2; }

@@ -49,20 +49,22 @@
 .free-place circle { fill: #fff8e8b0; stroke-width: 2.5; stroke-dasharray: 5 8.35; }
 .free-place:hover circle { fill: var(--gold); }
 
+/* Narrow window: the picture takes no more height than it needs. */
 @media (width < 56rem) {
   .scene { flex: none; max-height: 58dvh; }
 }
 
-/* It leaves room for the top bar, the buttons, the verdict and Take off. */
+/* Upright phone: it leaves room for the top bar, the buttons, the verdict and Take off. */
 @media (width < 34rem) {
-  .scene { max-height: clamp(13rem, 100dvh - 21rem, 58dvh); }
+  .scene { max-height: clamp(13rem, 100dvh - var(--top-bar-room) - var(--controls-room) - var(--footer-room), 58dvh); }
 }
 
-/* With large type, it leaves room for just the top bar and the buttons. */
+/* Large type: it leaves room for just the top bar and the buttons. */
 @media (width < 20rem) {
-  .scene { max-height: clamp(208px, 100dvh - 15rem, 58dvh); }
+  .scene { max-height: clamp(208px, 100dvh - var(--top-bar-room) - var(--controls-room), 58dvh); }
 }
 
+/* Sideways phone: it fills the height of the screen. */
 @media (width >= 40rem) and (height < 32rem) {
   .scene { flex: 1; max-height: none; }
 }

@@ -2,7 +2,7 @@
 .take-off small { flex-basis: 100%; color: inherit; }
 .take-off.ready { border-color: #105636; background: #17734a; color: white; }
 
-/* With large type, its words wrap. */
+/* Large type: the button's words wrap. */
 @media (width < 20rem) {
   .take-off { height: auto; min-height: 3rem; padding-block: 0.3rem; white-space: normal; }
 }

@@ -13,7 +13,7 @@
 .ring { fill: var(--gold); }
 text { fill: var(--ink); font-size: 28px; }
 
-/* In a small picture, the blanket is larger, so that its weight can be read. */
+/* One column: the picture is small, so the blanket is larger, and its weight can be read. */
 @media (width < 56rem) or (height < 32rem) {
   .markings { scale: 1.3; transform-origin: 0 30px; }
   text { font-size: 30px; }
