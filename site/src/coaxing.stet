@@ -80,7 +80,7 @@ view Offer(game: Game, elephant: Elephant) {
   live after = game.load.with_coaxed(elephant)
 
   <p class="price" class.danger={not game.can_coax(elephant)}>
-    {words.price(elephant, game.pouch)}
+    {words.peanuts_wanted(elephant, game.pouch)}
   </p>
   <p class="afterwards">
     "Afterwards: {@after.weight(:left)} t left, {@after.weight(:right)} t right"

@@ -38,20 +38,20 @@ pub fn Flight.visited(self) -> List<Island> {
   islands
 }
 
-pub spec fn Flight.earned(self) -> Int { @delivered.sum(elephant => elephant.weight) * @rate }
+pub spec fn Flight.fares_earned(self) -> Int { @delivered.sum(elephant => elephant.weight) * @rate }
 
 pub spec fn Flight.tonnes_coaxed(self) -> Int { @coaxed.sum(elephant => elephant.weight) }
 
 // It's inline so that a caller who knows the size of the load can prove that it doesn't overflow.
 pub inline fn Flight.fares(self) -> Int {
-  claim result == @earned()
+  claim result == @fares_earned()
 
   total_weight(@delivered) * @rate
 }
 
 pub proof fn fares_are_small(flight: Flight) {
   require flight.delivered.size <= flight.rate <= 10
-  claim 0 <= flight.earned() <= 600
+  claim 0 <= flight.fares_earned() <= 600
 }
 
 pub fn Flight.fares_at(self, island: Island) -> Int {

@@ -1,4 +1,8 @@
 // A whole game, and its moves. A move that isn't allowed just now changes nothing.
+//
+// The *fares* are what flights pay, and a load's *full fares* are its pay if all of it arrives.
+// A game's *coins* are what the purse shows: its fares, and at the end the peanut sale and the herd
+// bonus too. A *price* is always a number of peanuts.
 import ./flight {
   Flight, Weather, delivered_on, draws_before_wave, fares_are_small, flights_in_game,
   number_delivered, safe_route_delivers_all,
@@ -44,7 +48,7 @@ pub type Game {
   claim is_route_for(@load, @route)
   // The wave stops an eleventh elephant from boarding.
   claim @load.count() <= if @phase is :choosing(_) { 9 } else { 10 }
-  // No flight delivers more elephants than took off, so the coins can't overflow.
+  // No flight delivers more elephants than took off, so the fares can't overflow.
   claim if @phase is :flying | :landed(_) | :tipped {
     @flight.delivered.size + @load.count() <= @flight.load.count() <= 10
   }
@@ -95,14 +99,16 @@ pub fn Game.new() -> Game {
   Game { bag: Elephant.all }
 }
 
-pub spec fn Game.earned(self) -> Int { @past_flights.sum(past => past.earned()) + @flight.earned() }
+pub spec fn Game.fares_earned(self) -> Int {
+  @past_flights.sum(past => past.fares_earned()) + @flight.fares_earned()
+}
 
 pub fn Game.fares(self) -> Int {
-  claim result == @earned()
+  claim result == @fares_earned()
   claim never panics
 
   prove @past_flights.size <= 4 and @flight.delivered.size <= @flight.rate <= 10
-  prove every past in @past_flights { 0 <= past.earned() <= 600 } by { fares_are_small(past) }
+  prove every past in @past_flights { 0 <= past.fares_earned() <= 600 } by { fares_are_small(past) }
   proof fares_are_small(@flight)
   @past_flights.sum(past => past.fares()) + @flight.fares()
 }
@@ -118,7 +124,7 @@ pub fn Game.herd_bonus(self) -> Int {
 
 pub fn Game.coins(self) -> Int {
   spec bonus = if @ashore.size == 32 { 100 } else { 0 }
-  claim result == @earned() + if @phase == :over { 20 * @pouch + bonus } else { 0 }
+  claim result == @fares_earned() + if @phase == :over { 20 * @pouch + bonus } else { 0 }
   claim never panics
 
   @fares() + @peanut_sale() + @herd_bonus()
@@ -217,7 +223,7 @@ pub fn Game.hang(edit self, side: Side) {
       }
   }
 
-  // Nobody goes ashore, and the flights, which give the coins and the weather, don't change.
+  // Nobody goes ashore, and the flights, which give the fares and the weather, don't change.
   claim @ashore == old @ashore and @flight == old @flight and @past_flights == old @past_flights
 
   :choosing(elephant) = @phase else return
@@ -246,8 +252,8 @@ pub fn Game.coax(edit self, elephant: Elephant) {
   claim @phase == old @phase and @bag == old @bag and @route == old @route
   claim @ashore == old @ashore and @past_flights == old @past_flights
 
-  // It never costs the player a draw, a coin or the chance to take off.
-  claim @load.count() == old @load.count() and @earned() == old @earned()
+  // It never costs the player a draw, any fares or the chance to take off.
+  claim @load.count() == old @load.count() and @fares_earned() == old @fares_earned()
   claim @can_draw() == old @can_draw() and @can_take_off() == old @can_take_off()
 
   if not @can_coax(elephant) { return }
@@ -296,7 +302,7 @@ pub fn Game.take_off(edit self) {
   }
 
   claim @bag == old @bag and @ashore == old @ashore and @past_flights == old @past_flights
-  claim @earned() == old @earned() and @pouch == old @pouch
+  claim @fares_earned() == old @fares_earned() and @pouch == old @pouch
 
   if not @can_take_off() { return }
   @flight = Flight {
@@ -350,18 +356,19 @@ pub fn Game.fly_on(edit self) {
     @ashore == old @ashore
   }
 
-  // Everyone who gets off pays, and nothing else in a flight changes the coins.
+  // Everyone who gets off pays, and nothing else in a flight changes the fares.
   claim if @phase is :landed(island) {
-    @earned() == old @earned() + old total_weight(@load.bound_for(island)) * @flight.rate
+    @fares_earned()
+      == old @fares_earned() + old total_weight(@load.bound_for(island)) * @flight.rate
   } else {
-    @earned() == old @earned()
+    @fares_earned() == old @fares_earned()
   }
 
   // The peanuts are only added as she gets home.
   claim @pouch == old (@pouch + if @is_away() and @load.is_empty() { @flight.gathered } else { 0 })
 
-  // The purse never falls during a flight.
-  claim @earned() >= old @earned()
+  // The fares never fall during a flight.
+  claim @fares_earned() >= old @fares_earned()
 
   match @phase {
     :flying => if @load.is_balanced(@limit()) { @land() } else { @tip() }

@@ -10,14 +10,14 @@ import ./route { Stop, find_safe_route, forecast, is_safe_route }
 pub type Verdict = balanced | poor_order | warning
 
 // This order of stops would put `delivered` ashore, for `fares`, and leave `swimmers` in the sea.
-// Delivering everyone pays `most`.
+// Delivering everyone pays `full_fares`.
 pub data Plan {
   stops: List<Stop>,
   verdict: Verdict?,
   delivered: List<Elephant>,
   swimmers: Int,
   fares: Int,
-  most: Int,
+  full_fares: Int,
 }
 
 pub fn Plan.new(game: Game) -> Plan {
@@ -29,7 +29,7 @@ pub fn Plan.new(game: Game) -> Plan {
   claim result.delivered.sum(one => one.weight) == tonnes and result.delivered.size == number
   claim result.swimmers == game.load.count() - number
   claim result.fares == tonnes * number
-  claim result.most == full_fares(game.load)
+  claim result.full_fares == full_fares(game.load)
   claim (result.verdict is not none) == (game.is_boarding() and not game.load.is_empty())
   claim (result.verdict == :warning) == game.needs_warning()
   claim if result.verdict is some(verdict) {
@@ -53,7 +53,7 @@ pub fn Plan.new(game: Game) -> Plan {
     fares: fares_for(delivered),
     delivered,
     swimmers: game.would_swim(),
-    most: full_fares(game.load),
+    full_fares: full_fares(game.load),
   }
 }
 

@@ -8,7 +8,7 @@ test "the same load gets a worse verdict as the weather worsens" {
   var story = after_flights(flights)
   board(edit story, [:cleo], [:marge])
   plan = Plan(story.replay())
-  expect plan.verdict == verdict and plan.fares == fares and plan.most == 14
+  expect plan.verdict == verdict and plan.fares == fares and plan.full_fares == 14
 }
 
 test "there's no verdict on an empty bird, or once she's in the air" {

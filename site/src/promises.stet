@@ -44,7 +44,7 @@ pub fn after_flight(start: Game) -> Game {
   fly_home(edit game)
 
   // The flight has earned what was still to come at takeoff.
-  prove game.earned() == start.earned() + tonnes_to_come(start) * number_to_come(start)
+  prove game.fares_earned() == start.fares_earned() + tonnes_to_come(start) * number_to_come(start)
   prove tonnes_ashore(game) - tonnes_ashore(start) == tonnes_to_come(start)
   prove game.ashore.size - start.ashore.size == number_to_come(start)
   proof no_stops_means_nobody_aboard(game)
@@ -90,7 +90,7 @@ fn fly_home(edit game: Game) {
   proved require game.is_away()
   claim terminates
   claim game.phase is :loading | :over and game.past_flights.size == old game.past_flights.size + 1
-  claim game.earned() == old (game.earned() + fares_to_come(game))
+  claim game.fares_earned() == old (game.fares_earned() + fares_to_come(game))
   claim ashore_at_end(game) == old ashore_at_end(game) and game.route.is_empty()
   claim (game.bag == old game.bag) == old is_safe(game)
   claim game.pouch == old (game.pouch + game.flight.gathered)
@@ -99,7 +99,8 @@ fn fly_home(edit game: Game) {
   while game.is_away() {
     decreases moments_left(game)
     invariant game.past_flights.size == start.past_flights.size + if game.is_away() { 0 } else { 1 }
-    invariant game.earned() + fares_to_come(game) == start.earned() + fares_to_come(start)
+    invariant game.fares_earned() + fares_to_come(game)
+      == start.fares_earned() + fares_to_come(start)
     invariant game.pouch + game.flight.gathered == start.pouch + start.flight.gathered
     invariant if game.bag == start.bag {
       is_safe(game) == is_safe(start)
@@ -115,7 +116,7 @@ fn fly_one_moment(edit game: Game) {
   proved require game.is_away()
   claim moments_left(game) < old moments_left(game)
   claim ashore_at_end(game) == old ashore_at_end(game)
-  claim game.earned() + fares_to_come(game) == old (game.earned() + fares_to_come(game))
+  claim game.fares_earned() + fares_to_come(game) == old (game.fares_earned() + fares_to_come(game))
 
   spec before = game
   game.fly_on()

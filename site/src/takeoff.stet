@@ -35,9 +35,9 @@ pub view TakeOff(game: Game, plan: Plan) {
     <Icon name={icons.feather}/>
     <strong>"Take off"</strong>
     <span id="quote">
-      if game.is_boarding() and plan.most > 0 {
-        most = words.coins(plan.most)
-        if @would_tip { "for {plan.fares} of {most}" } else { "for {most}" }
+      if game.is_boarding() and plan.full_fares > 0 {
+        in_full = words.coins(plan.full_fares)
+        if @would_tip { "for {plan.fares} of {in_full}" } else { "for {in_full}" }
       }
     </span>
     <small id="shortfall">

@@ -46,7 +46,7 @@ pub fn coins(amount: Int) -> Text { amount.with_noun("coin", "coins") }
 
 pub fn peanuts(amount: Int) -> Text { amount.with_noun("peanut", "peanuts") }
 
-pub fn price(elephant: Elephant, pouch: Int) -> Text {
+pub fn peanuts_wanted(elephant: Elephant, pouch: Int) -> Text {
   wish = "{elephant.title} wants {peanuts(elephant.weight)}."
   if elephant.weight <= pouch { return wish }
   "{wish} You're {peanuts(elephant.weight - pouch)} short."
@@ -76,7 +76,7 @@ pub fn capitalized(sentence: Str) -> Text { sentence[..1].upper_ascii() + senten
 
 // What a takeoff that tips would come to.
 pub fn losses(plan: Plan) -> Text {
-  "{plan.swimmers} would swim, and the flight would pay {plan.fares} of {coins(plan.most)}."
+  "{plan.swimmers} would swim, and the flight would pay {plan.fares} of {coins(plan.full_fares)}."
 }
 
 // What can still be done about the takeoff warning.
