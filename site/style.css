@@ -32,7 +32,7 @@
      follow the height of their part. The scroll padding and the picture's height are worked out
      from them.
    - On a sideways phone, the gauge's width (gauge.css) has to fit --side-column (app.css).
-   - test/coax_dialog.mjs tries each side of the sizes at which the coax dialog changes. */
+   - test/coax_dialog.mjs picks its screens by the sizes at which the coax dialog changes. */
 
 @palette { color: #0d6f7d; gray: warm }
 
